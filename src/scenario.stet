@@ -1,0 +1,70 @@
+// Reads a scenario from its JSON file. Every number and name is checked here, where it comes in.
+import json { Json }
+import ./board { Board, District, DistrictId, Pump, Step, Units }
+
+pub data Scenario { board: Board }
+
+pub data Invalid { reason: Text }
+
+// The file refers to districts by their names.
+data ScenarioFile is Json { steps: Step, districts: List<District>, pumps: List<PumpEntry> = [] }
+data PumpEntry is Json { from: Text, to: Text, rate: Units }
+
+pub fn parse(source: [u8]) -> Scenario {
+  file = json.decode_strict<ScenarioFile>(source) catch e { fail Invalid { reason: "{e}" } }
+  ids = number_districts(file.districts)
+  check_total_water(file.districts)
+  pumps = file.pumps.map(entry => resolve_pump(entry, ids))
+  Scenario { board: Board { steps: file.steps, districts: file.districts, pumps } }
+}
+
+fn number_districts(districts: [District]) -> Map<Text, DistrictId> {
+  if districts.is_empty() { fail Invalid { reason: "there are no districts" } }
+
+  var ids = Map<Text, DistrictId>()
+  for id, district in districts {
+    name = district.name
+    if name.is_blank() or name.chars.any(char => char.is_unsafe_to_print() or char is '\n' | '\t') {
+      fail Invalid { reason: "district {id + 1} needs a name that can be printed on one line" }
+    }
+
+    if ids.has(name) { fail Invalid { reason: "two districts are named {name}" } }
+    if district.start > district.limit { fail Invalid { reason: "{name} starts above its limit" } }
+    if district.target > district.limit {
+      fail Invalid { reason: "{name} has a target above its limit" }
+    }
+
+    ids[name] = id
+  }
+
+  ids
+}
+
+// No amount in a run can exceed all the water that there is, so none overflows if this sum doesn't.
+fn check_total_water(districts: [District]) {
+  var total = 0
+  for district in districts {
+    total = add_water(total, district.start)
+    for rain in district.rain { total = add_water(total, rain) }
+  }
+}
+
+fn add_water(total: Int, units: Units) -> Int {
+  total.checked_add(units) else fail Invalid {
+    reason: "the starting water and the rain add up to more than {Int.max_value()} units",
+  }
+}
+
+fn resolve_pump(entry: PumpEntry, ids: Map<Text, DistrictId>) -> Pump {
+  from = find_district(entry.from, ids)
+  to = find_district(entry.to, ids)
+  if from == to {
+    fail Invalid { reason: "a pump leads from {entry.from} to itself" }
+  }
+
+  Pump { from, to, rate: entry.rate }
+}
+
+fn find_district(name: Str, ids: Map<Text, DistrictId>) -> DistrictId {
+  ids.get(name) else fail Invalid { reason: "no district is named {name}" }
+}
