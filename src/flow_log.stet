@@ -1,0 +1,64 @@
+// A sender's records of what one of its pumps has lifted, kept in case the receiver needs them
+// again. There's a record for every step in `first..end()`, even one in which nothing was lifted.
+import ./board { Step, Units }
+
+pub type FlowLog { pub readonly first: Step = 1, records: Deque<Units> = Deque() }
+
+pub fn FlowLog.new() -> FlowLog { FlowLog {} }
+
+pub fn FlowLog.size(self) -> Size { @records.size }
+
+// The step that the next record will be for.
+pub fn FlowLog.end(self) -> Int { @first + @records.size }
+
+pub fn FlowLog.get(self, step: Int) -> Units? {
+  if step < @first { none } else { @records.get(step - @first) }
+}
+
+pub fn FlowLog.append(edit self, units: Units) {
+  claim @first == old @first and @end() == old @end() + 1
+  claim @get(old @end()) == units
+  claim every step in @first..old @end() { @get(step) == (old self).get(step) }
+
+  @records.push_back(units)
+}
+
+// Drops the records that are covered by the receiver's checkpoint at step `saved`. The flow of step
+// `saved` itself only arrives in the step after, so its record stays.
+pub fn FlowLog.drop_covered(edit self, saved: Step) {
+  claim @end() == old @end()
+  claim @first == max(old @first, min(saved, @end()))
+  claim every step in @first..@end() { @get(step) == (old self).get(step) }
+
+  // A sender that is replaying may not have got as far as `saved` yet.
+  while @first < saved and not @records.is_empty() {
+    @records.pop_front()
+    @first += 1
+  }
+}
+
+fn log_of(flows: [Units]) -> FlowLog {
+  var log = FlowLog.new()
+  for units in flows { log.append(units) }
+  log
+}
+
+test "a checkpoint covers the flows that arrived before it" {
+  var log = log_of([5, 0, 7])
+  log.drop_covered(3)
+  expect log.get(2) is none and log.get(3) == 7 and log.size() == 1
+}
+
+test "news of an older checkpoint drops nothing" {
+  var log = log_of([5, 0, 7])
+  log.drop_covered(2)
+  log.drop_covered(1)
+  expect log.get(2) == 0 and log.size() == 2
+}
+
+test "a log keeps its place when the receiver is far ahead" {
+  var log = log_of([5])
+  log.drop_covered(9)
+  log.append(6)
+  expect log.get(2) == 6 and log.size() == 1
+}

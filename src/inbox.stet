@@ -1,0 +1,75 @@
+// The flows that have reached a district from one pump. They may arrive in any order and any number
+// of times, but they're taken in order, and each is taken once.
+import ./board { Step, Units }
+
+pub type Inbox {
+  pub readonly next: Step,     // The step whose flow is taken next.
+  pub readonly missing: Step,  // The first step from `next` on whose flow hasn't arrived.
+  pub readonly flows: Map<Step, Units>,
+}
+  claim @next <= @missing and not @flows.has(@missing)
+  claim every step in @next..@missing { @flows.has(step) }
+
+// The inbox of a district that starts, or restarts, at `step`.
+pub fn Inbox.new(step: Step) -> Inbox {
+  // The canals start empty, so the first step needn't wait for anyone.
+  if step == 0 {
+    return Inbox { next: 0, missing: 1, flows: Map.of_pairs([(0, 0)]) }
+  }
+
+  Inbox { next: step, missing: step, flows: Map() }
+}
+
+pub fn Inbox.is_ready(self) -> Bool {
+  claim result == @flows.has(@next)
+
+  @next < @missing
+}
+
+// Ignores a flow that is here already, or has been taken.
+pub fn Inbox.accept(edit self, step: Step, units: Units) {
+  claim @next == old @next
+  claim if step >= @next { @flows.has(step) }
+  claim every other: Step {
+    is_new = other == step and step >= @next and not (old @flows).has(step)
+    @flows.get(other) == if is_new { some(units) } else { (old @flows).get(other) }
+  }
+
+  if step < @next or @flows.has(step) { return }
+  @flows[step] = units
+  while @flows.has(@missing) { @missing += 1 }
+}
+
+pub fn Inbox.take_next(edit self) -> Units {
+  require @is_ready()
+  claim @next == old @next + 1
+  claim (old @flows).get(old @next) == result
+  claim every step, units in @flows { (old @flows).get(step) == units }
+
+  units = @flows.swap_remove(@next) else panic("a ready inbox holds its next flow")
+  @next += 1
+  units
+}
+
+test "flows that overtake each other are taken in order" {
+  var inbox = Inbox.new(4)
+  inbox.accept(5, 50)
+  expect not inbox.is_ready() and inbox.missing == 4
+  inbox.accept(4, 40)
+  expect inbox.missing == 6
+  expect inbox.take_next() == 40 and inbox.take_next() == 50 and not inbox.is_ready()
+}
+
+test "a flow that comes again is ignored, before or after it's taken" {
+  var inbox = Inbox.new(4)
+  inbox.accept(4, 40)
+  inbox.accept(4, 40)
+  expect inbox.take_next() == 40
+  inbox.accept(4, 40)
+  expect not inbox.is_ready() and inbox.flows.is_empty()
+}
+
+test "nothing flows in during the first step" {
+  var inbox = Inbox.new(0)
+  expect inbox.take_next() == 0 and not inbox.is_ready()
+}
