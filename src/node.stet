@@ -1,0 +1,135 @@
+// The rules that the machine running one district follows. A node knows nothing of clocks, networks
+// or disks: each rule changes the node, and returns the messages to send.
+//
+// Recovery needs no rules of its own. A node that restarts from a checkpoint reports which flows it
+// lacks, as it would after a lost message, and its neighbors resend them from their logs.
+import ./board { Board, DistrictId, PumpId, Step, Units }
+import ./flow_log { FlowLog }
+import ./inbox { Inbox }
+import ./water { Water }
+
+// The most flows that are resent in answer to one report.
+const resend_batch = 16
+
+// Both kinds stay true however late they arrive, so they needn't say which machine sent them.
+pub type Message = flow(Flow) | report(Report)
+
+// Goes downstream: what a pump lifted in a step.
+pub data Flow { pump: PumpId, step: Step, units: Units }
+
+// Goes upstream: the first flow that the receiver lacks, and the step of its durable checkpoint.
+pub data Report { pump: PumpId, missing: Step, saved: Step }
+
+pub data Inlet { pump: PumpId, inbox: Inbox }
+pub data Outlet { pump: PumpId, log: FlowLog }
+
+// The logs are saved too. Replay only rebuilds the records that come after the checkpoint, and a
+// neighbor that also crashes may need earlier ones.
+pub data Checkpoint { water: Water, outlets: List<Outlet> }
+
+pub type Node {
+  pub readonly district: DistrictId,
+  pub readonly water: Water,
+  pub readonly inlets: List<Inlet>,
+  pub readonly outlets: List<Outlet>,
+  pub readonly saved: Step,  // The step of the latest checkpoint that it knows to be durable.
+}
+
+pub fn Message.addressee(self, board: Board) -> DistrictId {
+  match self {
+    :flow(flow) => board.pumps[flow.pump].to
+    :report(report) => board.pumps[report.pump].from
+  }
+}
+
+pub fn Checkpoint.at_start(board: Board, district: DistrictId) -> Checkpoint {
+  Checkpoint {
+    water: Water.at_start(board.districts[district]),
+    outlets: board.outlets(district).map(pump => Outlet { pump, log: FlowLog.new() }),
+  }
+}
+
+// Starts a district on a fresh machine, from its durable checkpoint.
+pub fn Node.restore(board: Board, district: DistrictId, checkpoint: Checkpoint) -> Node {
+  step = checkpoint.water.step
+  Node {
+    district,
+    water: checkpoint.water,
+    inlets: board.inlets(district).map(pump => Inlet { pump, inbox: Inbox.new(step) }),
+    outlets: checkpoint.outlets,
+    saved: step,
+  }
+}
+
+// A node waits for nothing but the flows that arrive in its next step.
+pub fn Node.can_advance(self, board: Board) -> Bool {
+  @water.step < board.steps and @inlets.all(inlet => inlet.inbox.is_ready())
+}
+
+// Takes the next step, whether for the first time or as a replay, and logs and sends its flows.
+pub fn Node.advance(edit self, board: Board) -> List<Message> {
+  require @can_advance(board)
+
+  inflow = take_inflow(edit @inlets)
+  rates = @outlets.map(outlet => board.pumps[outlet.pump].rate)
+  flows = @water.advance(board.districts[@district], inflow, rates)
+  log_and_send(edit @outlets, @water.step, flows)
+}
+
+fn take_inflow(edit inlets: List<Inlet>) -> Units {
+  var inflow = 0
+  for edit inlet in inlets { inflow += inlet.inbox.take_next() }
+  inflow
+}
+
+fn log_and_send(edit outlets: List<Outlet>, step: Step, flows: [Units]) -> List<Message> {
+  var messages = List<Message>()
+  for at, edit outlet in outlets {
+    outlet.log.append(flows[at])
+    messages.push(:flow(Flow { pump: outlet.pump, step, units: flows[at] }))
+  }
+
+  messages
+}
+
+// Nodes send these regularly, which makes up for any message that's lost.
+pub fn Node.reports(self) -> List<Message> {
+  @inlets.map(inlet => :report(Report {
+    pump: inlet.pump,
+    missing: inlet.inbox.missing,
+    saved: @saved,
+  }))
+}
+
+pub fn Node.receive_flow(edit self, flow: Flow) {
+  at = @inlets.find_where(inlet => inlet.pump == flow.pump)
+    else panic("a flow is addressed to its pump's receiver")
+  @inlets[at].inbox.accept(flow.step, flow.units)
+}
+
+// Drops the records that the receiver can never need again, and resends those that it lacks.
+pub fn Node.receive_report(edit self, report: Report) -> List<Message> {
+  at = @outlets.find_where(outlet => outlet.pump == report.pump)
+    else panic("a report is addressed to its pump's sender")
+  @outlets[at].log.drop_covered(report.saved)
+  resend(@outlets[at], report.missing)
+}
+
+fn resend(outlet: Outlet, missing: Step) -> List<Message> {
+  var messages = List<Message>()
+  for step in missing..missing + resend_batch {
+    // There's no record if the step is still to come, or if the report was overtaken by a later
+    // one.
+    units = outlet.log.get(step) else break
+    messages.push(:flow(Flow { pump: outlet.pump, step, units }))
+  }
+
+  messages
+}
+
+pub fn Node.checkpoint(self) -> Checkpoint { Checkpoint { water: @water, outlets: @outlets } }
+
+// Call this only once the checkpoint is durable, since the neighbors will drop what it covers.
+pub fn Node.note_saved(edit self, step: Step) { @saved = step }
+
+pub fn Node.log_size(self) -> Int { @outlets.sum(outlet => outlet.log.size()) }
