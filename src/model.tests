@@ -1,0 +1,78 @@
+// Small generated boards, and a plain model of what their water does. The model moves one unit at a
+// time on a single machine, and calls none of the program's rules.
+import ./board { Board, District, Pump }
+
+pub type Few = Int where 0 <= it <= 9
+pub type Place = Int where 0 <= it <= 2
+
+pub data DistrictSketch { start: Few, target: Few, room: Few, sea_pump: Few, rain: [Few; 6] }
+pub data PumpSketch { from: Place, to: Place, rate: Few }
+pub data BoardSketch { districts: [DistrictSketch; 3], pumps: [PumpSketch?; 5] }
+
+pub fn BoardSketch.board(self, steps: Size) -> Board {
+  districts = List.filled_by(3, id => {
+    sketch = @districts[id]
+    District {
+      name: "D{id}",
+      start: sketch.start,
+      limit: max(sketch.start, sketch.target) + sketch.room,
+      target: sketch.target,
+      sea_pump: sketch.sea_pump,
+      rain: sketch.rain.map(units => units),
+    }
+  })
+
+  pumps = @pumps.filter_map(pump => pump).filter(pump => pump.from != pump.to)
+  Board {
+    steps,
+    districts,
+    pumps: pumps.map(pump => Pump { from: pump.from, to: pump.to, rate: pump.rate }),
+  }
+}
+
+// The whole board at the end of a step. `canals` has what each pump lifted in that step.
+pub data Snapshot { levels: List<Int>, canals: List<Int>, rain: Int, outflow: Int }
+
+// Returns a snapshot for each step from 0 to the last.
+pub fn undisturbed(board: Board) -> List<Snapshot> {
+  var now = Snapshot {
+    levels: board.districts.map(district => district.start),
+    canals: List.filled(board.pumps.size, 0),
+    rain: 0,
+    outflow: 0,
+  }
+
+  var history: List<Snapshot> = [now]
+  for step in 0..board.steps {
+    for id, pump in board.pumps { now.levels[pump.to] += replace(edit now.canals[id], 0) }
+    for id, district in board.districts {
+      rain = district.rain.get(step) else 0
+      now.levels[id] += rain
+      now.rain += rain
+      now.outflow += lift(edit now.levels[id], district.target, district.sea_pump)
+    }
+
+    for id, pump in board.pumps {
+      now.canals[id] =
+        lift(edit now.levels[pump.from], board.districts[pump.from].target, pump.rate)
+    }
+
+    for id, district in board.districts {
+      now.outflow += lift(edit now.levels[id], district.limit, Int.max_value())
+    }
+
+    history.push(now)
+  }
+
+  history
+}
+
+fn lift(edit level: Int, floor: Int, most: Int) -> Int {
+  var lifted = 0
+  while level > floor and lifted < most {
+    level -= 1
+    lifted += 1
+  }
+
+  lifted
+}
