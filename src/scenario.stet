@@ -1,21 +1,53 @@
 // Reads a scenario from its JSON file. Every number and name is checked here, where it comes in.
 import json { Json }
 import ./board { Board, District, DistrictId, Pump, Step, Units }
+import ./network { Conditions, Tick, Ticks }
 
-pub data Scenario { board: Board }
+pub data Scenario {
+  board: Board,
+  timing: Timing = Timing {},
+  network: Conditions = Conditions {},
+  crashes: List<Crash> = [],  // in order of time
+}
+
+pub type StepCount = Size where it >= 1
+
+pub data Timing is Json {
+  ticks_per_step: Ticks = 10,  // The rain of step n is known at n times this many ticks.
+  steps_per_checkpoint: StepCount = 5,
+  ticks_per_save: Ticks = 3,  // How long a checkpoint takes to become durable.
+  ticks_per_report: Ticks = 5,
+}
+
+// A spare machine takes over `down_for` ticks after the crash.
+pub data Crash { district: DistrictId, at_tick: Tick, down_for: Ticks }
 
 pub data Invalid { reason: Text }
 
 // The file refers to districts by their names.
-data ScenarioFile is Json { steps: Step, districts: List<District>, pumps: List<PumpEntry> = [] }
+data ScenarioFile is Json {
+  steps: Step,
+  districts: List<District>,
+  pumps: List<PumpEntry> = [],
+  timing: Timing = Timing {},
+  network: Conditions = Conditions {},
+  crashes: List<CrashEntry> = [],
+}
+
 data PumpEntry is Json { from: Text, to: Text, rate: Units }
+data CrashEntry is Json { district: Text, at_tick: Tick, down_for: Ticks }
 
 pub fn parse(source: [u8]) -> Scenario {
   file = json.decode_strict<ScenarioFile>(source) catch e { fail Invalid { reason: "{e}" } }
   ids = number_districts(file.districts)
   check_total_water(file.districts)
   pumps = file.pumps.map(entry => resolve_pump(entry, ids))
-  Scenario { board: Board { steps: file.steps, districts: file.districts, pumps } }
+  Scenario {
+    board: Board { steps: file.steps, districts: file.districts, pumps },
+    timing: file.timing,
+    network: file.network,
+    crashes: resolve_crashes(file.crashes, ids),
+  }
 }
 
 fn number_districts(districts: [District]) -> Map<Text, DistrictId> {
@@ -63,6 +95,22 @@ fn resolve_pump(entry: PumpEntry, ids: Map<Text, DistrictId>) -> Pump {
   }
 
   Pump { from, to, rate: entry.rate }
+}
+
+fn resolve_crashes(entries: [CrashEntry], ids: Map<Text, DistrictId>) -> List<Crash> {
+  var crashes = List<Crash>(), up_again_at = List.filled(ids.size, 0)
+  for entry in entries.sorted_by(entry => entry.at_tick) {
+    CrashEntry { district: name, at_tick, down_for } = entry
+    district = find_district(name, ids)
+    if at_tick < up_again_at[district] {
+      fail Invalid { reason: "{name} can't crash at tick {at_tick}, as it's already down" }
+    }
+
+    up_again_at[district] = at_tick + down_for
+    crashes.push(Crash { district, at_tick, down_for })
+  }
+
+  crashes
 }
 
 fn find_district(name: Str, ids: Map<Text, DistrictId>) -> DistrictId {

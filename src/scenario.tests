@@ -63,3 +63,30 @@ test "water comes in whole units that can be added up" {
 test "a misspelled member is refused" {
   expect refusal(with_members(`"pump": []`)).contains("pump")
 }
+
+test "timing and the network have defaults, and are checked" {
+  given = parse(with_members(`"timing": {"ticks_per_save": 7}, "network": {"loss_percent": 99}`))
+  expect given.timing == Timing { ticks_per_save: 7 }
+  expect given.network == Conditions { loss_percent: 99 }
+  expect refusal(with_members(`"timing": {"ticks_per_step": 0}`)).contains("timing.ticks_per_step")
+  expect refusal(with_members(`"network": {"loss_percent": 100}`)).contains("network.loss_percent")
+  expect refusal(with_members(`"network": {"min_delay": 2}`))
+    .contains("min_delay is above max_delay")
+}
+
+fn with_crashes(second_district: Str, second_tick: Int) -> Text {
+  first = `{"district": "A", "at_tick": 10, "down_for": 5}`
+  second = "\{\"district\": \"{second_district}\", \"at_tick\": {second_tick}, \"down_for\": 1}"
+  with_members("\"crashes\": [{second}, {first}]")
+}
+
+test "crashes may be listed in any order, but a district has to be up to crash" {
+  expect parse(with_crashes("A", 15)).crashes == [
+    Crash { district: 0, at_tick: 10, down_for: 5 },
+    Crash { district: 0, at_tick: 15, down_for: 1 },
+  ]
+  expect refusal(with_crashes("B", 14)) == "accepted"
+  expect refusal(with_crashes("A", 14)) == "A can't crash at tick 14, as it's already down"
+  expect refusal(with_crashes("A", 10)) == "A can't crash at tick 10, as it's already down"
+  expect refusal(with_crashes("C", 14)) == "no district is named C"
+}
