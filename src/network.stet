@@ -4,7 +4,7 @@ import json { Json }
 import random
 import ./cluster { Event, MessageId }
 
-// Simulated time is counted in ticks.
+// Simulated time is counted in ticks, and the first is tick 1.
 pub type Tick = Size
 pub type Ticks = Size where it >= 1
 

@@ -127,9 +127,22 @@ fn resend(outlet: Outlet, missing: Step) -> List<Message> {
   messages
 }
 
+// The last step is always saved, so that the neighbors can empty their logs.
+pub fn Node.is_due_to_save(self, board: Board, steps_per_checkpoint: Size) -> Bool {
+  unsaved = @water.step - @saved
+  unsaved > 0 and (unsaved >= steps_per_checkpoint or @water.step == board.steps)
+}
+
 pub fn Node.checkpoint(self) -> Checkpoint { Checkpoint { water: @water, outlets: @outlets } }
 
 // Call this only once the checkpoint is durable, since the neighbors will drop what it covers.
 pub fn Node.note_saved(edit self, step: Step) { @saved = step }
 
 pub fn Node.log_size(self) -> Int { @outlets.sum(outlet => outlet.log.size()) }
+
+// What it pumped to its neighbors in its latest step. Ask only while none of them can have saved a
+// later step, as the records may then be gone.
+pub fn Node.last_sent(self) -> Int {
+  if @water.step == 0 { return 0 }
+  @outlets.sum(outlet => outlet.log.get(@water.step) else panic("no checkpoint covers this flow"))
+}

@@ -71,3 +71,14 @@ test "a restored node still has its old records, and replay rebuilds the rest" {
   expect hill.receive_report(report(1, saved: 0))
     == [:flow(flow(1, 4)), :flow(flow(2, 4)), :flow(flow(3, 1))]
 }
+
+test "a node saves every few steps, and after its last" {
+  expect not started(0, steps: 4).is_due_to_save(valley, 5)
+  expect started(0, steps: 5).is_due_to_save(valley, 5)
+
+  var hill = started(0, steps: 40)
+  hill.note_saved(39)
+  expect hill.is_due_to_save(valley, 5)
+  hill.note_saved(40)
+  expect not hill.is_due_to_save(valley, 5)
+}

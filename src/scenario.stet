@@ -1,7 +1,7 @@
 // Reads a scenario from its JSON file. Every number and name is checked here, where it comes in.
 import json { Json }
 import ./board { Board, District, DistrictId, Pump, Step, Units }
-import ./network { Conditions, Tick, Ticks }
+import ./network { Conditions, Ticks }
 
 pub data Scenario {
   board: Board,
@@ -20,7 +20,7 @@ pub data Timing is Json {
 }
 
 // A spare machine takes over `down_for` ticks after the crash.
-pub data Crash { district: DistrictId, at_tick: Tick, down_for: Ticks }
+pub data Crash { district: DistrictId, at_tick: Ticks, down_for: Ticks }
 
 pub data Invalid { reason: Text }
 
@@ -35,7 +35,7 @@ data ScenarioFile is Json {
 }
 
 data PumpEntry is Json { from: Text, to: Text, rate: Units }
-data CrashEntry is Json { district: Text, at_tick: Tick, down_for: Ticks }
+data CrashEntry is Json { district: Text, at_tick: Ticks, down_for: Ticks }
 
 pub fn parse(source: [u8]) -> Scenario {
   file = json.decode_strict<ScenarioFile>(source) catch e { fail Invalid { reason: "{e}" } }

@@ -1,0 +1,93 @@
+// What an observer writes down during a run. It outlives every crash, and no node reads it.
+import ./board { Board, DistrictId, Step, Units }
+import ./network { Tick }
+import ./node { Node }
+import ./scenario { Crash, StepCount }
+
+// A district as it was when it first finished a step.
+pub data Cell { level: Units = 0, log_size: Int = 0, was_replayed: Bool = false }
+
+// The whole board at the end of a step. `rain` and `outflow` are totals since the start.
+pub data Row { cells: List<Cell>, traveling: Int = 0, rain: Int = 0, outflow: Int = 0 }
+
+pub data Tally {
+  furthest: Step = 0,  // The latest step that any of the district's machines has finished.
+  replayed: Int = 0,
+  ticks_waited: Int = 0,
+  checkpoints: Int = 0,
+  peak_log_size: Int = 0,
+  latest_recovery: Size? = none,
+}
+
+pub data Recovery {
+  crash: Crash,
+  crashed_at_step: Step,
+  checkpoint: Step,
+  replayed: Int = 0,
+  caught_up_at: Tick?,  // This stays none if the spare crashes first.
+}
+
+pub type Journal {
+  steps_per_row: StepCount,
+  last_step: Step,
+  pub readonly rows: Map<Step, Row>,  // in order of step
+  pub readonly tallies: List<Tally>,
+  pub readonly recoveries: List<Recovery> = [],
+}
+
+pub fn Journal.new(board: Board, steps_per_row: StepCount) -> Journal {
+  start = Row { cells: board.districts.map(district => Cell { level: district.start }) }
+  Journal {
+    steps_per_row,
+    last_step: board.steps,
+    rows: Map.of_pairs([(0, start)]),
+    tallies: List.filled(board.districts.size, Tally {}),
+  }
+}
+
+// Call this just after the node has taken a step.
+pub fn Journal.note_step(edit self, node: Node, now: Tick) {
+  edit tally = @tallies[node.district]
+  tally.peak_log_size = max(tally.peak_log_size, node.log_size())
+  if node.water.step > tally.furthest { @note_new_step(node) } else { @note_replay(node, now) }
+}
+
+fn Journal.note_new_step(edit self, node: Node) {
+  step = node.water.step
+  @tallies[node.district].furthest = step
+  if step % @steps_per_row != 0 and step != @last_step { return }
+
+  district_count = @tallies.size
+  edit row = @rows.get_or_insert_by(step, () => Row { cells: List.filled(district_count, Cell {}) })
+  row.cells[node.district] = Cell { level: node.water.level, log_size: node.log_size() }
+  row.traveling += node.last_sent()
+  row.rain += node.water.rain
+  row.outflow += node.water.outflow
+}
+
+fn Journal.note_replay(edit self, node: Node, now: Tick) {
+  edit tally = @tallies[node.district]
+  edit recovery = @recoveries[tally.latest_recovery else panic("only a crash leads to a replay")]
+  tally.replayed += 1
+  recovery.replayed += 1
+  if node.water.step == tally.furthest { recovery.caught_up_at = now }
+  if edit @rows.get(node.water.step) is some(row) { row.cells[node.district].was_replayed = true }
+}
+
+// Call this just before the node is lost.
+pub fn Journal.note_crash(edit self, crash: Crash, node: Node) {
+  edit tally = @tallies[crash.district]
+  tally.latest_recovery = @recoveries.size
+  @recoveries.push(Recovery {
+    crash,
+    crashed_at_step: node.water.step,
+    checkpoint: node.saved,
+    caught_up_at: if node.saved == tally.furthest { crash.at_tick + crash.down_for } else { none },
+  })
+}
+
+pub fn Journal.note_wait(edit self, district: DistrictId) { @tallies[district].ticks_waited += 1 }
+
+pub fn Journal.note_checkpoint(edit self, district: DistrictId) {
+  @tallies[district].checkpoints += 1
+}

@@ -1,0 +1,119 @@
+import ./board { Board, District, Pump }
+import ./journal { Recovery }
+import ./model { BoardSketch, Place, undisturbed }
+import ./network { Conditions }
+
+// Water runs from Top through Middle to Bottom. Step n is due at tick 10n.
+const chain = Board {
+  steps: 12,
+  districts: [
+    District { name: "Top", start: 50, limit: 50 },
+    District { name: "Middle", start: 0, limit: 50 },
+    District { name: "Bottom", start: 0, limit: 50 },
+  ],
+  pumps: [Pump { from: 0, to: 1, rate: 4 }, Pump { from: 1, to: 2, rate: 3 }],
+}
+
+fn crash_middle(at_tick: Int, down_for: Int) -> Crash { Crash { district: 1, at_tick, down_for } }
+
+fn run_chain(crashes: List<Crash>) -> Journal { run(Scenario { board: chain, crashes }).journal }
+
+test "with no faults, nobody waits or replays, and the logs stay short" {
+  tallies = run_chain([]).tallies
+  expect tallies.all(tally => tally.ticks_waited == 0 and tally.replayed == 0)
+  expect tallies.map(tally => tally.checkpoints) == [3, 3, 3]
+  expect tallies.map(tally => tally.peak_log_size) == [6, 6, 0]
+}
+
+test "only the crashed district replays, and only the one below it waits" {
+  crash = crash_middle(85, down_for: 30)
+  journal = run_chain([crash])
+
+  // It asks at tick 115, and has the records at 117.
+  expect journal.recoveries
+    == [Recovery { crash, crashed_at_step: 8, checkpoint: 5, replayed: 3, caught_up_at: 119 }]
+  expect journal.tallies.map(tally => tally.replayed) == [0, 3, 0]
+  expect journal.rows.keys().filter(step => journal.rows[step].cells[1].was_replayed) == [6, 7, 8]
+
+  // Bottom's step 10 is due at tick 100, and needs the flow that Middle sends at 120.
+  expect journal.tallies.map(tally => tally.ticks_waited) == [0, 2, 21]
+}
+
+test "a crash while a checkpoint is being written falls back to the one before" {
+  // The checkpoint of step 10 is begun at tick 100, and becomes durable during tick 103.
+  expect run_chain([crash_middle(103, down_for: 1)]).recoveries[0].checkpoint == 5
+  expect run_chain([crash_middle(104, down_for: 1)]).recoveries[0].checkpoint == 10
+}
+
+test "a spare may crash in the middle of its replay" {
+  [first, second] = run_chain([
+    crash_middle(85, down_for: 30),
+    crash_middle(118, down_for: 2),
+  ]).recoveries else panic("there were two crashes")
+  expect first.replayed == 1 and first.caught_up_at is none
+  expect second.crashed_at_step == 6 and second.replayed == 3 and second.caught_up_at == 124
+}
+
+test "a crash before the first step or after the last checkpoint replays nothing" {
+  crash = crash_middle(each(1, 500), down_for: 3)
+  recovery = run_chain([crash]).recoveries[0]
+  expect recovery.replayed == 0 and recovery.caught_up_at == crash.at_tick + 3
+}
+
+test "rows can be thinned out, but the last is kept" {
+  expect run(Scenario { board: chain }, 5).journal.rows.keys() == [0, 5, 10, 12]
+}
+
+type Short = Int where 1 <= it <= 12
+type Loss = Int where 0 <= it <= 99
+
+data Trouble {
+  seed: Int,
+  loss_percent: Loss,
+  duplicate_percent: Loss,
+  max_delay: Short,
+  timing: [Short; 4],
+  crashes: [(Place, Short, Short)?; 6],  // each with the time since the last, and its length
+}
+
+fn Trouble.scenario(self, board: Board) -> Scenario {
+  var crashes = List<Crash>(), at_tick = 1, up_again_at = [0; 3]
+  for (district, gap, down_for) in @crashes.filter_map(crash => crash) {
+    at_tick = max(at_tick + (gap - 1) * 2, up_again_at[district])
+    up_again_at[district] = at_tick + down_for
+    crashes.push(Crash { district, at_tick, down_for })
+  }
+
+  [ticks_per_step, steps_per_checkpoint, ticks_per_save, ticks_per_report] = @timing
+  Trouble { seed, loss_percent, duplicate_percent, max_delay, .. } = self
+  Scenario {
+    board,
+    timing: Timing { ticks_per_step, steps_per_checkpoint, ticks_per_save, ticks_per_report },
+    network: Conditions { seed, loss_percent, duplicate_percent, max_delay },
+    crashes,
+  }
+}
+
+test "whatever the trouble, the run ends, with the rows of an undisturbed one" (
+  sketch: BoardSketch,
+  trouble: Trouble,
+) {
+  scenario = trouble.scenario(sketch.board(10))
+  Outcome { cluster, journal, .. } = run(scenario)
+  expect journal.rows.keys() == List.filled_by(11, step => step)
+  for step, expected in undisturbed(scenario.board) {
+    row = journal.rows[step]
+    expect row.cells.map(cell => cell.level) == expected.levels
+    expect (row.traveling, row.rain, row.outflow)
+      == (expected.canals.sum(), expected.rain, expected.outflow)
+  }
+
+  // A district takes again just the steps that its own crashes undid.
+  for district, tally in journal.tallies {
+    recoveries = journal.recoveries.filter(recovery => recovery.crash.district == district)
+    expect tally.replayed
+      == recoveries.sum(recovery => recovery.crashed_at_step - recovery.checkpoint)
+  }
+
+  expect cluster.sites.sum(site => site.running().log_size()) == scenario.board.pumps.size
+}
