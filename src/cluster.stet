@@ -26,6 +26,8 @@ pub type Cluster {
   pub readonly messages_sent: Size,  // Messages are numbered from 0, in the order they're sent.
 }
 
+pub data Balance { start: Int, rain: Int, outflow: Int, stored: Int, traveling: Int }
+
 pub fn Cluster.new(board: Board) -> Cluster {
   sites = List.filled_by(board.districts.size, district => start_site(board, district))
   Cluster { board, sites, in_flight: Map(), messages_sent: 0 }
@@ -68,6 +70,27 @@ pub fn Cluster.apply(edit self, event: Event) {
     }
     :discard(id) => @in_flight.swap_remove(id)
   }
+}
+
+pub fn Cluster.is_finished(self) -> Bool {
+  @sites.all(site => site.node is some(node) and node.water.step == @board.steps)
+}
+
+// Counts the water at the end of a run. What's traveling is read from the senders' logs.
+pub fn Cluster.balance(self) -> Balance {
+  require @is_finished()
+
+  var balance = Balance { start: 0, rain: 0, outflow: 0, stored: 0, traveling: 0 }
+  for district, site in @sites {
+    node = site.running()
+    balance.start += @board.districts[district].start
+    balance.rain += node.water.rain
+    balance.outflow += node.water.outflow
+    balance.stored += node.water.level
+    balance.traveling += node.last_sent()
+  }
+
+  balance
 }
 
 fn Cluster.post(edit self, messages: [Message]) {

@@ -136,4 +136,13 @@ test "events in any order keep the rules, and calm lets every district finish" (
   cluster.calm_rounds(8)
   expect cluster.steps() == [8, 8, 8]
   expect cluster.levels() == history[8].levels
+
+  Snapshot { levels, canals, rain, outflow } = history[8]
+  expect cluster.balance() == Balance {
+    start: history[0].levels.sum(),
+    rain,
+    outflow,
+    stored: levels.sum(),
+    traveling: canals.sum(),
+  }
 }

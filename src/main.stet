@@ -1,21 +1,30 @@
-// districts [FILE]
+// districts [FILE] [--seed N] [--every N] [--calm]
 //
-// Reads a scenario from the named file, or from standard input if there's none.
+// Reads a scenario from the named file, or from standard input if there's none, plays it, and
+// prints what happened.
 import cli
 import io
 import system
-import ./scenario { Scenario }
+import ./output
+import ./scenario { Scenario, StepCount }
+import ./simulation
 
 // Simulates drainage districts that recover from crashes by replaying their neighbors' flows.
 data Options {
-  file: cli.File?,  // the scenario, in JSON
+  file: cli.File?,       // the scenario, in JSON
+  seed: Int?,            // seed the network's faults with N, in place of the scenario's seed
+  every: StepCount = 1,  // show only every Nth step, and the last
+  calm: Bool,            // leave out the crashes, and use a perfect network
 }
 
 Options is cli.Cli { file as "FILE" }
 
 fn load(options: Options) -> Scenario {
   input = io.reader_or_stdin(options.file?.path())
-  scenario.parse(input.read_all())
+  var given = scenario.parse(input.read_all())
+  if options.calm { return Scenario { board: given.board, timing: given.timing } }
+  if options.seed is some(seed) { given.network.seed = seed }
+  given
 }
 
 fn main() -> u8 {
@@ -27,7 +36,7 @@ fn main() -> u8 {
     }
   }
 
-  output = "{given.board.districts.size.with_noun("district", "districts")}\n"
-  io.write_stdout(output) catch e { return io.report(3, "districts: output was lost: {e}") }
+  text = output.describe(simulation.run(given, options.every))
+  io.write_stdout(text) catch e { return io.report(3, "districts: output was lost: {e}") }
   0
 }

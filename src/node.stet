@@ -128,7 +128,7 @@ fn resend(outlet: Outlet, missing: Step) -> List<Message> {
 }
 
 // The last step is always saved, so that the neighbors can empty their logs.
-pub fn Node.is_due_to_save(self, board: Board, steps_per_checkpoint: Size) -> Bool {
+pub fn Node.is_due_to_save(self, board: Board, steps_per_checkpoint: Int) -> Bool {
   unsaved = @water.step - @saved
   unsaved > 0 and (unsaved >= steps_per_checkpoint or @water.step == board.steps)
 }

@@ -10,7 +10,7 @@ pub data Scenario {
   crashes: List<Crash> = [],  // in order of time
 }
 
-pub type StepCount = Size where it >= 1
+pub type StepCount = Int where it >= 1
 
 pub data Timing is Json {
   ticks_per_step: Ticks = 10,  // The rain of step n is known at n times this many ticks.

@@ -1,6 +1,25 @@
 #!/bin/sh
-# Tests the built program, $PROGRAM. It runs in an empty folder.
+# Plays each example through the built program, $PROGRAM, with many seeds. However the faults fall,
+# the levels have to be those of a calm run.
 set -e
 
-echo '{"steps": 2, "districts": [{"name": "A", "start": 3, "limit": 9}]}' | "$PROGRAM" > out
-grep -qF '1 district' out
+# Prints the table of steps without its log sizes and replay marks, and then the water balance.
+water() {
+  "$PROGRAM" "$@" > out
+  awk '/^ *[0-9]/ {
+    gsub(/\*/, "")
+    for (i = 3; i < NF - 2; i += 2) $i = ""
+    print
+  }' out
+  grep '^Water: ' out
+}
+
+for example in "$(dirname "$0")"/../examples/*.json; do
+  water "$example" --calm > calm
+  test "$(wc -l < calm)" -gt 10
+  for seed in $(seq 50); do
+    water "$example" --seed "$seed" > troubled
+    grep -q 'caught up' out
+    diff calm troubled
+  done
+done
