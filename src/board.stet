@@ -2,6 +2,7 @@
 // every machine has it, including the spares.
 
 import json { Json }
+import ./lockstep
 
 pub type Units = Int where it >= 0
 pub type DistrictId = Size
@@ -31,11 +32,15 @@ pub fn District.rain_in(self, step: Step) -> Units {
 
 // The pumps that fill a district.
 pub fn Board.inlets(self, district: DistrictId) -> List<PumpId> {
+  claim result == lockstep.inlets(self, district)
+
   @pumps_where(pump => pump.to == district)
 }
 
 // The pumps that drain a district, in the order in which they get its water.
 pub fn Board.outlets(self, district: DistrictId) -> List<PumpId> {
+  claim result == lockstep.outlets(self, district)
+
   @pumps_where(pump => pump.from == district)
 }
 

@@ -1,7 +1,9 @@
 // All the machines, their checkpoint storage and the messages between them. The cluster says what
 // each event does, and leaves it to its caller to choose which event happens next.
+import ./agreement { message_agrees }
 import ./board { Board, DistrictId }
 import ./node { Checkpoint, Message, Node }
+import ./safety { is_truthful, site_agrees, site_keeps_records, update_is_safe }
 
 pub type MessageId = Size
 
@@ -25,6 +27,16 @@ pub type Cluster {
   pub readonly in_flight: Map<MessageId, Message>,
   pub readonly messages_sent: Size,  // Messages are numbered from 0, in the order they're sent.
 }
+  claim @sites.size == @board.districts.size
+
+  // Every level is that of an undisturbed run, so no flow is lost, or taken in twice.
+  claim every district, site in @sites { site_agrees(@board, district, site) }
+
+  // A flow record is dropped only when its receiver's durable checkpoint covers it.
+  claim every site in @sites { site_keeps_records(@board, @sites, site) }
+
+  // No message can mislead a node, however late it arrives.
+  claim every _, message in @in_flight { is_truthful(@board, @sites, message) }
 
 pub data Balance { start: Int, rain: Int, outflow: Int, stored: Int, traveling: Int }
 
@@ -34,6 +46,9 @@ pub fn Cluster.new(board: Board) -> Cluster {
 }
 
 fn start_site(board: Board, district: DistrictId) -> Site {
+  claim site_agrees(board, district, result)
+  claim every sites: List<Site> { site_keeps_records(board, sites, result) }
+
   durable = Checkpoint.at_start(board, district)
   Site { node: Node.restore(board, district, durable), writing: none, durable }
 }
@@ -51,24 +66,71 @@ pub fn Cluster.allows(self, event: Event) -> Bool {
 
 // This is the only way to change a cluster.
 pub fn Cluster.apply(edit self, event: Event) {
+  // allow(slow-guard): It goes through one district's inlets, as the step itself does.
   require @allows(event)
 
   match event {
-    :advance(district) => {
-      sent = @sites[district].advance(@board)
-      @post(sent)
-    }
-    :report(district) => @post(@sites[district].running().reports())
-    :begin_save(district) => @sites[district].begin_save()
-    :finish_save(district) => @sites[district].finish_save()
-    :crash(district) => @sites[district].crash()
-    :restart(district) => @sites[district].restart(@board, district)
-    :deliver(id) => {
-      message = @in_flight[id]
-      sent = @sites[message.addressee(@board)].receive(message)
-      @post(sent)
-    }
+    :advance(district) => @advance(district)
+    :report(district) => @report(district)
+    :begin_save(district) => @begin_save(district)
+    :finish_save(district) => @finish_save(district)
+    :crash(district) => @crash(district)
+    :restart(district) => @restart(district)
+    :deliver(id) => @deliver(@in_flight[id])
     :discard(id) => @in_flight.swap_remove(id)
+  }
+}
+
+fn Cluster.advance(edit self, district: DistrictId) {
+  sent = @sites[district].running().advance(@board)
+  proof update_is_safe(@board, old @sites, district, @sites)
+  @post(sent)
+}
+
+fn Cluster.report(edit self, district: DistrictId) { @post(@sites[district].running().reports()) }
+
+fn Cluster.begin_save(edit self, district: DistrictId) {
+  edit site = @sites[district]
+  site.writing = site.running().checkpoint()
+  proof update_is_safe(@board, old @sites, district, @sites)
+}
+
+fn Cluster.finish_save(edit self, district: DistrictId) {
+  edit site = @sites[district]
+  site.durable = site.writing.take() else panic("no checkpoint is being written")
+  site.running().note_saved(site.durable.water.step)
+  proof update_is_safe(@board, old @sites, district, @sites)
+}
+
+fn Cluster.crash(edit self, district: DistrictId) {
+  @sites[district].node = none
+  @sites[district].writing = none
+  proof update_is_safe(@board, old @sites, district, @sites)
+}
+
+fn Cluster.restart(edit self, district: DistrictId) {
+  require @sites[district].node is none
+
+  @sites[district].node = Node.restore(@board, district, @sites[district].durable)
+  proof update_is_safe(@board, old @sites, district, @sites)
+}
+
+// A message to a district that's down is lost.
+fn Cluster.deliver(edit self, message: Message) {
+  proved require is_truthful(@board, @sites, message)
+
+  district = message.addressee(@board)
+  edit node = @sites[district].node else return
+  match message {
+    :flow(flow) => {
+      node.receive_flow(flow)
+      proof update_is_safe(@board, old @sites, district, @sites)
+    }
+    :report(report) => {
+      sent = node.receive_report(report)
+      proof update_is_safe(@board, old @sites, district, @sites)
+      @post(sent)
+    }
   }
 }
 
@@ -94,6 +156,9 @@ pub fn Cluster.balance(self) -> Balance {
 }
 
 fn Cluster.post(edit self, messages: [Message]) {
+  proved require every message in messages { is_truthful(@board, @sites, message) }
+  claim identical(@sites, old @sites) and identical(@board, old @board)
+
   for message in messages {
     @in_flight[@messages_sent] = message
     @messages_sent += 1
@@ -101,33 +166,3 @@ fn Cluster.post(edit self, messages: [Message]) {
 }
 
 pub fn Site.running(self) -> edit Node { @node else panic("the district is down") }
-
-fn Site.advance(edit self, board: Board) -> List<Message> { @running().advance(board) }
-
-fn Site.begin_save(edit self) { @writing = @running().checkpoint() }
-
-fn Site.finish_save(edit self) {
-  @durable = @writing.take() else panic("no checkpoint is being written")
-  @running().note_saved(@durable.water.step)
-}
-
-fn Site.crash(edit self) {
-  @node = none
-  @writing = none
-}
-
-fn Site.restart(edit self, board: Board, district: DistrictId) {
-  @node = Node.restore(board, district, @durable)
-}
-
-// A message to a district that's down is lost.
-fn Site.receive(edit self, message: Message) -> List<Message> {
-  edit node = @node else return []
-  match message {
-    :flow(flow) => {
-      node.receive_flow(flow)
-      []
-    }
-    :report(report) => node.receive_report(report)
-  }
-}

@@ -2,7 +2,7 @@
 // again. There's a record for every step in `first..end()`, even one in which nothing was lifted.
 import ./board { Step, Units }
 
-pub type FlowLog { pub readonly first: Step = 1, records: Deque<Units> = Deque() }
+pub type FlowLog { pub readonly first: Step = 1, pub readonly records: Deque<Units> = Deque() }
 
 pub fn FlowLog.new() -> FlowLog { FlowLog {} }
 
@@ -16,9 +16,7 @@ pub fn FlowLog.get(self, step: Int) -> Units? {
 }
 
 pub fn FlowLog.append(edit self, units: Units) {
-  claim @first == old @first and @end() == old @end() + 1
-  claim @get(old @end()) == units
-  claim every step in @first..old @end() { @get(step) == (old self).get(step) }
+  claim @first == old @first and @records.items() == old @records.items() + [units]
 
   @records.push_back(units)
 }
@@ -28,7 +26,7 @@ pub fn FlowLog.append(edit self, units: Units) {
 pub fn FlowLog.drop_covered(edit self, saved: Step) {
   claim @end() == old @end()
   claim @first == max(old @first, min(saved, @end()))
-  claim every step in @first..@end() { @get(step) == (old self).get(step) }
+  claim @records.items() == (old @records.items())[@first - old @first..]
 
   // A sender that is replaying may not have got as far as `saved` yet.
   while @first < saved and not @records.is_empty() {

@@ -93,3 +93,18 @@ pub spec fn total_outflow(board: Board, district: Int, step: Int) -> Int {
 pub spec fn total_flow(board: Board, pump: Int, step: Int) -> Int {
   if step <= 0 { 0 } else { total_flow(board, pump, step - 1) + flow(board, pump, step) }
 }
+
+// The pumps that are served before one of a district's outlets are those listed before it.
+pub proof fn earlier_outlets(board: Board, district: Int, end: Int, at: Int) {
+  spec listed = outlets_before(board, district, end)
+
+  require 0 <= at < listed.size
+
+  claim sender(board, listed[at]) == district
+  claim outlets_before(board, district, listed[at]) == listed[..at]
+
+  prove range_list(0, end) == range_list(0, end - 1) + [end - 1]
+  if at < outlets_before(board, district, end - 1).size {
+    earlier_outlets(board, district, end - 1, at)
+  }
+}

@@ -3,9 +3,12 @@
 //
 // Recovery needs no rules of its own. A node that restarts from a checkpoint reports which flows it
 // lacks, as it would after a lost message, and its neighbors resend them from their logs.
+import ./agreement { checkpoint_agrees, inlet_agrees, message_agrees, node_agrees, outlet_agrees }
+import ./agreement { inlets_agree, outlets_agree, shares_agree, water_agrees }
 import ./board { Board, DistrictId, PumpId, Step, Units }
 import ./flow_log { FlowLog }
 import ./inbox { Inbox }
+import ./lockstep
 import ./water { Water }
 
 // The most flows that are resent in answer to one report.
@@ -43,6 +46,9 @@ pub fn Message.addressee(self, board: Board) -> DistrictId {
 }
 
 pub fn Checkpoint.at_start(board: Board, district: DistrictId) -> Checkpoint {
+  claim checkpoint_agrees(board, district, result)
+  claim result.water.step == 0 and every outlet in result.outlets { outlet.log.first == 1 }
+
   Checkpoint {
     water: Water.at_start(board.districts[district]),
     outlets: board.outlets(district).map(pump => Outlet { pump, log: FlowLog.new() }),
@@ -51,6 +57,9 @@ pub fn Checkpoint.at_start(board: Board, district: DistrictId) -> Checkpoint {
 
 // Starts a district on a fresh machine, from its durable checkpoint.
 pub fn Node.restore(board: Board, district: DistrictId, checkpoint: Checkpoint) -> Node {
+  proved require checkpoint_agrees(board, district, checkpoint)
+  claim node_agrees(board, result)
+
   step = checkpoint.water.step
   Node {
     district,
@@ -68,21 +77,56 @@ pub fn Node.can_advance(self, board: Board) -> Bool {
 
 // Takes the next step, whether for the first time or as a replay, and logs and sends its flows.
 pub fn Node.advance(edit self, board: Board) -> List<Message> {
+  // allow(slow-guard): The step itself goes through the inlets anyway.
   require @can_advance(board)
+  proved require node_agrees(board, self)
+  claim node_agrees(board, self)
+  claim every message in result { message is :flow(_) and message_agrees(board, message) }
+  claim @water.step == old @water.step + 1 and @district == old @district and @saved == old @saved
+  claim every at, outlet in @outlets { outlet.log.first == (old @outlets)[at].log.first }
 
   inflow = take_inflow(edit @inlets)
+  prove inflow
+    == lockstep.inlets(board, @district).sum(pump => lockstep.flow(board, pump, @water.step))
+  prove inlets_agree(board, @district, @inlets, @water.step + 1)
   rates = @outlets.map(outlet => board.pumps[outlet.pump].rate)
+  prove @water.level + board.districts[@district].rain_in(@water.step + 1) + inflow
+    == lockstep.gathered(board, @district, @water.step + 1)
   flows = @water.advance(board.districts[@district], inflow, rates)
-  log_and_send(edit @outlets, @water.step, flows)
+  proof shares_agree(board, @district, @water.step, rates, flows)
+  prove water_agrees(board, @district, @water)
+  messages = log_and_send(edit @outlets, @water.step, flows)
+  prove outlets_agree(board, @district, @outlets, @water.step)
+  messages
 }
 
 fn take_inflow(edit inlets: List<Inlet>) -> Units {
+  claim inlets.size == old inlets.size
+  claim result == (old inlets).sum(inlet => inlet.inbox.flows.get(inlet.inbox.next) else 0)
+  claim every at, inlet in inlets {
+    was = (old inlets)[at]
+    inlet.pump == was.pump
+      and inlet.inbox.next == was.inbox.next + 1
+      and was.inbox.flows.has(was.inbox.next)
+      and every step, units in inlet.inbox.flows { was.inbox.flows.get(step) == units }
+  }
+
   var inflow = 0
   for edit inlet in inlets { inflow += inlet.inbox.take_next() }
   inflow
 }
 
 fn log_and_send(edit outlets: List<Outlet>, step: Step, flows: [Units]) -> List<Message> {
+  require flows.size == outlets.size
+  claim outlets.size == old outlets.size and result.size == outlets.size
+  claim every at, outlet in outlets {
+    was = (old outlets)[at]
+    outlet.pump == was.pump
+      and outlet.log.first == was.log.first
+      and outlet.log.records.items() == was.log.records.items() + [flows[at]]
+      and result[at] == :flow(Flow { pump: was.pump, step, units: flows[at] })
+  }
+
   var messages = List<Message>()
   for at, edit outlet in outlets {
     outlet.log.append(flows[at])
@@ -94,6 +138,11 @@ fn log_and_send(edit outlets: List<Outlet>, step: Step, flows: [Units]) -> List<
 
 // Nodes send these regularly, which makes up for any message that's lost.
 pub fn Node.reports(self) -> List<Message> {
+  claim result.size == @inlets.size
+  claim every at, inlet in @inlets {
+    result[at] == :report(Report { pump: inlet.pump, missing: inlet.inbox.missing, saved: @saved })
+  }
+
   @inlets.map(inlet => :report(Report {
     pump: inlet.pump,
     missing: inlet.inbox.missing,
@@ -102,6 +151,14 @@ pub fn Node.reports(self) -> List<Message> {
 }
 
 pub fn Node.receive_flow(edit self, flow: Flow) {
+  claim every board: Board {
+    if node_agrees(board, old self) and message_agrees(board, :flow(flow)) {
+      node_agrees(board, self)
+    }
+  }
+
+  claim identical(self, Node { ..old self, inlets: @inlets })
+
   at = @inlets.find_where(inlet => inlet.pump == flow.pump)
     else panic("a flow is addressed to its pump's receiver")
   @inlets[at].inbox.accept(flow.step, flow.units)
@@ -109,6 +166,22 @@ pub fn Node.receive_flow(edit self, flow: Flow) {
 
 // Drops the records that the receiver can never need again, and resends those that it lacks.
 pub fn Node.receive_report(edit self, report: Report) -> List<Message> {
+  claim every board: Board {
+    if node_agrees(board, old self) {
+      node_agrees(board, self)
+        and every message in result { message is :flow(_) and message_agrees(board, message) }
+    }
+  }
+
+  claim identical(self, Node { ..old self, outlets: @outlets })
+    and @outlets.size == old @outlets.size
+  claim every at, outlet in @outlets {
+    was = (old @outlets)[at]
+    outlet.pump == was.pump
+      and (outlet.log.first == was.log.first
+        or (outlet.pump == report.pump and outlet.log.first <= report.saved))
+  }
+
   at = @outlets.find_where(outlet => outlet.pump == report.pump)
     else panic("a report is addressed to its pump's sender")
   @outlets[at].log.drop_covered(report.saved)
@@ -116,6 +189,10 @@ pub fn Node.receive_report(edit self, report: Report) -> List<Message> {
 }
 
 fn resend(outlet: Outlet, missing: Step) -> List<Message> {
+  claim every message in result {
+    message is :flow(flow) and flow.pump == outlet.pump and outlet.log.get(flow.step) == flow.units
+  }
+
   var messages = List<Message>()
   for step in missing..missing + resend_batch {
     // There's no record if the step is still to come, or if the report was overtaken by a later
