@@ -2,6 +2,8 @@
 // each event does, and leaves it to its caller to choose which event happens next.
 import ./agreement { message_agrees }
 import ./board { Board, DistrictId }
+import ./conservation { holds_at_one_step }
+import ./lockstep { level, sent_by, total_outflow, total_rain }
 import ./node { Checkpoint, Message, Node }
 import ./safety { is_truthful, site_agrees, site_keeps_records, update_is_safe }
 
@@ -68,6 +70,21 @@ pub fn Cluster.allows(self, event: Event) -> Bool {
 pub fn Cluster.apply(edit self, event: Event) {
   // allow(slow-guard): It goes through one district's inlets, as the step itself does.
   require @allows(event)
+  claim identical(@board, old @board)
+
+  // A healthy district never repeats a step. Unless it's the one that crashes, it stays where it is
+  // or moves on by one.
+  claim every district, was in old @sites {
+    if was.node is some(before) and event != :crash(district) {
+      @sites[district].node is some(after)
+        and after.water.step == before.water.step + if event == :advance(district) { 1 } else { 0 }
+    }
+  }
+
+  // A checkpoint only becomes durable when its write finishes.
+  claim every district, was in old @sites {
+    event == :finish_save(district) or identical(@sites[district].durable, was.durable)
+  }
 
   match event {
     :advance(district) => @advance(district)
@@ -141,9 +158,28 @@ pub fn Cluster.is_finished(self) -> Bool {
 // Counts the water at the end of a run. What's traveling is read from the senders' logs.
 pub fn Cluster.balance(self) -> Balance {
   require @is_finished()
+  claim result.stored + result.traveling == result.start + result.rain - result.outflow
 
+  // Each amount is that of an undisturbed run.
+  spec districts = range_list(0, @sites.size)
+  spec last = @board.steps
+  claim result.start == districts.sum(district => level(@board, district, 0))
+  claim result.rain == districts.sum(district => total_rain(@board, district, last))
+  claim result.outflow == districts.sum(district => total_outflow(@board, district, last))
+  claim result.stored == districts.sum(district => level(@board, district, last))
+  claim result.traveling == districts.sum(district => sent_by(@board, district, last))
+
+  proof holds_at_one_step(@board, last)
   var balance = Balance { start: 0, rain: 0, outflow: 0, stored: 0, traveling: 0 }
   for district, site in @sites {
+    spec done = range_list(0, district)
+
+    invariant balance.start == done.sum(each_one => level(@board, each_one, 0))
+    invariant balance.rain == done.sum(each_one => total_rain(@board, each_one, last))
+    invariant balance.outflow == done.sum(each_one => total_outflow(@board, each_one, last))
+    invariant balance.stored == done.sum(each_one => level(@board, each_one, last))
+    invariant balance.traveling == done.sum(each_one => sent_by(@board, each_one, last))
+
     node = site.running()
     balance.start += @board.districts[district].start
     balance.rain += node.water.rain

@@ -1,6 +1,6 @@
 // Proves that an undisturbed run neither makes nor loses water.
 import ./board { Board }
-import ./lockstep { flow, inlets, level, outlets, receiver, sender }
+import ./lockstep { flow, inlets, level, outlets, receiver, sender, sent_by }
 import ./lockstep { total_flow, total_outflow, total_rain }
 
 // Stored plus traveling water is the starting amount plus rain minus outflow, even if each district
@@ -17,6 +17,46 @@ pub proof fn holds_at_any_steps(board: Board, steps: [Int]) {
 
   districts_balance(board, steps, board.districts.size)
   sum_by_district(board, steps, board.pumps.size)
+}
+
+// When all districts are at the same step, what's traveling is what they sent in that step.
+pub proof fn holds_at_one_step(board: Board, step: Int) {
+  spec districts = range_list(0, board.districts.size)
+  claim districts.sum(id => level(board, id, step)) + districts.sum(id => sent_by(board, id, step))
+    == districts.sum(id => level(board, id, 0))
+      + districts.sum(id => total_rain(board, id, step))
+      - districts.sum(id => total_outflow(board, id, step))
+
+  spec steps = districts.map(_ => step)
+  spec pumps = range_list(0, board.pumps.size)
+  holds_at_any_steps(board, steps)
+  prove every id in districts { step_of(steps, id) == step }
+  prove districts.sum(id => level(board, id, step_of(steps, id)))
+    == districts.sum(id => level(board, id, step))
+  prove districts.sum(id => total_rain(board, id, step_of(steps, id)))
+    == districts.sum(id => total_rain(board, id, step))
+  prove districts.sum(id => total_outflow(board, id, step_of(steps, id)))
+    == districts.sum(id => total_outflow(board, id, step))
+  prove every pump in pumps {
+    sent(board, steps, pump) - taken(board, steps, pump) == flow(board, pump, step)
+  }
+
+  prove pumps.sum(pump => sent(board, steps, pump) - taken(board, steps, pump))
+    == pumps.sum(pump => flow(board, pump, step))
+  flows_by_sender(board, step, board.districts.size)
+  prove every pump in pumps { 0 <= sender(board, pump) < board.districts.size }
+}
+
+proof fn flows_by_sender(board: Board, step: Int, count: Int) {
+  spec pumps = range_list(0, board.pumps.size)
+  claim range_list(0, count).sum(id => sent_by(board, id, step))
+    == pumps.sum(pump => if 0 <= sender(board, pump) < count { flow(board, pump, step) } else { 0 })
+
+  if count > 0 {
+    flows_by_sender(board, step, count - 1)
+    prove range_list(0, count) == range_list(0, count - 1) + [count - 1]
+    filter_sum(pumps, pump => sender(board, pump) == count - 1, pump => flow(board, pump, step))
+  }
 }
 
 pub spec fn step_of(steps: [Int], district: Int) -> Int { steps.get(district) else 0 }

@@ -59,16 +59,21 @@ pub spec fn flow(board: Board, pump: Int, step: Int) -> Int {
   max(min(gathered(board, district, step) - here.target - ahead, rate(board, pump)), 0)
 }
 
-pub spec fn after_pumping(board: Board, district: Int, step: Int) -> Int {
+pub spec fn sent_by(board: Board, district: Int, step: Int) -> Int {
   decreases (step, 2)
 
-  sent = outlets(board, district).sum(pump => flow(board, pump, step))
-  gathered(board, district, step) - to_sea(board, district, step) - sent
+  outlets(board, district).sum(pump => flow(board, pump, step))
+}
+
+pub spec fn after_pumping(board: Board, district: Int, step: Int) -> Int {
+  decreases (step, 3)
+
+  gathered(board, district, step) - to_sea(board, district, step) - sent_by(board, district, step)
 }
 
 // What a district stores at the end of a step.
 pub spec fn level(board: Board, district: Int, step: Int) -> Int {
-  decreases (step, 3)
+  decreases (step, 4)
 
   here = board.districts.get(district) else return 0
   if step <= 0 { here.start } else { min(after_pumping(board, district, step), here.limit) }

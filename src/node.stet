@@ -72,6 +72,12 @@ pub fn Node.restore(board: Board, district: DistrictId, checkpoint: Checkpoint) 
 
 // A node waits for nothing but the flows that arrive in its next step.
 pub fn Node.can_advance(self, board: Board) -> Bool {
+  claim if node_agrees(board, self) {
+    result
+      == (@water.step < board.steps
+        and every inlet in @inlets { inlet.inbox.flows.has(@water.step) })
+  }
+
   @water.step < board.steps and @inlets.all(inlet => inlet.inbox.is_ready())
 }
 
@@ -220,6 +226,10 @@ pub fn Node.log_size(self) -> Int { @outlets.sum(outlet => outlet.log.size()) }
 // What it pumped to its neighbors in its latest step. Ask only while none of them can have saved a
 // later step, as the records may then be gone.
 pub fn Node.last_sent(self) -> Int {
+  claim every board: Board {
+    if node_agrees(board, self) { result == lockstep.sent_by(board, @district, @water.step) }
+  }
+
   if @water.step == 0 { return 0 }
   @outlets.sum(outlet => outlet.log.get(@water.step) else panic("no checkpoint covers this flow"))
 }
