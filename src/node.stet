@@ -201,8 +201,7 @@ fn resend(outlet: Outlet, missing: Step) -> List<Message> {
 
   var messages = List<Message>()
   for step in missing..missing + resend_batch {
-    // There's no record if the step is still to come, or if the report was overtaken by a later
-    // one.
+    // There's no record if the step is still to come, or if a later report has overtaken this.
     units = outlet.log.get(step) else break
     messages.push(:flow(Flow { pump: outlet.pump, step, units }))
   }

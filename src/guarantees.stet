@@ -1,0 +1,62 @@
+// What the cluster's claims mean for the water board, at every moment of every run.
+import ./cluster { Cluster, Site }
+import ./conservation { holds_at_any_steps, sent, step_of, taken }
+import ./lockstep { flow, level, outlets, receiver, sender, total_outflow, total_rain }
+import ./water { Water }
+
+// A district that's down counts as being at its durable checkpoint.
+pub spec fn water_of(site: Site) -> Water {
+  if site.node is some(node) { node.water } else { site.durable.water }
+}
+
+// Stored plus traveling water is the starting amount plus rain minus outflow. While a sender is
+// replaying, its canal's share can be negative: that's water which the receiver has already taken
+// in, and which the sender has yet to pump again.
+pub proof fn water_is_conserved(cluster: Cluster) {
+  spec board = cluster.board
+  spec steps = cluster.sites.map(site => Int(water_of(site).step))
+  spec pumps = range_list(0, board.pumps.size)
+  spec traveling = pumps.sum(pump => sent(board, steps, pump) - taken(board, steps, pump))
+  claim cluster.sites.sum(site => water_of(site).level) + traveling
+    == board.districts.sum(district => district.start)
+      + cluster.sites.sum(site => water_of(site).rain)
+      - cluster.sites.sum(site => water_of(site).outflow)
+
+  spec districts = range_list(0, board.districts.size)
+  holds_at_any_steps(board, steps)
+  prove every id, site in cluster.sites {
+    step = step_of(steps, id)
+    water_of(site).level == level(board, id, step)
+      and water_of(site).rain == total_rain(board, id, step)
+      and water_of(site).outflow == total_outflow(board, id, step)
+  }
+
+  prove board.districts.sum(district => district.start) == districts.sum(id => level(board, id, 0))
+  prove cluster.sites.sum(site => water_of(site).level)
+    == districts.sum(id => level(board, id, step_of(steps, id)))
+  prove cluster.sites.sum(site => water_of(site).rain)
+    == districts.sum(id => total_rain(board, id, step_of(steps, id)))
+  prove cluster.sites.sum(site => water_of(site).outflow)
+    == districts.sum(id => total_outflow(board, id, step_of(steps, id)))
+}
+
+// A district that crashed now would not be stranded. Each flow that it would take in after its
+// checkpoint is in its sender's log, unless the sender has yet to reach that step.
+pub proof fn replay_finds_its_records(cluster: Cluster, pump: Int, step: Int) {
+  require 0 <= pump < cluster.board.pumps.size
+
+  spec ends = cluster.board.pumps[pump]
+
+  require step >= 1 and step >= cluster.sites[ends.to].durable.water.step
+
+  claim if cluster.sites[ends.from].node is some(node) and step <= node.water.step {
+    any outlet in node.outlets {
+      outlet.pump == pump
+        and outlet.log.get(step) is some(units)
+        and units == flow(cluster.board, pump, step)
+    }
+  }
+
+  prove range_list(0, cluster.board.pumps.size)[pump] == pump
+  prove outlets(cluster.board, ends.from).has(pump)
+}
