@@ -109,20 +109,17 @@ fn Cluster.report(edit self, district: DistrictId) { @post(@sites[district].runn
 fn Cluster.begin_save(edit self, district: DistrictId) {
   edit site = @sites[district]
   site.writing = site.running().checkpoint()
-  proof update_is_safe(@board, old @sites, district, @sites)
 }
 
 fn Cluster.finish_save(edit self, district: DistrictId) {
   edit site = @sites[district]
   site.durable = site.writing.take() else panic("no checkpoint is being written")
   site.running().note_saved(site.durable.water.step)
-  proof update_is_safe(@board, old @sites, district, @sites)
 }
 
 fn Cluster.crash(edit self, district: DistrictId) {
   @sites[district].node = none
   @sites[district].writing = none
-  proof update_is_safe(@board, old @sites, district, @sites)
 }
 
 fn Cluster.restart(edit self, district: DistrictId) {

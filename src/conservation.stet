@@ -52,11 +52,7 @@ proof fn flows_by_sender(board: Board, step: Int, count: Int) {
   claim range_list(0, count).sum(id => sent_by(board, id, step))
     == pumps.sum(pump => if 0 <= sender(board, pump) < count { flow(board, pump, step) } else { 0 })
 
-  if count > 0 {
-    flows_by_sender(board, step, count - 1)
-    prove range_list(0, count) == range_list(0, count - 1) + [count - 1]
-    filter_sum(pumps, pump => sender(board, pump) == count - 1, pump => flow(board, pump, step))
-  }
+  if count > 0 { flows_by_sender(board, step, count - 1) }
 }
 
 pub spec fn step_of(steps: [Int], district: Int) -> Int { steps.get(district) else 0 }
@@ -88,10 +84,7 @@ proof fn net_export_is(board: Board, steps: [Int], id: Int, count: Int) {
         .filter(pump => receiver(board, pump) == id)
         .sum(pump => total_flow(board, pump, step - 1))
 
-  if count > 0 {
-    net_export_is(board, steps, id, count - 1)
-    prove range_list(0, count) == range_list(0, count - 1) + [count - 1]
-  }
+  if count > 0 { net_export_is(board, steps, id, count - 1) }
 }
 
 proof fn districts_balance(board: Board, steps: [Int], count: Int) {
@@ -106,7 +99,6 @@ proof fn districts_balance(board: Board, steps: [Int], count: Int) {
     districts_balance(board, steps, count - 1)
     district_balances(board, count - 1, step_of(steps, count - 1))
     net_export_is(board, steps, count - 1, board.pumps.size)
-    prove districts == range_list(0, count - 1) + [count - 1]
   }
 }
 
@@ -141,7 +133,6 @@ proof fn sum_by_district(board: Board, steps: [Int], count: Int) {
   if count > 0 {
     sum_by_district(board, steps, count - 1)
     one_more_pump(board, steps, count - 1, board.districts.size)
-    prove range_list(0, count) == range_list(0, count - 1) + [count - 1]
   }
 }
 
@@ -152,8 +143,5 @@ proof fn one_more_pump(board: Board, steps: [Int], pump: Int, count: Int) {
       + (if 0 <= sender(board, pump) < count { sent(board, steps, pump) } else { 0 })
       - (if 0 <= receiver(board, pump) < count { taken(board, steps, pump) } else { 0 })
 
-  if count > 0 {
-    one_more_pump(board, steps, pump, count - 1)
-    prove range_list(0, count) == range_list(0, count - 1) + [count - 1]
-  }
+  if count > 0 { one_more_pump(board, steps, pump, count - 1) }
 }

@@ -108,7 +108,6 @@ pub proof fn earlier_outlets(board: Board, district: Int, end: Int, at: Int) {
   claim sender(board, listed[at]) == district
   claim outlets_before(board, district, listed[at]) == listed[..at]
 
-  prove range_list(0, end) == range_list(0, end - 1) + [end - 1]
   if at < outlets_before(board, district, end - 1).size {
     earlier_outlets(board, district, end - 1, at)
   }

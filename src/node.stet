@@ -92,18 +92,12 @@ pub fn Node.advance(edit self, board: Board) -> List<Message> {
   claim every at, outlet in @outlets { outlet.log.first == (old @outlets)[at].log.first }
 
   inflow = take_inflow(edit @inlets)
-  prove inflow
-    == lockstep.inlets(board, @district).sum(pump => lockstep.flow(board, pump, @water.step))
-  prove inlets_agree(board, @district, @inlets, @water.step + 1)
   rates = @outlets.map(outlet => board.pumps[outlet.pump].rate)
   prove @water.level + board.districts[@district].rain_in(@water.step + 1) + inflow
     == lockstep.gathered(board, @district, @water.step + 1)
   flows = @water.advance(board.districts[@district], inflow, rates)
   proof shares_agree(board, @district, @water.step, rates, flows)
-  prove water_agrees(board, @district, @water)
-  messages = log_and_send(edit @outlets, @water.step, flows)
-  prove outlets_agree(board, @district, @outlets, @water.step)
-  messages
+  log_and_send(edit @outlets, @water.step, flows)
 }
 
 fn take_inflow(edit inlets: List<Inlet>) -> Units {
