@@ -15,3 +15,24 @@
 4. A flow record is dropped only when its receiver's durable checkpoint covers it.
 5. A district waits for a neighbor only while it lacks the flow that its next step needs.
 6. A crashed district catches up, and the run ends.
+
+## Other rules
+- Steps after the end of a district's `rain` list are dry.
+- A checkpoint at step n covers the flows of the steps before n, since step n's flow arrives in step
+  n + 1. So each log ends with one record, for the water that's still traveling.
+- Checkpoints are on simulated storage that every spare can reach. One that's half written when its
+  machine crashes is lost, and the one before it stands.
+- A sender never waits for its receiver, so its log has no limit. A checkpoint copies the log, so a
+  run slows down if a receiver falls tens of thousands of steps behind.
+- A pump that lifts nothing still sends a flow, so that its receiver knows not to wait.
+- One report is answered with at most 16 flows. A message to a district that's down is dropped, and
+  isn't counted among those that the network lost.
+- "Ticks waited" counts the ticks in which a running district's next step was due, but a flow was
+  missing. A spare has "caught up" when it reaches the furthest step that its district ever took.
+- A row of the table shows each district as it first finished that step, whenever that was. Its rain
+  and outflow are totals since the start.
+- The run lasts until every crash has happened, even one that's set for after the last step.
+- A scenario is refused if it has an unknown member, no districts, a blank, unprintable or repeated
+  name, a start or a target above the limit, a pump from a district to itself, a loss of 100%, or a
+  crash of a district that's already down.
+- The same scenario and seed always give the same output.

@@ -1,3 +1,77 @@
 # districts
 
-Simulates drainage districts that recover from crashes by replaying their neighbors' flows.
+Simulates a water board whose drainage districts run on separate machines and pump whole units of
+water to each other. When a machine crashes, a spare rebuilds its district from a checkpoint and
+from the flows that its neighbors have logged, over an unreliable network. No neighbor rolls back.
+
+    stet build
+    tmp/main examples/storm.json             # one crash, on a lossy network
+    tmp/main examples/storm.json --seed 7    # other faults, and the same water
+    tmp/main examples/storm.json --calm      # no faults, to compare with
+    tmp/main examples/ring.json --every 5    # overlapping crashes, showing every fifth step
+
+It prints each step's levels and log sizes with the replayed steps marked, the story of each crash,
+each district's totals, and the water balance. With no file it reads standard input. It exits with
+1 for a bad scenario, 2 for a bad option or an unreadable file, and 3 if the output was lost.
+
+## A scenario
+
+    {
+      "steps": 8,
+      "districts": [
+        {"name": "Polder", "start": 40, "limit": 60, "target": 30, "rain": [5, 20, 25]},
+        {"name": "Boezem", "start": 80, "limit": 120, "sea_pump": 6}
+      ],
+      "pumps": [{"from": "Polder", "to": "Boezem", "rate": 8}],
+      "timing": {"ticks_per_step": 10, "steps_per_checkpoint": 5, "ticks_per_save": 3, "ticks_per_report": 5},
+      "network": {"seed": 1, "loss_percent": 20, "duplicate_percent": 10, "min_delay": 1, "max_delay": 4},
+      "crashes": [{"district": "Boezem", "at_tick": 75, "down_for": 15}]
+    }
+
+Only `steps`, `districts`, and a district's `name`, `start` and `limit` are required. The timing
+shown is the default, and the default network is perfect, with a delay of 1 tick.
+
+In each step, a district takes in its rain and what its neighbors pumped to it in the step before.
+Of the water above its `target`, the sea pump lifts what it can, and then its other pumps do, in the
+order listed. What's still above its `limit` spills. Outflow is what goes to sea or spills.
+
+Simulated time is in ticks. Step n can be taken from tick n × `ticks_per_step` on, and a district
+that's behind takes up to one step a tick. A run's time grows with its ticks, districts and pumps:
+a year of hourly steps for 50 districts and 100 pumps, with 400 crashes, takes about a second.
+
+## The rules that a node follows
+
+These are in src/node.stet.
+
+- It takes a step once it has the previous step's flow from each pump that fills it. It logs and
+  sends what its own pumps lift, and ignores any flow that it has had before.
+- Every few steps it writes a checkpoint of its water and its logs.
+- Every few ticks it reports upstream which flow it lacks, and the step of its durable checkpoint.
+- On such a report, it drops the records which that checkpoint covers, and resends from its log.
+
+A spare starts from the durable checkpoint, and follows the same rules.
+
+## What's proved, and what's tested
+
+These are proved for every board, and for any order of steps, saves, crashes, restarts, and lost,
+repeated or late messages (src/cluster.stet and src/guarantees.stet):
+
+- Stored plus traveling water is exactly the starting amount plus rain minus outflow. That holds for
+  the final balance, which reads the traveling water from the logs. It also holds after every event,
+  with a district that's down counted at its checkpoint, and a canal as what its sender has pumped
+  less what its receiver has taken in. That can be negative until a crashed sender catches up.
+- No water is delivered twice or lost: each district's level is always the one that an undisturbed
+  run (src/lockstep.stet) has at that step.
+- A district never goes back or repeats a step, unless it crashes itself.
+- A flow record is dropped only when its receiver's durable checkpoint covers it. So every flow that
+  a replay needs is in the log of a running sender that has reached that step.
+- A node is free to take its next step exactly when it has one left and holds the flows for it.
+
+These are only tested:
+
+- A crashed district does catch up, the run ends, and the logs shrink to one record for each pump.
+  Generated boards, crashes and networks are played, and compared with a plain model.
+- The simulation steps a node as soon as it's free and due, and crashes only the districts named.
+- Reading the scenario, and what's printed, including the table of steps and the counts.
+- The program doesn't panic. Overflow is checked at run time, and a scenario whose water doesn't
+  fit in a 64-bit integer is refused.
