@@ -43,6 +43,8 @@ pub type Cluster {
 pub data Balance { start: Int, rain: Int, outflow: Int, stored: Int, traveling: Int }
 
 pub fn Cluster.new(board: Board) -> Cluster {
+  claim identical(result.board, board)
+
   sites = List.filled_by(board.districts.size, district => start_site(board, district))
   Cluster { board, sites, in_flight: Map(), messages_sent: 0 }
 }

@@ -90,3 +90,12 @@ test "crashes may be listed in any order, but a district has to be up to crash" 
   expect refusal(with_crashes("A", 10)) == "A can't crash at tick 10, as it's already down"
   expect refusal(with_crashes("C", 14)) == "no district is named C"
 }
+
+const ring: [u8] = embed "../examples/ring.json"
+
+test "a damaged file is read or refused, and never causes a panic" (position: u16, new_byte: u8?) {
+  var source = copy ring
+  index = Int(position) % source.size
+  if new_byte is some(byte) { source[index] = byte } else { source.truncate(index) }
+  _ = parse(source) catch invalid { expect not invalid.reason.is_empty() }
+}
