@@ -1,7 +1,7 @@
 // Reads a scenario from its JSON file. Every number and name is checked here, where it comes in.
 import json { Json }
 import ./board { Board, District, DistrictId, Pump, Step, Units }
-import ./network { Conditions, Ticks }
+import ./network { Conditions, Tick, Ticks }
 
 pub data Scenario {
   board: Board,
@@ -106,7 +106,9 @@ fn resolve_crashes(entries: [CrashEntry], ids: Map<Text, DistrictId>) -> List<Cr
       fail Invalid { reason: "{name} can't crash at tick {at_tick}, as it's already down" }
     }
 
-    up_again_at[district] = at_tick + down_for
+    up_again_at[district] = Tick.of(at_tick + down_for)
+      else fail Invalid { reason: "{name} would be down past the last tick that can be counted" }
+
     crashes.push(Crash { district, at_tick, down_for })
   }
 

@@ -91,6 +91,17 @@ test "crashes may be listed in any order, but a district has to be up to crash" 
   expect refusal(with_crashes("C", 14)) == "no district is named C"
 }
 
+fn with_outage(down_for: Int) -> Text {
+  with_members("\"crashes\": [\{\"district\": \"B\", \"at_tick\": 5, \"down_for\": {down_for}}]")
+}
+
+test "a spare has to take over at a tick that can be counted" {
+  last_tick = 1 << 56
+  expect refusal(with_outage(last_tick - 5)) == "accepted"
+  expect refusal(with_outage(each(last_tick - 4, last_tick)))
+    == "B would be down past the last tick that can be counted"
+}
+
 const ring: [u8] = embed "../examples/ring.json"
 
 test "a damaged file is read or refused, and never causes a panic" (position: u16, new_byte: u8?) {
