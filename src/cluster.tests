@@ -134,7 +134,7 @@ test "events in any order keep the rules, and calm lets every district finish" (
   }
 
   cluster.calm_rounds(8)
-  expect cluster.steps() == [8, 8, 8]
+  expect cluster.steps() == board.districts.map(_ => some(8))
   expect cluster.levels() == history[8].levels
 
   Snapshot { levels, canals, rain, outflow } = history[8]

@@ -1,33 +1,42 @@
-// Small generated boards, and a plain model of what their water does. The model moves one unit at a
+// Generated boards, and a plain model of what their water does. The model moves one unit at a
 // time on a single machine, and calls none of the program's rules.
 import ./board { Board, District, Pump }
 
 pub type Few = Int where 0 <= it <= 9
-pub type Place = Int where 0 <= it <= 2
+
+// Names a district, by its remainder if the board has fewer than six.
+pub type Place = Int where 0 <= it <= 5
 
 pub data DistrictSketch { start: Few, target: Few, room: Few, sea_pump: Few, rain: [Few; 6] }
 pub data PumpSketch { from: Place, to: Place, rate: Few }
-pub data BoardSketch { districts: [DistrictSketch; 3], pumps: [PumpSketch?; 5] }
 
+pub data BoardSketch {
+  first: DistrictSketch,
+  others: [DistrictSketch?; 5],
+  pumps: [PumpSketch?; 10],
+}
+
+// The rain repeats for as long as the run lasts, apart from the last two steps.
 pub fn BoardSketch.board(self, steps: Size) -> Board {
-  districts = List.filled_by(3, id => {
-    sketch = @districts[id]
+  var sketches: List<DistrictSketch> = [@first]
+  sketches.append(@others.filter_map(sketch => sketch))
+  count = sketches.size
+  districts = List.filled_by(count, id => {
+    sketch = sketches[id]
     District {
       name: "D{id}",
       start: sketch.start,
       limit: max(sketch.start, sketch.target) + sketch.room,
       target: sketch.target,
       sea_pump: sketch.sea_pump,
-      rain: sketch.rain.map(units => units),
+      rain: List.filled_by(max(steps - 2, 0), step => sketch.rain[step % 6]),
     }
   })
 
-  pumps = @pumps.filter_map(pump => pump).filter(pump => pump.from != pump.to)
-  Board {
-    steps,
-    districts,
-    pumps: pumps.map(pump => Pump { from: pump.from, to: pump.to, rate: pump.rate }),
-  }
+  pumps = @pumps
+    .filter_map(pump => pump)
+    .map(pump => Pump { from: pump.from % count, to: pump.to % count, rate: pump.rate })
+  Board { steps, districts, pumps: pumps.filter(pump => pump.from != pump.to) }
 }
 
 // The whole board at the end of a step. `canals` has what each pump lifted in that step.

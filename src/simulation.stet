@@ -23,7 +23,15 @@ type Simulation {
 }
 
 pub fn run(scenario: Scenario, steps_per_row: StepCount = 1) -> Outcome {
-  var simulation = Simulation {
+  var simulation = Simulation.new(scenario, steps_per_row)
+  while not simulation.is_over() { simulation.tick() }
+
+  Simulation { cluster, journal, network, now, .. } = take simulation
+  Outcome { cluster, journal, traffic: network.traffic, last_tick: now }
+}
+
+fn Simulation.new(scenario: Scenario, steps_per_row: StepCount) -> Simulation {
+  Simulation {
     timing: scenario.timing,
     cluster: Cluster.new(scenario.board),
     network: Network.new(scenario.network),
@@ -31,11 +39,6 @@ pub fn run(scenario: Scenario, steps_per_row: StepCount = 1) -> Outcome {
     crashes_to_come: Deque.of(scenario.crashes),
     timers: List.filled(scenario.board.districts.size, Timers {}),
   }
-
-  while not simulation.is_over() { simulation.tick() }
-
-  Simulation { cluster, journal, network, now, .. } = take simulation
-  Outcome { cluster, journal, traffic: network.traffic, last_tick: now }
 }
 
 fn Simulation.is_over(self) -> Bool {

@@ -1,7 +1,7 @@
 import ./board { Board, District, Pump }
 import ./journal { Recovery }
-import ./model { BoardSketch, Place, undisturbed }
-import ./network { Conditions }
+import ./model { BoardSketch, undisturbed }
+import ./trouble { Trouble, heavy_loss }
 
 // Water runs from Top through Middle to Bottom. Step n is due at tick 10n.
 const chain = Board {
@@ -64,43 +64,10 @@ test "rows can be thinned out, but the last is kept" {
   expect run(Scenario { board: chain }, 5).journal.rows.keys() == [0, 5, 10, 12]
 }
 
-type Short = Int where 1 <= it <= 12
-type Loss = Int where 0 <= it <= 99
-
-data Trouble {
-  seed: Int,
-  loss_percent: Loss,
-  duplicate_percent: Loss,
-  max_delay: Short,
-  timing: [Short; 4],
-  crashes: [(Place, Short, Short)?; 6],  // each with the time since the last, and its length
-}
-
-fn Trouble.scenario(self, board: Board) -> Scenario {
-  var crashes = List<Crash>(), at_tick = 1, up_again_at = [0; 3]
-  for (district, gap, down_for) in @crashes.filter_map(crash => crash) {
-    at_tick = max(at_tick + (gap - 1) * 2, up_again_at[district])
-    up_again_at[district] = at_tick + down_for
-    crashes.push(Crash { district, at_tick, down_for })
-  }
-
-  [ticks_per_step, steps_per_checkpoint, ticks_per_save, ticks_per_report] = @timing
-  Trouble { seed, loss_percent, duplicate_percent, max_delay, .. } = self
-  Scenario {
-    board,
-    timing: Timing { ticks_per_step, steps_per_checkpoint, ticks_per_save, ticks_per_report },
-    network: Conditions { seed, loss_percent, duplicate_percent, max_delay },
-    crashes,
-  }
-}
-
-test "whatever the trouble, the run ends, with the rows of an undisturbed one" (
-  sketch: BoardSketch,
-  trouble: Trouble,
-) {
-  scenario = trouble.scenario(sketch.board(10))
-  Outcome { cluster, journal, .. } = run(scenario)
-  expect journal.rows.keys() == List.filled_by(11, step => step)
+fn expect_full_recovery(scenario: Scenario, outcome: Outcome) {
+  Outcome { cluster, journal, .. } = outcome
+  steps = scenario.board.steps
+  expect journal.rows.keys() == List.filled_by(steps + 1, step => step)
   for step, expected in undisturbed(scenario.board) {
     row = journal.rows[step]
     expect row.cells.map(cell => cell.level) == expected.levels
@@ -115,5 +82,42 @@ test "whatever the trouble, the run ends, with the rows of an undisturbed one" (
       == recoveries.sum(recovery => recovery.crashed_at_step - recovery.checkpoint)
   }
 
-  expect cluster.sites.sum(site => site.running().log_size()) == scenario.board.pumps.size
+  expect cluster.sites.sum(site => site.running().log_size())
+    == min(steps, 1) * scenario.board.pumps.size
+}
+
+test "whatever the trouble, the run ends, with the rows of an undisturbed one" (
+  sketch: BoardSketch,
+  trouble: Trouble,
+) {
+  set_time_limit(120s)
+  scenario = trouble.scenario(sketch)
+  expect_full_recovery(scenario, run(scenario))
+}
+
+fn tick_of_step(scenario: Scenario, district: DistrictId, step: Int) -> Tick {
+  var simulation = Simulation.new(scenario, 1)
+  while simulation.cluster.sites[district].running().water.step < step { simulation.tick() }
+  simulation.now
+}
+
+test "a replay that needs several answers of 16 flows catches up" (
+  sketch: BoardSketch,
+  trouble: Trouble,
+) {
+  var scenario = Trouble {
+    ..trouble,
+    steps: 50,
+    steps_per_checkpoint: 45,
+    loss_percent: min(trouble.loss_percent, heavy_loss),
+  }.scenario(sketch)
+
+  district = scenario.board.pumps.first()?.to else 0
+  scenario.crashes = []
+  at_tick = tick_of_step(scenario, district, 40) + 1
+  scenario.crashes = [Crash { district, at_tick, down_for: 3 }]
+
+  outcome = run(scenario)
+  expect_full_recovery(scenario, outcome)
+  expect outcome.journal.recoveries[0].replayed == 40
 }
