@@ -1,6 +1,7 @@
 import ./board { Board, District, Pump }
 import ./journal { Recovery }
 import ./model { BoardSketch, undisturbed }
+import ./timeline
 import ./trouble { Trouble, heavy_loss }
 
 // Water runs from Top through Middle to Bottom. Step n is due at tick 10n.
@@ -86,13 +87,35 @@ fn expect_full_recovery(scenario: Scenario, outcome: Outcome) {
     == min(steps, 1) * scenario.board.pumps.size
 }
 
-test "whatever the trouble, the run ends, with the rows of an undisturbed one" (
+fn expect_timeline(scenario: Scenario, outcome: Outcome) {
+  expected = timeline.play(scenario)
+  journal = outcome.journal
+  expect outcome.last_tick == expected.now
+  expect journal.recoveries == expected.stories.map(story => Recovery {
+    crash: story.crash,
+    crashed_at_step: story.crashed_at_step,
+    checkpoint: story.checkpoint,
+    replayed: story.replayed.size,
+    caught_up_at: story.caught_up_at,
+  })
+
+  for district, machine in expected.machines {
+    tally = journal.tallies[district]
+    expect tally.ticks_waited == machine.ticks_waited
+    expect tally.checkpoints == machine.checkpoints
+    expect tally.peak_log_size == machine.peak_log
+  }
+}
+
+test "whatever the trouble, the run ends, with the water and the timing of the plain models" (
   sketch: BoardSketch,
   trouble: Trouble,
 ) {
   set_time_limit(120s)
   scenario = trouble.scenario(sketch)
-  expect_full_recovery(scenario, run(scenario))
+  outcome = run(scenario)
+  expect_full_recovery(scenario, outcome)
+  expect_timeline(scenario, outcome)
 }
 
 fn tick_of_step(scenario: Scenario, district: DistrictId, step: Int) -> Tick {
@@ -119,5 +142,6 @@ test "a replay that needs several answers of 16 flows catches up" (
 
   outcome = run(scenario)
   expect_full_recovery(scenario, outcome)
+  expect_timeline(scenario, outcome)
   expect outcome.journal.recoveries[0].replayed == 40
 }
