@@ -143,5 +143,43 @@ test "a replay that needs several answers of 16 flows catches up" (
   outcome = run(scenario)
   expect_full_recovery(scenario, outcome)
   expect_timeline(scenario, outcome)
-  expect outcome.journal.recoveries[0].replayed == 40
+  recovery = outcome.journal.recoveries[0]
+  expect recovery.replayed == 40
+
+  // If nothing is lost, it takes three round trips at most, and a tick for each step.
+  round_trip = scenario.timing.ticks_per_report + 2 * scenario.network.max_delay
+  if scenario.network.loss_percent == 0 {
+    expect recovery.caught_up_at is some(tick) and tick <= at_tick + 3 + 3 * round_trip + 40
+  }
+}
+
+// The districts that crash, and all that their water can reach.
+fn downstream_of_crashes(scenario: Scenario) -> Set<DistrictId> {
+  var reached = Set.of(scenario.crashes.map(crash => crash.district))
+  for _ in scenario.board.districts {
+    for pump in scenario.board.pumps {
+      if reached.has(pump.from) { reached.add(pump.to) }
+    }
+  }
+
+  reached
+}
+
+test "if flows arrive in time, a crash holds up only the districts downstream of it" (
+  sketch: BoardSketch,
+  trouble: Trouble,
+) {
+  var scenario = Trouble { ..trouble, loss_percent: 0 }.scenario(sketch)
+  scenario.timing.ticks_per_step = max(scenario.timing.ticks_per_step, scenario.network.max_delay)
+  affected = downstream_of_crashes(scenario)
+  var simulation = Simulation.new(scenario, 1)
+  while not simulation.is_over() {
+    simulation.tick()
+    on_time = min(simulation.now / scenario.timing.ticks_per_step, scenario.board.steps)
+    for district, site in simulation.cluster.sites {
+      if affected.has(district) { continue }
+      expect site.node?.water.step == on_time
+      expect simulation.journal.tallies[district].ticks_waited == 0
+    }
+  }
 }
