@@ -1,5 +1,9 @@
 // These tests run the real main on a simulated machine.
+import json
 import server/scenarios { CommandResult, run_command }
+import ./model { BoardSketch, Snapshot, undisturbed }
+import ./timeline { Story, Timeline }
+import ./trouble { Trouble }
 
 const storm: Str = embed "../examples/storm.json"
 
@@ -92,5 +96,95 @@ test "a bad scenario exits with 1, and a missing one or a bad option with 2" wit
     expect run_command("x")
       == CommandResult { exit_code: 2, stderr: "districts: \"x\": no such file or folder\n" }
     expect run_command("small --every 0").exit_code == 2
+  })
+}
+
+// Generated districts are named D0, D1 and so on.
+fn scenario_file(given: Scenario) -> Text {
+  pumps = given.board.pumps.map(pump => """
+    \{"from": "D{pump.from}", "to": "D{pump.to}", "rate": {pump.rate}}
+    """)
+  crashes = given.crashes.map(crash => """
+    \{"district": "D{crash.district}", "at_tick": {crash.at_tick}, "down_for": {crash.down_for}}
+    """)
+  """
+    \{"steps": {given.board.steps}, "districts": {json.encode(given.board.districts)},
+    "timing": {json.encode(given.timing)}, "network": {json.encode(given.network)},
+    "pumps": [{pumps.join(",")}], "crashes": [{crashes.join(",")}]}
+    """
+}
+
+fn expected_row(played: Timeline, step: Int, water: Snapshot) -> Text {
+  var row = "{step}"
+  for district, machine in played.machines {
+    times = machine.taken.filter(taken => taken.step == step)
+    mark = if times.size > 1 { "*" } else { "" }
+    row.add(" {water.levels[district]}{mark} {times.first()?.log_size else 0}")
+  }
+
+  "{row} {water.canals.sum()} {water.rain} {water.outflow}"
+}
+
+fn expected_story(spare: Int, story: Story) -> List<Text> {
+  crash = story.crash
+  replayed = match story.replayed {
+    [] => "nothing"
+    [only] => "step {only}"
+    [first, .., last] => "steps {first} to {last}"
+  }
+
+  takeover = crash.at_tick + crash.down_for
+  [
+    "tick {crash.at_tick}: D{crash.district} crashed at step {story.crashed_at_step}",
+    "tick {takeover}: spare {spare} took over from the checkpoint at step {story.checkpoint}",
+    match story.caught_up_at {
+      some(tick) => "tick {tick}: it caught up, having replayed {replayed}"
+      none => "it replayed {replayed} before it crashed too"
+    },
+  ]
+}
+
+// The lines of the output, with one space between words.
+fn expected_output(given: Scenario, steps_per_row: Int) -> List<Text> {
+  played = timeline.play(given)
+  history = undisturbed(given.board)
+  last = given.board.steps
+  columns = given.board.districts.map(district => "{district.name} log").join(" ")
+  var lines: List<Text> = ["Water levels and log sizes (* marks a step that was replayed)"]
+  lines.push("step {columns} traveling rain outflow")
+  for step in 0..last by steps_per_row { lines.push(expected_row(played, step, history[step])) }
+  lines.push(expected_row(played, last, history[last]))
+
+  lines.append(["", if given.crashes.is_empty() { "No district crashed." } else { "Crashes" }])
+  for index, story in played.stories { lines.append(expected_story(index + 1, story)) }
+
+  Snapshot { levels, canals, rain, outflow } = history[last]
+  lines.append(["", "district level steps replayed ticks waited checkpoints peak log final log"])
+  for id, machine in played.machines {
+    counts = "{machine.taken.size - last} {machine.ticks_waited} {machine.checkpoints}"
+    lines.push("D{id} {levels[id]} {counts} {machine.peak_log} {played.log_size(id)}")
+  }
+
+  [lost, single, duplicated] = played.sent_by_copies
+  lines.append(["", "Ticks: {played.now}"])
+  lines.push("Messages: {lost + single + duplicated} sent, {lost} lost, {duplicated} duplicated")
+  sources = "{history[0].levels.sum()} at the start + {rain} rain - {outflow} outflow"
+  lines + ["Water: {levels.sum()} stored + {canals.sum()} traveling = {sources}"]
+}
+
+type RowGap = Int where 1 <= it <= 7
+
+test "all that a drawn run prints is what the plain models give" (
+  sketch: BoardSketch,
+  trouble: Trouble,
+  steps_per_row: RowGap,
+) with scenarios {
+  set_time_limit(120s)
+  given = trouble.scenario(sketch)
+  with_tool(() => {
+    ran = run_command("--every {steps_per_row}", input: scenario_file(given))
+    expect ran.exit_code == 0 and ran.stderr == ""
+    expect ran.stdout.lines().map(line => line.words().list().join(" "))
+      == expected_output(given, steps_per_row)
   })
 }

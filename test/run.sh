@@ -23,3 +23,11 @@ for example in "$(dirname "$0")"/../examples/*.json; do
     diff calm troubled
   done
 done
+
+# Output that can't be written is reported, and exits with 3.
+if [ -w /dev/full ]; then
+  status=0
+  "$PROGRAM" "$example" > /dev/full 2> complaint || status=$?
+  test "$status" = 3
+  grep -q '^districts: output was lost' complaint
+fi
