@@ -12,6 +12,9 @@ pub fn FlowLog.size(self) -> Size { @records.size }
 pub fn FlowLog.end(self) -> Int { @first + @records.size }
 
 pub fn FlowLog.get(self, step: Int) -> Units? {
+  claim (result is not none) == (@first <= step < @first + @records.size)
+  claim if result is some(units) { units == @records.items()[step - @first] }
+
   if step < @first { none } else { @records.get(step - @first) }
 }
 

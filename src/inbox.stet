@@ -20,6 +20,9 @@ pub fn Inbox.new(step: Step) -> Inbox {
   Inbox { next: step, missing: step, flows: Map() }
 }
 
+// This step's flow is here, or has been taken.
+pub spec fn Inbox.has_had(self, step: Step) -> Bool { step < @next or @flows.has(step) }
+
 pub fn Inbox.is_ready(self) -> Bool {
   claim result == @flows.has(@next)
 
@@ -45,6 +48,7 @@ pub fn Inbox.take_next(edit self) -> Units {
   claim @next == old @next + 1
   claim (old @flows).get(old @next) == result
   claim every step, units in @flows { (old @flows).get(step) == units }
+  claim every step: Step { @has_had(step) == (old self).has_had(step) }
 
   units = @flows.swap_remove(@next) else panic("a ready inbox holds its next flow")
   @next += 1

@@ -70,6 +70,11 @@ pub fn Node.restore(board: Board, district: DistrictId, checkpoint: Checkpoint) 
   }
 }
 
+// This flow has reached the node, or is part of the checkpoint that it started from.
+pub spec fn Node.has_had(self, pump: Int, step: Step) -> Bool {
+  any inlet in @inlets { inlet.pump == pump and inlet.inbox.has_had(step) }
+}
+
 // A node waits for nothing but the flows that arrive in its next step.
 pub fn Node.can_advance(self, board: Board) -> Bool {
   claim if node_agrees(board, self) {
@@ -91,6 +96,14 @@ pub fn Node.advance(edit self, board: Board) -> List<Message> {
   claim @water.step == old @water.step + 1 and @district == old @district and @saved == old @saved
   claim every at, outlet in @outlets { outlet.log.first == (old @outlets)[at].log.first }
 
+  // Each pump's flow is sent, and flows that came early are kept for the steps that need them.
+  claim result.size == @outlets.size
+  claim every at, outlet in @outlets {
+    result[at] is :flow(flow) and flow.pump == outlet.pump and flow.step == @water.step
+  }
+
+  claim every pump: Int, step: Step { @has_had(pump, step) == (old self).has_had(pump, step) }
+
   inflow = take_inflow(edit @inlets)
   rates = @outlets.map(outlet => board.pumps[outlet.pump].rate)
   prove @water.level + board.districts[@district].rain_in(@water.step + 1) + inflow
@@ -109,6 +122,12 @@ fn take_inflow(edit inlets: List<Inlet>) -> Units {
       and inlet.inbox.next == was.inbox.next + 1
       and was.inbox.flows.has(was.inbox.next)
       and every step, units in inlet.inbox.flows { was.inbox.flows.get(step) == units }
+  }
+
+  claim every at, inlet in inlets {
+    every step: Step {
+      inlet.inbox.has_had(step) == (old inlets)[at].inbox.has_had(step)
+    }
   }
 
   var inflow = 0
@@ -159,6 +178,12 @@ pub fn Node.receive_flow(edit self, flow: Flow) {
 
   claim identical(self, Node { ..old self, inlets: @inlets })
 
+  // It keeps this flow, and forgets no other.
+  claim every pump: Int, step: Step {
+    @has_had(pump, step)
+      == ((old self).has_had(pump, step) or (pump == flow.pump and step == flow.step))
+  }
+
   at = @inlets.find_where(inlet => inlet.pump == flow.pump)
     else panic("a flow is addressed to its pump's receiver")
   @inlets[at].inbox.accept(flow.step, flow.units)
@@ -182,13 +207,30 @@ pub fn Node.receive_report(edit self, report: Report) -> List<Message> {
         or (outlet.pump == report.pump and outlet.log.first <= report.saved))
   }
 
+  // All that the checkpoint covers is dropped, and the answer comes from what's left.
+  claim any outlet in @outlets {
+    outlet.pump == report.pump
+      and outlet.log.first >= min(report.saved, outlet.log.end())
+      and is_answer(result, outlet, report.missing)
+  }
+
   at = @outlets.find_where(outlet => outlet.pump == report.pump)
     else panic("a report is addressed to its pump's sender")
   @outlets[at].log.drop_covered(report.saved)
   resend(@outlets[at], report.missing)
 }
 
+// If the log has the missing record, the answer is that one and those after it, up to 16 in all.
+pub spec fn is_answer(messages: [Message], outlet: Outlet, missing: Int) -> Bool {
+  log = outlet.log
+  messages.size == (if log.first <= missing < log.end() { min(log.end() - missing, 16) } else { 0 })
+    and every at, message in messages {
+      message is :flow(flow) and flow.pump == outlet.pump and flow.step == missing + at
+    }
+}
+
 fn resend(outlet: Outlet, missing: Step) -> List<Message> {
+  claim is_answer(result, outlet, missing)
   claim every message in result {
     message is :flow(flow) and flow.pump == outlet.pump and outlet.log.get(flow.step) == flow.units
   }
