@@ -5,6 +5,7 @@ import ./board { Board, DistrictId }
 import ./conservation { holds_at_one_step }
 import ./lockstep { level, sent_by, total_outflow, total_rain }
 import ./node { Checkpoint, Message, Node }
+import ./progress { flows_are_sent, is_acted_on, keeps_flows, reports_are_sent }
 import ./safety { is_truthful, site_agrees, site_keeps_records, update_is_safe }
 
 pub type MessageId = Size
@@ -39,6 +40,9 @@ pub type Cluster {
 
   // No message can mislead a node, however late it arrives.
   claim every _, message in @in_flight { is_truthful(@board, @sites, message) }
+
+  // No number is used for two messages.
+  claim every id, _ in @in_flight { id < @messages_sent }
 
 pub data Balance { start: Int, rain: Int, outflow: Int, stored: Int, traveling: Int }
 
@@ -86,6 +90,35 @@ pub fn Cluster.apply(edit self, event: Event) {
   // A checkpoint only becomes durable when its write finishes.
   claim every district, was in old @sites {
     event == :finish_save(district) or identical(@sites[district].durable, was.durable)
+  }
+
+  // Nothing but its own crash makes a district lose a flow that has reached it.
+  claim every district, was in old @sites {
+    if was.node is some(before) and @sites[district].node is some(after) {
+      keeps_flows(before, after)
+    }
+  }
+
+  // A message stays in flight until the network discards it.
+  claim every id, message in old @in_flight {
+    event == :discard(id) or @in_flight.get(id) == message
+  }
+
+  // Each event does its job.
+  claim if event is :advance(district) { flows_are_sent(old self, district, self) }
+  claim if event is :report(district) { reports_are_sent(old self, district, self) }
+  claim if event is :deliver(id) { is_acted_on(old self, (old @in_flight)[id], self) }
+  claim if event is :begin_save(district) {
+    @sites[district].writing?.water == (old @sites)[district].node?.water
+  }
+
+  claim if event is :finish_save(district) {
+    (old @sites)[district].writing?.water == @sites[district].durable.water
+  }
+
+  claim if event is :crash(district) { @sites[district].node is none }
+  claim if event is :restart(district) {
+    @sites[district].node?.water == @sites[district].durable.water
   }
 
   match event {
@@ -193,6 +226,9 @@ pub fn Cluster.balance(self) -> Balance {
 fn Cluster.post(edit self, messages: [Message]) {
   proved require every message in messages { is_truthful(@board, @sites, message) }
   claim identical(@sites, old @sites) and identical(@board, old @board)
+  claim @messages_sent == old @messages_sent + messages.size
+  claim every at, message in messages { @in_flight.get(old @messages_sent + at) == message }
+  claim every id, message in old @in_flight { @in_flight.get(id) == message }
 
   for message in messages {
     @in_flight[@messages_sent] = message

@@ -1,0 +1,62 @@
+// What each event has to get done. A cluster that did nothing would keep the rules in safety.stet,
+// but not these.
+import ./board { Step }
+import ./cluster { Cluster, Event, Site }
+import ./lockstep { receiver, sender }
+import ./node { Message, Node, Report }
+import ./safety { saved_by_receiver }
+
+// This is none while the district is down.
+pub spec fn node_of(cluster: Cluster, district: Int) -> Node? {
+  if cluster.sites.get(district) is some(site) { site.node } else { none }
+}
+
+// The messages that an event sent, counting from 0.
+pub spec fn new_message(before: Cluster, after: Cluster, at: Int) -> Message? {
+  id = before.messages_sent + at
+  if 0 <= id < after.messages_sent { after.in_flight.get(id) } else { none }
+}
+
+pub spec fn keeps_flows(before: Node, after: Node) -> Bool {
+  every pump: Int, step: Step {
+    if before.has_had(pump, step) { after.has_had(pump, step) }
+  }
+}
+
+// A district that takes a step sends each of that step's flows.
+pub spec fn flows_are_sent(before: Cluster, district: Int, after: Cluster) -> Bool {
+  node_of(after, district) is some(node) and every at, outlet in node.outlets {
+    new_message(before, after, at) is some(:flow(flow))
+      and flow.pump == outlet.pump
+      and flow.step == node.water.step
+  }
+}
+
+// A district that reports asks each pump that fills it for the first flow that it lacks.
+pub spec fn reports_are_sent(before: Cluster, district: Int, after: Cluster) -> Bool {
+  node_of(before, district) is some(node) and every at, inlet in node.inlets {
+    new_message(before, after, at) is some(:report(report))
+      and report == Report { pump: inlet.pump, missing: inlet.inbox.missing, saved: node.saved }
+  }
+}
+
+// A running district keeps a flow that reaches it, and answers a report.
+pub spec fn is_acted_on(before: Cluster, message: Message, after: Cluster) -> Bool {
+  match message {
+    :flow(flow) => if node_of(after, receiver(after.board, flow.pump)) is some(node) {
+      node.has_had(flow.pump, flow.step)
+    }
+    :report(report) => is_answered(before, report, after)
+  }
+}
+
+// The missing flow is sent if its sender has got that far, and its receiver could still need it.
+spec fn is_answered(before: Cluster, report: Report, after: Cluster) -> Bool {
+  node = node_of(before, sender(before.board, report.pump)) else return true
+  saved = saved_by_receiver(before.board, before.sites, report.pump)
+  if max(saved, 1) <= report.missing <= node.water.step {
+    new_message(before, after, 0) is some(:flow(flow))
+      and flow.pump == report.pump
+      and flow.step == report.missing
+  }
+}
