@@ -87,6 +87,11 @@ pub fn Cluster.apply(edit self, event: Event) {
     }
   }
 
+  // A district that's down stays down until a spare takes over.
+  claim every district, was in old @sites {
+    if was.node is none and event != :restart(district) { @sites[district].node is none }
+  }
+
   // A checkpoint only becomes durable when its write finishes.
   claim every district, was in old @sites {
     event == :finish_save(district) or identical(@sites[district].durable, was.durable)

@@ -1,6 +1,7 @@
 import random
 import ./board { District, Pump }
 import ./model { BoardSketch, Snapshot, undisturbed }
+import ./recovery
 
 // Two districts that pump into each other, so that each needs the other's log.
 const pair = Board {
@@ -132,6 +133,11 @@ test "events in any order keep the rules, and calm lets every district finish" (
       }
     }
   }
+
+  // The events that recovery.stet is proved for run without a panic.
+  var recovered = copy cluster
+  recovery.finish(edit recovered)
+  expect recovered.levels() == history[8].levels
 
   cluster.calm_rounds(8)
   expect cluster.steps() == board.districts.map(_ => some(8))

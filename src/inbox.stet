@@ -9,6 +9,7 @@ pub type Inbox {
 }
   claim @next <= @missing and not @flows.has(@missing)
   claim every step in @next..@missing { @flows.has(step) }
+  claim @missing >= 1  // No log has a record for step 0, so it would be no use to ask for one.
 
 // The inbox of a district that starts, or restarts, at `step`.
 pub fn Inbox.new(step: Step) -> Inbox {
@@ -40,7 +41,11 @@ pub fn Inbox.accept(edit self, step: Step, units: Units) {
 
   if step < @next or @flows.has(step) { return }
   @flows[step] = units
-  while @flows.has(@missing) { @missing += 1 }
+  while @flows.has(@missing) {
+    decreases @flows.keys().count(held => held >= @missing)
+
+    @missing += 1
+  }
 }
 
 pub fn Inbox.take_next(edit self) -> Units {

@@ -10,10 +10,10 @@ import ./node { Message, Outlet }
 pub spec fn site_agrees(board: Board, district: Int, site: Site) -> Bool {
   saved = site.durable.water.step
   if not checkpoint_agrees(board, district, site.durable) { return false }
-  node = site.node else return site.writing is none
+  node = site.node else return site.writing is none and saved <= board.steps
   node.district == district
     and node_agrees(board, node)
-    and node.saved == saved <= node.water.step
+    and node.saved == saved <= node.water.step <= board.steps
     and if site.writing is some(writing) {
       checkpoint_agrees(board, district, writing) and saved <= writing.water.step <= node.water.step
     }

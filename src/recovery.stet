@@ -1,0 +1,144 @@
+// Proves that no run can get stuck. From any state that a cluster can reach, the nodes' own rules
+// catch up a crashed district and finish the run, as soon as a report and its answer get through.
+//
+// The program never calls these functions. They spell out the events that it takes, and can change
+// the cluster only by `Cluster.apply`.
+import ./board { DistrictId, Step }
+import ./cluster { Cluster, Event }
+import ./lockstep { inlets, receiver, sender }
+import ./progress { keeps_flows, node_of }
+
+// This is -1 while the district is down.
+pub spec fn step_at(cluster: Cluster, district: Int) -> Int {
+  if node_of(cluster, district) is some(node) { node.water.step } else { -1 }
+}
+
+pub spec fn senders_have_reached(cluster: Cluster, district: Int, step: Int) -> Bool {
+  every pump in cluster.board.pumps {
+    if pump.to == district { step_at(cluster, pump.from) >= step }
+  }
+}
+
+// This district is now at `step`, and every other is where it was.
+pub spec fn only_moves(before: Cluster, after: Cluster, district: Int, step: Int) -> Bool {
+  identical(after.board, before.board) and every other in 0..before.sites.size {
+    step_at(after, other) == if other == district { step } else { step_at(before, other) }
+  }
+}
+
+// Whoever is down, and whatever has been lost, every district can still reach the last step.
+pub fn finish(edit cluster: Cluster) {
+  claim terminates
+  claim identical(cluster.board, old cluster.board) and cluster.is_finished()
+
+  restart_all(edit cluster)
+  for step in 0..cluster.board.steps {
+    invariant identical(cluster.board, old cluster.board) and all_have_reached(cluster, step)
+
+    bring_all_to(edit cluster, step + 1)
+  }
+}
+
+// A district can get one step past its slowest sender, while no other district moves at all.
+pub fn catch_up(edit cluster: Cluster, district: DistrictId, step: Step) {
+  proved require step_at(cluster, district) >= 0 and step <= cluster.board.steps
+  proved require senders_have_reached(cluster, district, step - 1)
+  claim terminates
+  claim only_moves(old cluster, cluster, district, max(step_at(old cluster, district), step))
+
+  for reached in cluster.sites[district].running().water.step..step {
+    invariant only_moves(old cluster, cluster, district, reached)
+
+    step_on_from(edit cluster, district, reached)
+  }
+}
+
+spec fn all_have_reached(cluster: Cluster, step: Int) -> Bool {
+  every district in 0..cluster.sites.size { step_at(cluster, district) >= step }
+}
+
+fn restart_all(edit cluster: Cluster) {
+  claim identical(cluster.board, old cluster.board) and all_have_reached(cluster, 0)
+
+  for district in 0..cluster.sites.size {
+    invariant identical(cluster.board, old cluster.board)
+    invariant every done in 0..district { step_at(cluster, done) >= 0 }
+
+    if cluster.sites[district].node is none { happen(edit cluster, :restart(district)) }
+  }
+}
+
+fn bring_all_to(edit cluster: Cluster, step: Step) {
+  proved require 1 <= step <= cluster.board.steps and all_have_reached(cluster, step - 1)
+  claim identical(cluster.board, old cluster.board) and all_have_reached(cluster, step)
+
+  for district in 0..cluster.sites.size {
+    invariant identical(cluster.board, old cluster.board) and all_have_reached(cluster, step - 1)
+    invariant every done in 0..district { step_at(cluster, done) >= step }
+
+    catch_up(edit cluster, district, step)
+  }
+}
+
+fn step_on_from(edit cluster: Cluster, district: DistrictId, step: Step) {
+  proved require step_at(cluster, district) == step < cluster.board.steps
+  proved require senders_have_reached(cluster, district, step)
+  claim only_moves(old cluster, cluster, district, step + 1)
+
+  for at in 0..cluster.sites[district].running().inlets.size {
+    invariant only_moves(old cluster, cluster, district, step)
+    invariant every done in 0..at { is_ready(cluster, district, done) }
+
+    fetch(edit cluster, district, step, at)
+  }
+
+  happen(edit cluster, :advance(district))
+}
+
+spec fn is_ready(cluster: Cluster, district: Int, at: Int) -> Bool {
+  node_of(cluster, district) is some(node)
+    and inlets(cluster.board, district).get(at) is some(pump)
+    and node.has_had(pump, node.water.step)
+}
+
+// One round trip brings the flow that an inlet lacks.
+fn fetch(edit cluster: Cluster, district: DistrictId, step: Step, at: Size) {
+  proved require node_of(cluster, district) is some(node) and at < node.inlets.size
+  proved require step_at(cluster, district) == step
+    and senders_have_reached(cluster, district, step)
+  claim only_moves(old cluster, cluster, district, step)
+  claim is_ready(cluster, district, at)
+  claim every other: Int {
+    if is_ready(old cluster, district, other) { is_ready(cluster, district, other) }
+  }
+
+  if cluster.sites[district].running().inlets[at].inbox.is_ready() { return }
+  spec pump = cluster.sites[district].running().inlets[at].pump
+  prove receiver(cluster.board, pump) == district and step >= 1
+  prove step_at(cluster, sender(cluster.board, pump)) >= step
+
+  question = cluster.messages_sent + at
+  happen(edit cluster, :report(district))
+  prove only_moves(old cluster, cluster, district, step)
+  prove cluster.in_flight.get(question) is some(:report(report))
+    and report.pump == pump
+    and report.missing == step
+
+  answer = cluster.messages_sent
+  happen(edit cluster, :deliver(question))
+  prove only_moves(old cluster, cluster, district, step)
+  prove cluster.in_flight.get(answer) is some(:flow(flow))
+    and flow.pump == pump
+    and flow.step == step
+
+  happen(edit cluster, :deliver(answer))
+  prove node_of(cluster, district) is some(node) and node.has_had(pump, step)
+}
+
+// An event that isn't allowed would panic, and claims say nothing about a call that does.
+inline fn happen(edit cluster: Cluster, event: Event) {
+  proved require cluster.allows(event)
+
+  // allow(slow-guard): Only tests run this.
+  cluster.apply(event)
+}
