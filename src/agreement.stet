@@ -20,8 +20,8 @@ pub spec fn checkpoint_agrees(board: Board, district: Int, checkpoint: Checkpoin
 
 pub spec fn message_agrees(board: Board, message: Message) -> Bool {
   match message {
-    :flow(sent) => sent.units == flow(board, sent.pump, sent.step)
-    :report(_) => true
+    :flow(sent) => sent.pump < board.pumps.size and sent.units == flow(board, sent.pump, sent.step)
+    :report(report) => report.pump < board.pumps.size
   }
 }
 

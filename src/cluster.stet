@@ -3,10 +3,12 @@
 import ./agreement { message_agrees }
 import ./board { Board, DistrictId }
 import ./conservation { holds_at_one_step }
-import ./lockstep { level, sent_by, total_outflow, total_rain }
+import ./inbox { Inbox }
+import ./lockstep { is_listed_at_both_ends, level, sent_by, total_outflow, total_rain }
 import ./node { Checkpoint, Message, Node }
 import ./progress { flows_are_sent, is_acted_on, keeps_flows, reports_are_sent }
 import ./safety { is_truthful, site_agrees, site_keeps_records, update_is_safe }
+import ./water { Water }
 
 pub type MessageId = Size
 
@@ -78,6 +80,16 @@ pub fn Cluster.apply(edit self, event: Event) {
   require @allows(event)
   claim identical(@board, old @board)
 
+  // The other claims say nothing of a call that panics. These functions can, if an amount of water,
+  // a step number or a count outgrows its type.
+  claim never panics except [
+    Water.advance,
+    node.take_inflow,
+    node.resend,
+    Inbox.accept,
+    Cluster.post,
+  ]
+
   // A healthy district never repeats a step. Unless it's the one that crashes, it stays where it is
   // or moves on by one.
   claim every district, was in old @sites {
@@ -139,25 +151,37 @@ pub fn Cluster.apply(edit self, event: Event) {
 }
 
 fn Cluster.advance(edit self, district: DistrictId) {
+  proved require district < @sites.size and @allows(:advance(district))
+
   sent = @sites[district].running().advance(@board)
   proof update_is_safe(@board, old @sites, district, @sites)
   @post(sent)
 }
 
-fn Cluster.report(edit self, district: DistrictId) { @post(@sites[district].running().reports()) }
+fn Cluster.report(edit self, district: DistrictId) {
+  proved require district < @sites.size and @allows(:report(district))
+
+  @post(@sites[district].running().reports())
+}
 
 fn Cluster.begin_save(edit self, district: DistrictId) {
+  proved require district < @sites.size and @allows(:begin_save(district))
+
   edit site = @sites[district]
   site.writing = site.running().checkpoint()
 }
 
 fn Cluster.finish_save(edit self, district: DistrictId) {
+  proved require district < @sites.size and @allows(:finish_save(district))
+
   edit site = @sites[district]
   site.durable = site.writing.take() else panic("no checkpoint is being written")
   site.running().note_saved(site.durable.water.step)
 }
 
 fn Cluster.crash(edit self, district: DistrictId) {
+  proved require district < @sites.size and @allows(:crash(district))
+
   @sites[district].node = none
   @sites[district].writing = none
 }
@@ -177,10 +201,12 @@ fn Cluster.deliver(edit self, message: Message) {
   edit node = @sites[district].node else return
   match message {
     :flow(flow) => {
+      proof is_listed_at_both_ends(@board, flow.pump)
       node.receive_flow(flow)
       proof update_is_safe(@board, old @sites, district, @sites)
     }
     :report(report) => {
+      proof is_listed_at_both_ends(@board, report.pump)
       sent = node.receive_report(report)
       proof update_is_safe(@board, old @sites, district, @sites)
       @post(sent)

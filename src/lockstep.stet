@@ -112,3 +112,11 @@ pub proof fn earlier_outlets(board: Board, district: Int, end: Int, at: Int) {
     earlier_outlets(board, district, end - 1, at)
   }
 }
+
+pub proof fn is_listed_at_both_ends(board: Board, pump: Int) {
+  require 0 <= pump < board.pumps.size
+  claim outlets(board, sender(board, pump)).has(pump)
+  claim inlets(board, receiver(board, pump)).has(pump)
+
+  prove range_list(0, board.pumps.size)[pump] == pump
+}

@@ -170,6 +170,7 @@ pub fn Node.reports(self) -> List<Message> {
 }
 
 pub fn Node.receive_flow(edit self, flow: Flow) {
+  proved require any inlet in @inlets { inlet.pump == flow.pump }
   claim every board: Board {
     if node_agrees(board, old self) and message_agrees(board, :flow(flow)) {
       node_agrees(board, self)
@@ -191,6 +192,7 @@ pub fn Node.receive_flow(edit self, flow: Flow) {
 
 // Drops the records that the receiver can never need again, and resends those that it lacks.
 pub fn Node.receive_report(edit self, report: Report) -> List<Message> {
+  proved require any outlet in @outlets { outlet.pump == report.pump }
   claim every board: Board {
     if node_agrees(board, old self) {
       node_agrees(board, self)
