@@ -86,6 +86,38 @@ test "both districts crash, with checkpoints at different steps" {
   expect cluster.levels() == undisturbed(pair)[6].levels
 }
 
+// Stored and logged water, less the starting amount and the rain, plus the outflow.
+fn Cluster.excess_water(self) -> Int {
+  var excess = 0
+  for district, site in @sites {
+    node = site.running()
+    excess += node.water.level - @board.districts[district].start
+    excess += node.water.outflow - node.water.rain
+    for outlet in node.outlets {
+      receiver = @sites[@board.pumps[outlet.pump].to].running()
+      for step in max(receiver.water.step, 1)..=node.water.step {
+        excess += outlet.log.get(step) else panic("a record that's needed has gone")
+      }
+    }
+  }
+
+  excess
+}
+
+test "a flow that a crash undoes is counted at both ends, until it's replayed" {
+  var cluster = Cluster.new(pair)
+  cluster.calm_rounds(3)
+  expect cluster.excess_water() == 0
+
+  // West has taken in East's first two flows, of 4 units each.
+  cluster.apply(:crash(0))
+  cluster.apply(:restart(0))
+  for step, excess in [8, 4, 0, 0] {
+    recovery.catch_up(edit cluster, 0, step)
+    expect cluster.steps() == [step, 3] and cluster.excess_water() == excess
+  }
+}
+
 // Old messages stay in flight for a long time, so they often outlive the machines that sent them.
 fn any_event(cluster: Cluster, edit rng: random.Rng) -> Event {
   district = rng.below(cluster.sites.size)

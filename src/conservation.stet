@@ -43,16 +43,25 @@ pub proof fn holds_at_one_step(board: Board, step: Int) {
 
   prove pumps.sum(pump => sent(board, steps, pump) - taken(board, steps, pump))
     == pumps.sum(pump => flow(board, pump, step))
-  flows_by_sender(board, step, board.districts.size)
+  sum_by_sender(board, pump => flow(board, pump, step))
+}
+
+// Each pump is an outlet of exactly one district.
+pub proof fn sum_by_sender(board: Board, amount: fn(Int) -> Int) {
+  spec pumps = range_list(0, board.pumps.size)
+  claim range_list(0, board.districts.size).sum(id => outlets(board, id).sum(amount))
+    == pumps.sum(amount)
+
+  sum_by_first_senders(board, board.districts.size, amount)
   prove every pump in pumps { 0 <= sender(board, pump) < board.districts.size }
 }
 
-proof fn flows_by_sender(board: Board, step: Int, count: Int) {
+proof fn sum_by_first_senders(board: Board, count: Int, amount: fn(Int) -> Int) {
   spec pumps = range_list(0, board.pumps.size)
-  claim range_list(0, count).sum(id => sent_by(board, id, step))
-    == pumps.sum(pump => if 0 <= sender(board, pump) < count { flow(board, pump, step) } else { 0 })
+  claim range_list(0, count).sum(id => outlets(board, id).sum(amount))
+    == pumps.sum(pump => if 0 <= sender(board, pump) < count { amount(pump) } else { 0 })
 
-  if count > 0 { flows_by_sender(board, step, count - 1) }
+  if count > 0 { sum_by_first_senders(board, count - 1, amount) }
 }
 
 pub spec fn step_of(steps: [Int], district: Int) -> Int { steps.get(district) else 0 }

@@ -1,7 +1,7 @@
 // What the cluster's claims mean for the water board, at every moment of every run.
 import ./cluster { Cluster, Site }
 import ./conservation { holds_at_any_steps, sent, step_of, taken }
-import ./lockstep { flow, level, outlets, receiver, sender, total_outflow, total_rain }
+import ./lockstep { flow, is_listed_at_both_ends, level, total_outflow, total_rain }
 import ./water { Water }
 
 // A district that's down counts as being at its durable checkpoint.
@@ -57,6 +57,5 @@ pub proof fn replay_finds_its_records(cluster: Cluster, pump: Int, step: Int) {
     }
   }
 
-  prove range_list(0, cluster.board.pumps.size)[pump] == pump
-  prove outlets(cluster.board, ends.from).has(pump)
+  is_listed_at_both_ends(cluster.board, pump)
 }

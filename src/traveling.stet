@@ -1,0 +1,112 @@
+// Proves that the traveling water is the water that the real logs hold for their receivers.
+import ./agreement { outlet_agrees }
+import ./board { Board }
+import ./cluster { Cluster, Site }
+import ./conservation { sent, step_of, sum_by_sender, taken }
+import ./guarantees { water_is_conserved, water_of }
+import ./lockstep { flow, outlets, receiver, sender, total_flow }
+import ./node { Outlet }
+
+// A district that's down has the logs in its durable checkpoint.
+pub spec fn logs_of(site: Site) -> [Outlet] {
+  if site.node is some(node) { node.outlets } else { site.durable.outlets }
+}
+
+pub spec fn steps_of(cluster: Cluster) -> [Int] {
+  cluster.sites.map(site => Int(water_of(site).step))
+}
+
+// Adds up the records that a receiver at `step` has yet to take in.
+pub spec fn held_from(outlet: Outlet, step: Int) -> Int {
+  records = outlet.log.records.items()
+  records[min(max(step - outlet.log.first, 0), records.size)..].sum()
+}
+
+pub spec fn held_at(cluster: Cluster, site: Site) -> Int {
+  logs_of(site).sum(
+    outlet => held_from(outlet, step_of(steps_of(cluster), receiver(cluster.board, outlet.pump)))
+  )
+}
+
+// The flows that a pump's receiver has taken in, and that a crash has put back in its sender. Until
+// they're replayed, that water is counted at both ends.
+pub spec fn undone(board: Board, steps: [Int], pump: Int) -> Int {
+  from = step_of(steps, sender(board, pump))
+  to = step_of(steps, receiver(board, pump))
+  if to <= from + 1 {
+    0
+  } else {
+    total_flow(board, pump, to - 1) - total_flow(board, pump, from)
+  }
+}
+
+// The balance holds after every event, with the traveling water read from the logs.
+pub proof fn logs_hold_the_traveling_water(cluster: Cluster) {
+  spec board = cluster.board
+  spec steps = steps_of(cluster)
+  spec pumps = range_list(0, board.pumps.size)
+  claim cluster.sites.sum(site => water_of(site).level)
+      + cluster.sites.sum(site => held_at(cluster, site))
+      - pumps.sum(pump => undone(board, steps, pump))
+    == board.districts.sum(district => district.start)
+      + cluster.sites.sum(site => water_of(site).rain)
+      - cluster.sites.sum(site => water_of(site).outflow)
+
+  water_is_conserved(cluster)
+  prove every id, site in cluster.sites {
+    held_at(cluster, site) == outlets(board, id).sum(pump => in_canal(board, steps, pump))
+  } by {
+    site_holds_its_canals(cluster, id)
+  }
+
+  prove cluster.sites.sum(site => held_at(cluster, site))
+    == range_list(0, board.districts.size)
+      .sum(id => outlets(board, id).sum(pump => in_canal(board, steps, pump)))
+  sum_by_sender(board, pump => in_canal(board, steps, pump))
+  prove pumps.sum(pump => in_canal(board, steps, pump))
+    == pumps.sum(pump => sent(board, steps, pump) - taken(board, steps, pump))
+      + pumps.sum(pump => undone(board, steps, pump))
+}
+
+// What an undisturbed run has in a canal, if its two ends are at these steps.
+spec fn in_canal(board: Board, steps: [Int], pump: Int) -> Int {
+  sent(board, steps, pump) - taken(board, steps, pump) + undone(board, steps, pump)
+}
+
+proof fn site_holds_its_canals(cluster: Cluster, district: Int) {
+  require 0 <= district < cluster.sites.size
+
+  spec board = cluster.board
+  spec steps = steps_of(cluster)
+  claim held_at(cluster, cluster.sites[district])
+    == outlets(board, district).sum(pump => in_canal(board, steps, pump))
+
+  spec pumps = outlets(board, district)
+  prove logs_of(cluster.sites[district]).size == pumps.size
+  prove every at, outlet in logs_of(cluster.sites[district]) {
+    held_from(outlet, step_of(steps, receiver(board, outlet.pump)))
+      == in_canal(board, steps, pumps[at])
+  } by {
+    prove outlet.pump == pumps[at] and sender(board, outlet.pump) == district
+    prove outlet.log.first <= max(step_of(steps, receiver(board, outlet.pump)), 1)
+    log_holds_its_canal(
+      board,
+      outlet,
+      step_of(steps, district),
+      step_of(steps, receiver(board, outlet.pump)),
+    )
+  }
+}
+
+proof fn log_holds_its_canal(board: Board, outlet: Outlet, from: Int, to: Int) {
+  require outlet_agrees(board, outlet, from) and outlet.log.first <= max(to, 1)
+  decreases max(from + 1 - to, 0)
+  claim held_from(outlet, to)
+    == if to > from {
+      0
+    } else {
+      total_flow(board, outlet.pump, from) - total_flow(board, outlet.pump, to - 1)
+    }
+
+  if to <= from { log_holds_its_canal(board, outlet, from, to + 1) }
+}
