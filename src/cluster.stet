@@ -2,11 +2,13 @@
 // each event does, and leaves it to its caller to choose which event happens next.
 import ./agreement { message_agrees }
 import ./board { Board, DistrictId }
+import ./causality { message_was_pumped, nobody_runs_ahead, site_is_within }
 import ./conservation { holds_at_one_step }
+import ./guarantees { water_of }
 import ./inbox { Inbox }
 import ./lockstep { is_listed_at_both_ends, level, sent_by, total_outflow, total_rain }
 import ./node { Checkpoint, Message, Node }
-import ./progress { flows_are_sent, is_acted_on, keeps_flows, reports_are_sent }
+import ./progress { flows_are_sent, is_acted_on, keeps_flows, loses_nothing, reports_are_sent }
 import ./safety { is_truthful, site_agrees, site_keeps_records, update_is_safe }
 import ./water { Water }
 
@@ -31,8 +33,10 @@ pub type Cluster {
   pub readonly sites: List<Site>,
   pub readonly in_flight: Map<MessageId, Message>,
   pub readonly messages_sent: Size,  // Messages are numbered from 0, in the order they're sent.
+  // The latest step that each district has ever taken.
+  pub readonly furthest: ProofOnly<List<Int>>,
 }
-  claim @sites.size == @board.districts.size
+  claim @sites.size == @board.districts.size == @furthest.size
 
   // Every level is that of an undisturbed run, so no flow is lost, or taken in twice.
   claim every district, site in @sites { site_agrees(@board, district, site) }
@@ -43,6 +47,11 @@ pub type Cluster {
   // No message can mislead a node, however late it arrives.
   claim every _, message in @in_flight { is_truthful(@board, @sites, message) }
 
+  // No flow is sent, held or taken in before its sender has pumped it.
+  claim every _, message in @in_flight { message_was_pumped(@board, @furthest, message) }
+  claim every district, site in @sites { site_is_within(@board, @furthest, district, site) }
+  claim nobody_runs_ahead(@board, @furthest)
+
   // No number is used for two messages.
   claim every id, _ in @in_flight { id < @messages_sent }
 
@@ -50,9 +59,17 @@ pub data Balance { start: Int, rain: Int, outflow: Int, stored: Int, traveling: 
 
 pub fn Cluster.new(board: Board) -> Cluster {
   claim identical(result.board, board)
+  claim every step in result.furthest { step == 0 }
+  claim every site in result.sites { site.node?.water.step == 0 }
 
   sites = List.filled_by(board.districts.size, district => start_site(board, district))
-  Cluster { board, sites, in_flight: Map(), messages_sent: 0 }
+  Cluster {
+    board,
+    sites,
+    in_flight: Map(),
+    messages_sent: 0,
+    furthest: proof_only(sites.map(_ => 0)),
+  }
 }
 
 fn start_site(board: Board, district: DistrictId) -> Site {
@@ -97,6 +114,10 @@ pub fn Cluster.apply(edit self, event: Event) {
       @sites[district].node is some(after)
         and after.water.step == before.water.step + if event == :advance(district) { 1 } else { 0 }
     }
+  }
+
+  claim every district, site in @sites {
+    @furthest[district] == max((old @furthest)[district], water_of(site).step)
   }
 
   // A district that's down stays down until a spare takes over.
@@ -152,14 +173,21 @@ pub fn Cluster.apply(edit self, event: Event) {
 
 fn Cluster.advance(edit self, district: DistrictId) {
   proved require district < @sites.size and @allows(:advance(district))
+  claim loses_nothing(old self, self, district) and flows_are_sent(old self, district, self)
+  claim every id, site in @sites {
+    @furthest[id] == max((old @furthest)[id], water_of(site).step)
+  }
 
   sent = @sites[district].running().advance(@board)
+  spec step = water_of(@sites[district]).step
+  @furthest = proof_only(@furthest.with_item_at(district, max(@furthest[district], step)))
   proof update_is_safe(@board, old @sites, district, @sites)
   @post(sent)
 }
 
 fn Cluster.report(edit self, district: DistrictId) {
   proved require district < @sites.size and @allows(:report(district))
+  claim loses_nothing(old self, self, none) and reports_are_sent(old self, district, self)
 
   @post(@sites[district].running().reports())
 }
@@ -196,6 +224,8 @@ fn Cluster.restart(edit self, district: DistrictId) {
 // A message to a district that's down is lost.
 fn Cluster.deliver(edit self, message: Message) {
   proved require is_truthful(@board, @sites, message)
+  proved require message_was_pumped(@board, @furthest, message)
+  claim loses_nothing(old self, self, none) and is_acted_on(old self, message, self)
 
   district = message.addressee(@board)
   edit node = @sites[district].node else return
@@ -256,7 +286,9 @@ pub fn Cluster.balance(self) -> Balance {
 
 fn Cluster.post(edit self, messages: [Message]) {
   proved require every message in messages { is_truthful(@board, @sites, message) }
+  proved require every message in messages { message_was_pumped(@board, @furthest, message) }
   claim identical(@sites, old @sites) and identical(@board, old @board)
+  claim @furthest == old @furthest
   claim @messages_sent == old @messages_sent + messages.size
   claim every at, message in messages { @in_flight.get(old @messages_sent + at) == message }
   claim every id, message in old @in_flight { @in_flight.get(id) == message }

@@ -59,6 +59,14 @@ test "a crashed district catches up while its neighbor stays where it is" {
   expect cluster.levels() == undisturbed(pair)[5].levels
 }
 
+test "a spare is rebuilt from its healthy sender's log" {
+  var cluster = Cluster.new(pair)
+  cluster.calm_rounds(5)
+  cluster.apply(:crash(1))
+  recovery.rebuild(edit cluster, 1, 5)
+  expect cluster.steps() == [5, 5] and cluster.levels() == undisturbed(pair)[5].levels
+}
+
 test "a checkpoint that a crash cuts short frees no records" {
   var cluster = Cluster.new(pair)
   cluster.calm_rounds(4)

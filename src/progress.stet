@@ -23,6 +23,21 @@ pub spec fn keeps_flows(before: Node, after: Node) -> Bool {
   }
 }
 
+// No message or flow is lost, and no district starts, stops or moves, apart from one step by
+// `mover`.
+pub spec fn loses_nothing(before: Cluster, after: Cluster, mover: Int?) -> Bool {
+  identical(after.board, before.board)
+    and (every id, message in before.in_flight { after.in_flight.get(id) == message })
+    and every district, site in before.sites {
+      match site.node {
+        none => after.sites[district].node is none
+        some(was) => after.sites[district].node is some(node)
+          and keeps_flows(was, node)
+          and node.water.step == was.water.step + if mover == district { 1 } else { 0 }
+      }
+    }
+}
+
 // A district that takes a step sends each of that step's flows.
 pub spec fn flows_are_sent(before: Cluster, district: Int, after: Cluster) -> Bool {
   node_of(after, district) is some(node) and every at, outlet in node.outlets {

@@ -26,6 +26,27 @@ pub spec fn only_moves(before: Cluster, after: Cluster, district: Int, step: Int
   }
 }
 
+// It isn't down, and has nothing left to replay.
+pub spec fn is_healthy(cluster: Cluster, district: Int) -> Bool {
+  cluster.furthest.get(district) == step_at(cluster, district)
+}
+
+// If a crashed district's senders are healthy, their logs alone bring its spare back to the
+// furthest step that it ever took. No other district moves, in either direction.
+pub fn rebuild(edit cluster: Cluster, district: DistrictId, furthest: Step) {
+  proved require district < cluster.sites.size and cluster.sites[district].node is none
+  proved require furthest == cluster.furthest[district]
+  proved require every pump in cluster.board.pumps {
+    if pump.to == district { is_healthy(cluster, pump.from) }
+  }
+
+  claim terminates
+  claim only_moves(old cluster, cluster, district, furthest)
+
+  happen(edit cluster, :restart(district))
+  catch_up(edit cluster, district, furthest)
+}
+
 // Whoever is down, and whatever has been lost, every district can still reach the last step.
 pub fn finish(edit cluster: Cluster) {
   claim terminates

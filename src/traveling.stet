@@ -68,6 +68,17 @@ pub proof fn logs_hold_the_traveling_water(cluster: Cluster) {
       + pumps.sum(pump => undone(board, steps, pump))
 }
 
+// Only a sender that a crash has set back has undone flows, and only until it catches up.
+pub proof fn only_a_crash_undoes_flows(cluster: Cluster, pump: Int) {
+  require 0 <= pump < cluster.board.pumps.size
+
+  spec from = cluster.board.pumps[pump].from
+
+  require water_of(cluster.sites[from]).step == cluster.furthest[from]
+
+  claim undone(cluster.board, steps_of(cluster), pump) == 0
+}
+
 // What an undisturbed run has in a canal, if its two ends are at these steps.
 spec fn in_canal(board: Board, steps: [Int], pump: Int) -> Int {
   sent(board, steps, pump) - taken(board, steps, pump) + undone(board, steps, pump)

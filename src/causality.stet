@@ -1,0 +1,32 @@
+// No flow is anywhere before its sender has pumped it. `furthest` has the latest step that each
+// district has ever taken, which a crash doesn't undo.
+import ./board { Board, Step }
+import ./cluster { Site }
+import ./conservation { step_of }
+import ./guarantees { water_of }
+import ./lockstep { sender }
+import ./node { Message }
+
+pub spec fn was_pumped(board: Board, furthest: [Int], pump: Int, step: Int) -> Bool {
+  step <= step_of(furthest, sender(board, pump))
+}
+
+pub spec fn message_was_pumped(board: Board, furthest: [Int], message: Message) -> Bool {
+  if message is :flow(flow) { was_pumped(board, furthest, flow.pump, flow.step) }
+}
+
+pub spec fn site_is_within(board: Board, furthest: [Int], district: Int, site: Site) -> Bool {
+  water_of(site).step <= step_of(furthest, district) <= board.steps
+    and if site.node is some(node) {
+      every pump: Int, step: Step {
+        if node.has_had(pump, step) { was_pumped(board, furthest, pump, step) }
+      }
+    }
+}
+
+// A step needs the flows of the step before, so no district gets two steps past a sender.
+pub spec fn nobody_runs_ahead(board: Board, furthest: [Int]) -> Bool {
+  every pump in board.pumps {
+    step_of(furthest, pump.to) <= step_of(furthest, pump.from) + 1
+  }
+}
