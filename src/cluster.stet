@@ -137,6 +137,13 @@ pub fn Cluster.apply(edit self, event: Event) {
     }
   }
 
+  // What a district holds changes only by a delivery, or by its own step.
+  claim every district, was in old @sites {
+    if was.node is some(before) and @sites[district].node is some(after) {
+      event is :deliver(_) or event == :advance(district) or identical(after.inlets, before.inlets)
+    }
+  }
+
   // A message stays in flight until the network discards it.
   claim every id, message in old @in_flight {
     event == :discard(id) or @in_flight.get(id) == message

@@ -3,6 +3,7 @@
 import ./board { Step, Units }
 
 pub type FlowLog { pub readonly first: Step = 1, pub readonly records: Deque<Units> = Deque() }
+  claim @first >= 1
 
 pub fn FlowLog.new() -> FlowLog { FlowLog {} }
 

@@ -21,8 +21,11 @@ pub data Conditions is Json {
 
 pub data Traffic { sent: Size = 0, lost: Size = 0, duplicated: Size = 0 }
 
+// The network can't make a district step, save or crash.
+type MessageEvent = Event where it is :deliver(_) | :discard(_)
+
 // `order` breaks ties, so that a message is discarded only after its last copy has arrived.
-data Pending { due: Int, order: Int, event: Event }
+data Pending { due: Int, order: Int, event: MessageEvent }
 
 pub type Network {
   conditions: Conditions,
@@ -49,6 +52,8 @@ pub fn Network.send(edit self, id: MessageId, now: Tick) {
 
 // Returns the next delivery or discard that's due by now.
 pub fn Network.next_event(edit self, now: Tick) -> Event? {
+  claim result is none | some(:deliver(_) | :discard(_))
+
   if (try @pending.peek()).due > now { return none }
   @pending.pop(is_earlier)?.event
 }
@@ -67,7 +72,7 @@ fn Network.choose_copies(edit self) -> Int {
   }
 }
 
-fn Network.schedule(edit self, due: Int, event: Event) {
+fn Network.schedule(edit self, due: Int, event: MessageEvent) {
   @pending.push(Pending { due, order: @scheduled, event }, is_earlier)
   @scheduled += 1
 }

@@ -1,9 +1,14 @@
 // Plays a scenario tick by tick. This decides only when things happen, and the cluster decides what
 // they do, so a mistake here can stall a run but can't misplace any water.
+part waiting
+
 import ./board { DistrictId }
 import ./cluster { Cluster, Event, Site }
+import ./guarantees { water_of }
 import ./journal { Journal }
 import ./network { Network, Tick, Traffic }
+import ./progress { node_of }
+import ./safety { saved_by_receiver }
 import ./scenario { Crash, Scenario, StepCount, Timing }
 
 pub data Outcome { cluster: Cluster, journal: Journal, traffic: Traffic, last_tick: Tick }
@@ -21,10 +26,28 @@ type Simulation {
   timers: List<Timers>,
   now: Tick = 0,
 }
+  claim @timers.size == @cluster.sites.size
 
 pub fn run(scenario: Scenario, steps_per_row: StepCount = 1) -> Outcome {
+  // It doesn't end until every district has taken the last step, and only that step's flows are
+  // logged.
+  claim identical(result.cluster.board, scenario.board) and result.cluster.is_finished()
+  claim every site in result.cluster.sites {
+    site.node is some(node)
+      and every outlet in node.outlets { outlet.log.size() == min(scenario.board.steps, 1) }
+  }
+
   var simulation = Simulation.new(scenario, steps_per_row)
-  while not simulation.is_over() { simulation.tick() }
+  while not simulation.is_over() {
+    invariant identical(simulation.cluster.board, scenario.board)
+
+    simulation.tick()
+  }
+
+  prove every site in simulation.cluster.sites { site.durable.water.step == scenario.board.steps }
+  prove every pump: Int {
+    saved_by_receiver(scenario.board, simulation.cluster.sites, pump) <= scenario.board.steps
+  }
 
   Simulation { cluster, journal, network, now, .. } = take simulation
   Outcome { cluster, journal, traffic: network.traffic, last_tick: now }
@@ -52,12 +75,80 @@ fn is_settled(site: Site, last_step: Int) -> Bool {
 }
 
 fn Simulation.tick(edit self) {
+  claim @now == old @now + 1 and @timing == old @timing
+  claim identical(@cluster.board, old @cluster.board)
+  claim every district: Int { waits_only_as_needed(old self, self, district) }
+
+  // A district only goes down when the scenario says so.
+  claim every district: Int {
+    if (old self).is_up(district) {
+      @is_up(district) or (old self).is_due_to_crash(district, @now)
+    }
+  }
+
   @now += 1
-  for district in 0..@timers.size { @restart_if_due(district) }
-  while @crashes_to_come.first() is some(crash) and crash.at_tick <= @now { @crash_next() }
-  while @network.next_event(@now) is some(event) { @apply(event) }
+  @start_spares()
+  @crash_machines()
+  @deliver_messages()
+  @take_turns()
+}
+
+fn Simulation.start_spares(edit self) {
+  claim is_same_tick(old self, self)
+  claim @crashes_to_come.items() == old @crashes_to_come.items()
+  claim every id: Int {
+    stays_put(old self, self, id) and (@is_up(id) or not (old self).is_up(id))
+  }
 
   for district in 0..@timers.size {
+    invariant every id: Int {
+      stays_put(old self, self, id) and (@is_up(id) or not (old self).is_up(id))
+    }
+
+    @restart_if_due(district)
+  }
+}
+
+fn Simulation.crash_machines(edit self) {
+  claim is_same_tick(old self, self)
+  claim every id: Int { has_had_no_turn(old self, self, id) }
+  claim every id: Int {
+    @is_up(id) == (old self).is_up(id) or (old self).is_due_to_crash(id, @now)
+  }
+
+  while @crashes_to_come.first() is some(crash) and crash.at_tick <= @now {
+    invariant every left in @crashes_to_come.items() { (old @crashes_to_come.items()).has(left) }
+
+    @crash_next()
+  }
+}
+
+fn Simulation.deliver_messages(edit self) {
+  claim is_same_tick(old self, self)
+  claim every id: Int {
+    stays_put(old self, self, id) and @is_up(id) == (old self).is_up(id)
+  }
+
+  while @network.next_event(@now) is some(event) { @apply(event) }
+}
+
+fn Simulation.take_turns(edit self) {
+  claim is_same_tick(old self, self)
+  claim every id: Int {
+    waits_only_as_needed(old self, self, id) and @is_up(id) == (old self).is_up(id)
+  }
+
+  for district in 0..@timers.size {
+    invariant is_same_tick(old self, self)
+    invariant every id: Int { @is_up(id) == (old self).is_up(id) }
+    invariant every id: Int {
+      if id < district {
+        waits_only_as_needed(old self, self, id)
+      } else {
+        is_left_alone(old self, self, id)
+      }
+    }
+
     if @cluster.sites[district].node is none { continue }
     @advance_if_due(district)
     @save_if_due(district)
@@ -80,6 +171,11 @@ fn Simulation.crash_next(edit self) {
 }
 
 fn Simulation.restart_if_due(edit self, district: DistrictId) {
+  claim is_same_tick(old self, self)
+  claim every id: Int {
+    stays_put(old self, self, id) and (@is_up(id) or not (old self).is_up(id))
+  }
+
   if @cluster.allows(:restart(district)) and @timers[district].restart <= @now {
     @apply(:restart(district))
     @timers[district].report = @now  // It asks for its neighbors' records straight away.
@@ -88,6 +184,10 @@ fn Simulation.restart_if_due(edit self, district: DistrictId) {
 
 // A step takes one tick, once its rain is known. So a district that's behind gains on the clock.
 fn Simulation.advance_if_due(edit self, district: DistrictId) {
+  claim is_same_tick(old self, self) and @is_up(district)
+  claim waits_only_as_needed(old self, self, district)
+  claim every id: Int { id == district or is_left_alone(old self, self, id) }
+
   steps_due = min(@now / @timing.ticks_per_step, @cluster.board.steps)
   if @cluster.sites[district].running().water.step >= steps_due { return }
   if not @cluster.allows(:advance(district)) { return @journal.note_wait(district) }
@@ -97,6 +197,8 @@ fn Simulation.advance_if_due(edit self, district: DistrictId) {
 }
 
 fn Simulation.save_if_due(edit self, district: DistrictId) {
+  claim is_same_tick(old self, self) and every id: Int { is_left_alone(old self, self, id) }
+
   if @cluster.allows(:finish_save(district)) and @timers[district].finish_save <= @now {
     @apply(:finish_save(district))
     @journal.note_checkpoint(district)
@@ -111,6 +213,8 @@ fn Simulation.save_if_due(edit self, district: DistrictId) {
 }
 
 fn Simulation.report_if_due(edit self, district: DistrictId) {
+  claim is_same_tick(old self, self) and every id: Int { is_left_alone(old self, self, id) }
+
   if @timers[district].report <= @now {
     @apply(:report(district))
     @timers[district].report = @now + @timing.ticks_per_report

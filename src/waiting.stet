@@ -1,0 +1,61 @@
+// What a tick has to do for each district. These are the terms of the simulation's claims.
+part of simulation
+
+// A running district whose next step is due takes it, unless a flow is still missing at the end of
+// the tick. That, and nothing else, counts as a tick waited.
+spec fn waits_only_as_needed(before: Simulation, after: Simulation, district: Int) -> Bool {
+  next = before.step_of(district) + 1
+  is_due = next <= after.cluster.board.steps and next * after.timing.ticks_per_step <= after.now
+  steps = after.step_of(district) - before.step_of(district)
+  waits = after.ticks_waited(district) - before.ticks_waited(district)
+  if not after.is_up(district) {
+    waits == 0
+  } else if is_due {
+    (steps == 1 and waits == 0) or (steps == 0 and waits == 1 and after.lacks_a_flow(district))
+  } else {
+    steps == 0 and waits == 0
+  }
+}
+
+spec fn Simulation.is_up(self, district: Int) -> Bool { node_of(@cluster, district) is not none }
+
+spec fn Simulation.lacks_a_flow(self, district: Int) -> Bool {
+  node_of(@cluster, district) is some(node)
+    and any inlet in node.inlets { not inlet.inbox.has_had(node.water.step) }
+}
+
+// A district that's down counts as being at its durable checkpoint.
+spec fn Simulation.step_of(self, district: Int) -> Int {
+  if @cluster.sites.get(district) is some(site) { water_of(site).step } else { 0 }
+}
+
+spec fn Simulation.ticks_waited(self, district: Int) -> Int {
+  if @journal.tallies.get(district) is some(tally) { tally.ticks_waited } else { 0 }
+}
+
+spec fn Simulation.is_due_to_crash(self, district: Int, now: Int) -> Bool {
+  any crash in @crashes_to_come.items() { crash.district == district and crash.at_tick <= now }
+}
+
+spec fn is_same_tick(before: Simulation, after: Simulation) -> Bool {
+  after.now == before.now
+    and after.timing == before.timing
+    and identical(after.cluster.board, before.cluster.board)
+}
+
+// It hasn't waited, and hasn't moved unless it has crashed.
+spec fn has_had_no_turn(before: Simulation, after: Simulation, district: Int) -> Bool {
+  after.ticks_waited(district) == before.ticks_waited(district)
+    and if after.is_up(district) { after.step_of(district) == before.step_of(district) }
+}
+
+spec fn is_left_alone(before: Simulation, after: Simulation, district: Int) -> Bool {
+  stays_put(before, after, district)
+    and after.is_up(district) == before.is_up(district)
+    and after.lacks_a_flow(district) == before.lacks_a_flow(district)
+}
+
+spec fn stays_put(before: Simulation, after: Simulation, district: Int) -> Bool {
+  after.ticks_waited(district) == before.ticks_waited(district)
+    and after.step_of(district) == before.step_of(district)
+}
