@@ -53,7 +53,6 @@ pub proof fn sum_by_sender(board: Board, amount: fn(Int) -> Int) {
     == pumps.sum(amount)
 
   sum_by_first_senders(board, board.districts.size, amount)
-  prove every pump in pumps { 0 <= sender(board, pump) < board.districts.size }
 }
 
 proof fn sum_by_first_senders(board: Board, count: Int, amount: fn(Int) -> Int) {

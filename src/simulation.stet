@@ -100,13 +100,7 @@ fn Simulation.start_spares(edit self) {
     stays_put(old self, self, id) and (@is_up(id) or not (old self).is_up(id))
   }
 
-  for district in 0..@timers.size {
-    invariant every id: Int {
-      stays_put(old self, self, id) and (@is_up(id) or not (old self).is_up(id))
-    }
-
-    @restart_if_due(district)
-  }
+  for district in 0..@timers.size { @restart_if_due(district) }
 }
 
 fn Simulation.crash_machines(edit self) {
@@ -139,7 +133,6 @@ fn Simulation.take_turns(edit self) {
   }
 
   for district in 0..@timers.size {
-    invariant is_same_tick(old self, self)
     invariant every id: Int { @is_up(id) == (old self).is_up(id) }
     invariant every id: Int {
       if id < district {

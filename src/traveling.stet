@@ -63,9 +63,6 @@ pub proof fn logs_hold_the_traveling_water(cluster: Cluster) {
     == range_list(0, board.districts.size)
       .sum(id => outlets(board, id).sum(pump => in_canal(board, steps, pump)))
   sum_by_sender(board, pump => in_canal(board, steps, pump))
-  prove pumps.sum(pump => in_canal(board, steps, pump))
-    == pumps.sum(pump => sent(board, steps, pump) - taken(board, steps, pump))
-      + pumps.sum(pump => undone(board, steps, pump))
 }
 
 // Only a sender that a crash has set back has undone flows, and only until it catches up.
