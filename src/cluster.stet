@@ -33,7 +33,8 @@ pub type Cluster {
   pub readonly sites: List<Site>,
   pub readonly in_flight: Map<MessageId, Message>,
   pub readonly messages_sent: Size,  // Messages are numbered from 0, in the order they're sent.
-  // The latest step that each district has ever taken.
+
+  // The latest step that each district has ever taken. Only claims read it, so it costs nothing.
   pub readonly furthest: ProofOnly<List<Int>>,
 }
   claim @sites.size == @board.districts.size == @furthest.size
@@ -181,6 +182,7 @@ pub fn Cluster.apply(edit self, event: Event) {
 fn Cluster.advance(edit self, district: DistrictId) {
   proved require district < @sites.size and @allows(:advance(district))
   claim loses_nothing(old self, self, district) and flows_are_sent(old self, district, self)
+  claim every id, site in @sites { id == district or identical(site, (old @sites)[id]) }
   claim every id, site in @sites {
     @furthest[id] == max((old @furthest)[id], water_of(site).step)
   }
@@ -195,6 +197,7 @@ fn Cluster.advance(edit self, district: DistrictId) {
 fn Cluster.report(edit self, district: DistrictId) {
   proved require district < @sites.size and @allows(:report(district))
   claim loses_nothing(old self, self, none) and reports_are_sent(old self, district, self)
+  claim identical(@sites, old @sites)
 
   @post(@sites[district].running().reports())
 }

@@ -120,3 +120,8 @@ pub proof fn is_listed_at_both_ends(board: Board, pump: Int) {
 
   prove range_list(0, board.pumps.size)[pump] == pump
 }
+
+pub proof fn inlets_are_distinct(board: Board, district: Int) {
+  spec pumps = inlets(board, district)
+  claim every a in 0..pumps.size, b in 0..pumps.size { a == b or pumps[a] != pumps[b] }
+}

@@ -5,8 +5,8 @@
 // the cluster only by `Cluster.apply`.
 import ./board { DistrictId, Step }
 import ./cluster { Cluster, Event }
-import ./lockstep { inlets, receiver, sender }
-import ./progress { keeps_flows, node_of }
+import ./lockstep { inlets, inlets_are_distinct, receiver, sender }
+import ./progress { node_of }
 
 // This is -1 while the district is down.
 pub spec fn step_at(cluster: Cluster, district: Int) -> Int {
@@ -113,6 +113,9 @@ fn step_on_from(edit cluster: Cluster, district: DistrictId, step: Step) {
     fetch(edit cluster, district, step, at)
   }
 
+  proof inlets_are_distinct(cluster.board, district)
+  prove node_of(cluster, district) is some(node)
+    and every inlet in node.inlets { inlet.inbox.has_had(step) }
   happen(edit cluster, :advance(district))
 }
 
