@@ -54,24 +54,48 @@ A spare starts from the durable checkpoint, and follows the same rules.
 ## What's proved, and what's tested
 
 These are proved for every board, and for any order of steps, saves, crashes, restarts, and lost,
-repeated or late messages (src/cluster.stet and src/guarantees.stet):
+repeated or late messages.
 
-- Stored plus traveling water is exactly the starting amount plus rain minus outflow. That holds for
-  the final balance, which reads the traveling water from the logs. It also holds after every event,
-  with a district that's down counted at its checkpoint, and a canal as what its sender has pumped
-  less what its receiver has taken in. That can be negative until a crashed sender catches up.
+**The water** (src/cluster.stet, src/guarantees.stet and src/traveling.stet)
+
+- Stored plus traveling water is exactly the starting amount plus rain minus outflow, in the final
+  balance and after every event. Traveling water is what the senders' real logs hold and their
+  receivers have yet to take in. A district that's down counts as its checkpoint.
+- A crash can undo flows that a receiver has already taken in. That water is then at both ends, so
+  the balance subtracts it once. There's none unless the sender has steps left to replay.
 - No water is delivered twice or lost: each district's level is always the one that an undisturbed
-  run (src/lockstep.stet) has at that step.
+  run (src/lockstep.stet) has at that step. No flow arrives before it has been pumped.
+
+**Recovery** (src/cluster.stet, src/node.stet and src/recovery.stet)
+
 - A district never goes back or repeats a step, unless it crashes itself.
 - A flow record is dropped only when its receiver's durable checkpoint covers it. So every flow that
   a replay needs is in the log of a running sender that has reached that step.
-- A node is free to take its next step exactly when it has one left and holds the flows for it.
+- A running district keeps each flow that reaches it, until it takes it in or crashes. Its reports
+  ask for the first flow that it lacks. A node whose log has that record answers with it and those
+  after it, up to 16 in all.
+- If a crashed district's senders are up and have nothing to replay, its spare can catch up while no
+  other district moves. Each flow takes at most one report and one answer that get through.
+- No state is a dead end. Whoever is down and whatever was lost, there are restarts, reports,
+  deliveries and steps that bring every district to the last step.
+
+**Waiting** (src/simulation.stet and src/waiting.stet)
+
+- In every tick, a running district whose next step is due takes it, unless it still lacks a flow
+  for it. Those ticks, and no others, are counted as waited. No step is taken early.
+- A district goes down only when one of the crashes still to come names it and is due.
+- If a run ends, every district has taken the last step, and each log holds only that step's record.
 
 These are only tested:
 
-- A crashed district does catch up, the run ends, and the logs shrink to one record for each pump.
-  Generated boards, crashes and networks are played, and compared with a plain model.
-- The simulation steps a node as soon as it's free and due, and crashes only the districts named.
-- Reading the scenario, and what's printed, including the table of steps and the counts.
-- The program doesn't panic. Overflow is checked at run time, and a scenario whose water doesn't
-  fit in a 64-bit integer is refused.
+- That a run does end, and how soon a spare catches up. The proofs show that both are always
+  possible, but not that the timers and the random network bring them about.
+- Reading the scenario, and all that's printed, including the log sizes, peak logs, counts of
+  checkpoints and ticks of catching up. Every word of a generated run's output is compared with
+  plain models of the water (src/model.tests) and the timing (src/timeline.tests). Those runs have up
+  to 6 districts, 10 pumps, 6 crashes and 60 steps, or 10 steps if over 80% of messages are lost.
+- If flows arrive in time, a crash holds up only the districts downstream of it.
+- That the program doesn't panic. The rules above are proved for calls that return. An allowed event
+  is proved not to panic, apart from five functions whose numbers can overflow, which
+  `Cluster.apply` lists. Overflow is checked at run time, and a scenario whose water doesn't fit in a
+  64-bit integer is refused.

@@ -6,6 +6,7 @@ import ./timeline { Story, Timeline }
 import ./trouble { Trouble }
 
 const storm: Str = embed "../examples/storm.json"
+const ring: Str = embed "../examples/ring.json"
 
 const small = `
   {
@@ -125,8 +126,9 @@ fn expected_row(played: Timeline, step: Int, water: Snapshot) -> Text {
   "{row} {water.canals.sum()} {water.rain} {water.outflow}"
 }
 
-fn expected_story(spare: Int, story: Story) -> List<Text> {
+fn expected_story(given: Scenario, spare: Int, story: Story) -> List<Text> {
   crash = story.crash
+  name = given.board.districts[crash.district].name
   replayed = match story.replayed {
     [] => "nothing"
     [only] => "step {only}"
@@ -135,7 +137,7 @@ fn expected_story(spare: Int, story: Story) -> List<Text> {
 
   takeover = crash.at_tick + crash.down_for
   [
-    "tick {crash.at_tick}: D{crash.district} crashed at step {story.crashed_at_step}",
+    "tick {crash.at_tick}: {name} crashed at step {story.crashed_at_step}",
     "tick {takeover}: spare {spare} took over from the checkpoint at step {story.checkpoint}",
     match story.caught_up_at {
       some(tick) => "tick {tick}: it caught up, having replayed {replayed}"
@@ -156,13 +158,14 @@ fn expected_output(given: Scenario, steps_per_row: Int) -> List<Text> {
   lines.push(expected_row(played, last, history[last]))
 
   lines.append(["", if given.crashes.is_empty() { "No district crashed." } else { "Crashes" }])
-  for index, story in played.stories { lines.append(expected_story(index + 1, story)) }
+  for index, story in played.stories { lines.append(expected_story(given, index + 1, story)) }
 
   Snapshot { levels, canals, rain, outflow } = history[last]
   lines.append(["", "district level steps replayed ticks waited checkpoints peak log final log"])
   for id, machine in played.machines {
     counts = "{machine.taken.size - last} {machine.ticks_waited} {machine.checkpoints}"
-    lines.push("D{id} {levels[id]} {counts} {machine.peak_log} {played.log_size(id)}")
+    name = given.board.districts[id].name
+    lines.push("{name} {levels[id]} {counts} {machine.peak_log} {played.log_size(id)}")
   }
 
   [lost, single, duplicated] = played.sent_by_copies
@@ -170,6 +173,23 @@ fn expected_output(given: Scenario, steps_per_row: Int) -> List<Text> {
   lines.push("Messages: {lost + single + duplicated} sent, {lost} lost, {duplicated} duplicated")
   sources = "{history[0].levels.sum()} at the start + {rain} rain - {outflow} outflow"
   lines + ["Water: {levels.sum()} stored + {canals.sum()} traveling = {sources}"]
+}
+
+fn single_spaced(text: Str) -> List<Text> {
+  text.lines().map(line => line.words().list().join(" "))
+}
+
+// Few drawn runs have a spare that crashes too, or a replay whose log differs from the first time.
+test "the examples print what the plain models give, with many seeds" with scenarios {
+  source = each(storm, ring)
+  var given = scenario.parse(source)
+  with_tool(() => {
+    for seed in 1..=20 {
+      given.network.seed = seed
+      printed = run_command("--seed {seed}", input: source).stdout
+      expect single_spaced(printed) == expected_output(given, 1)
+    }
+  })
 }
 
 type RowGap = Int where 1 <= it <= 7
@@ -184,7 +204,6 @@ test "all that a drawn run prints is what the plain models give" (
   with_tool(() => {
     ran = run_command("--every {steps_per_row}", input: scenario_file(given))
     expect ran.exit_code == 0 and ran.stderr == ""
-    expect ran.stdout.lines().map(line => line.words().list().join(" "))
-      == expected_output(given, steps_per_row)
+    expect single_spaced(ran.stdout) == expected_output(given, steps_per_row)
   })
 }

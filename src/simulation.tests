@@ -55,6 +55,13 @@ test "a spare may crash in the middle of its replay" {
   expect second.crashed_at_step == 6 and second.replayed == 3 and second.caught_up_at == 124
 }
 
+test "a spare that crashes as it takes over leaves the whole replay to the next" {
+  recoveries =
+    run_chain([crash_middle(85, down_for: 30), crash_middle(115, down_for: 2)]).recoveries
+  expect recoveries.map(recovery => recovery.replayed) == [0, 3]
+  expect recoveries[0].caught_up_at is none and recoveries[1].caught_up_at == 121
+}
+
 test "a crash before the first step or after the last checkpoint replays nothing" {
   crash = crash_middle(each(1, 500), down_for: 3)
   recovery = run_chain([crash]).recoveries[0]
