@@ -62,6 +62,11 @@ test "a spare that crashes as it takes over leaves the whole replay to the next"
   expect recoveries[0].caught_up_at is none and recoveries[1].caught_up_at == 121
 }
 
+test "getting as far as the spare before doesn't count as catching up" {
+  crashes = [85, 87, 89].map(at_tick => crash_middle(at_tick, down_for: 2))
+  expect run_chain(crashes).recoveries.map(recovery => recovery.caught_up_at) == [none, none, 95]
+}
+
 test "a crash before the first step or after the last checkpoint replays nothing" {
   crash = crash_middle(each(1, 500), down_for: 3)
   recovery = run_chain([crash]).recoveries[0]
