@@ -77,6 +77,21 @@ test "rows can be thinned out, but the last is kept" {
   expect run(Scenario { board: chain }, 5).journal.rows.keys() == [0, 5, 10, 12]
 }
 
+test "a year of hourly steps can be timed in milliseconds" {
+  hour = 3_600_000
+  scenario = Scenario {
+    board: Board { ..chain, steps: 8760 },
+    timing: Timing { ticks_per_step: hour, ticks_per_save: 200, ticks_per_report: hour / 2 },
+    crashes: [crash_middle(8 * hour + 5, down_for: 3 * hour)],
+  }
+
+  outcome = run(scenario)
+  expect_full_recovery(scenario, outcome)
+
+  // Bottom's step 10 needs Middle's step 9, which comes 10 ticks after the eleventh hour.
+  expect outcome.journal.tallies.map(tally => tally.ticks_waited) == [0, 2, hour + 11]
+}
+
 fn expect_full_recovery(scenario: Scenario, outcome: Outcome) {
   Outcome { cluster, journal, .. } = outcome
   steps = scenario.board.steps
