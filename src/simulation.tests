@@ -145,6 +145,30 @@ test "whatever the trouble, the run ends, with the water and the timing of the p
   expect_timeline(scenario, outcome)
 }
 
+fn with_finer_clock(take scenario: Scenario, factor: Int) -> Scenario {
+  scenario.timing.ticks_per_step *= factor
+  scenario.timing.ticks_per_save *= factor
+  scenario.timing.ticks_per_report *= factor
+  scenario.network.max_delay *= factor
+  scenario.network.min_delay *= factor
+  for edit crash in scenario.crashes {
+    crash.at_tick *= factor
+    crash.down_for *= factor
+  }
+
+  scenario
+}
+
+// This runs out of time if any kind of wait is played a tick at a time.
+test "a run ends just as well on a clock that's a billion times finer" (
+  sketch: BoardSketch,
+  trouble: Trouble,
+) {
+  set_time_limit(120s)
+  scenario = with_finer_clock(trouble.scenario(sketch), 1_000_000_000)
+  expect_full_recovery(scenario, run(scenario))
+}
+
 fn tick_of_step(scenario: Scenario, district: DistrictId, step: Int) -> Tick {
   var simulation = Simulation.new(scenario, 1)
   while simulation.cluster.sites[district].running().water.step < step { simulation.tick() }
