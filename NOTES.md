@@ -34,5 +34,5 @@
 - The run lasts until every crash has happened, even one that's set for after the last step.
 - A scenario is refused if it has an unknown member, no districts, a blank, unprintable or repeated
   name, a start or a target above the limit, a pump from a district to itself, a loss of 100%, a
-  crash of a district that's already down, or a spare that would take over after tick 2^56.
+  crash of a district that's already down, or a run that would go on past tick 2^56.
 - The same scenario and seed always give the same output.

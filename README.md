@@ -36,8 +36,10 @@ Of the water above its `target`, the sea pump lifts what it can, and then its ot
 order listed. What's still above its `limit` spills. Outflow is what goes to sea or spills.
 
 Simulated time is in ticks. Step n can be taken from tick n × `ticks_per_step` on, and a district
-that's behind takes up to one step a tick. A run's time grows with its ticks, districts and pumps:
-a year of hourly steps for 50 districts and 100 pumps, with 400 crashes, takes about a second.
+that's behind takes up to one step a tick. A run's time grows with its steps, districts and
+messages: a year of hourly steps for 50 districts and 100 pumps, with 400 crashes, takes about a
+second. Ticks in which nothing happens cost nothing, but every report is simulated, so raise
+`ticks_per_report` along with the other times.
 
 ## The rules that a node follows
 

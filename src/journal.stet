@@ -86,7 +86,9 @@ pub fn Journal.note_crash(edit self, crash: Crash, node: Node) {
   })
 }
 
-pub fn Journal.note_wait(edit self, district: DistrictId) { @tallies[district].ticks_waited += 1 }
+pub fn Journal.note_wait(edit self, district: DistrictId, ticks: Int) {
+  @tallies[district].ticks_waited += ticks
+}
 
 pub fn Journal.note_checkpoint(edit self, district: DistrictId) {
   @tallies[district].checkpoints += 1

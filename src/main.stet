@@ -36,7 +36,11 @@ fn main() -> u8 {
     }
   }
 
-  text = output.describe(simulation.run(given, options.every))
+  outcome = simulation.run(given, options.every) catch simulation.OutOfTicks(_) {
+    return io.report(1, "districts: the run would go on past the last tick that can be counted")
+  }
+
+  text = output.describe(outcome)
   io.write_stdout(text) catch e { return io.report(3, "districts: output was lost: {e}") }
   0
 }

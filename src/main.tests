@@ -100,6 +100,24 @@ test "a bad scenario exits with 1, and a missing one or a bad option with 2" wit
   })
 }
 
+fn one_step_at(tick: Int) -> Text {
+  """
+    \{"steps": 1, "districts": [\{"name": "A", "start": 0, "limit": 0}],
+    "timing": \{"ticks_per_step": {tick}, "ticks_per_save": 1}}
+    """
+}
+
+test "a run may last until the last tick that can be counted, and no longer" with scenarios {
+  last_tick = 1 << 56
+  with_tool(() => {
+    expect run_command("", input: one_step_at(last_tick - 1)).stdout.contains("Ticks: {last_tick}")
+    expect run_command("", input: one_step_at(last_tick)) == CommandResult {
+      exit_code: 1,
+      stderr: "districts: the run would go on past the last tick that can be counted\n",
+    }
+  })
+}
+
 // Generated districts are named D0, D1 and so on.
 fn scenario_file(given: Scenario) -> Text {
   pumps = given.board.pumps.map(pump => """

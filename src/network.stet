@@ -50,11 +50,14 @@ pub fn Network.send(edit self, id: MessageId, now: Tick) {
   @schedule(last_arrival, :discard(id))
 }
 
+// The tick of the next delivery or discard.
+pub fn Network.next_due(self) -> Int? { @pending.peek()?.due }
+
 // Returns the next delivery or discard that's due by now.
 pub fn Network.next_event(edit self, now: Tick) -> Event? {
   claim result is none | some(:deliver(_) | :discard(_))
 
-  if (try @pending.peek()).due > now { return none }
+  if (try @next_due()) > now { return none }
   @pending.pop(is_earlier)?.event
 }
 

@@ -1,17 +1,21 @@
 // Plays a scenario tick by tick. This decides only when things happen, and the cluster decides what
 // they do, so a mistake here can stall a run but can't misplace any water.
-part waiting
+part quiet_ticks, waiting
 
 import ./board { DistrictId }
 import ./cluster { Cluster, Event, Site }
 import ./guarantees { water_of }
 import ./journal { Journal }
 import ./network { Network, Tick, Traffic }
+import ./node { Node }
 import ./progress { node_of }
 import ./safety { saved_by_receiver }
 import ./scenario { Crash, Scenario, StepCount, Timing }
 
 pub data Outcome { cluster: Cluster, journal: Journal, traffic: Traffic, last_tick: Tick }
+
+// The run would go on past the last tick that can be counted.
+pub data OutOfTicks {}
 
 // When a district next does each thing. `restart` and `finish_save` only count while it's down, or
 // writing a checkpoint.
@@ -31,16 +35,22 @@ type Simulation {
 pub fn run(scenario: Scenario, steps_per_row: StepCount = 1) -> Outcome {
   // It doesn't end until every district has taken the last step, and only that step's flows are
   // logged.
-  claim identical(result.cluster.board, scenario.board) and result.cluster.is_finished()
-  claim every site in result.cluster.sites {
-    site.node is some(node)
-      and every outlet in node.outlets { outlet.log.size() == min(scenario.board.steps, 1) }
+  claim if succeeds {
+    identical(result.cluster.board, scenario.board) and result.cluster.is_finished()
+  }
+
+  claim if succeeds {
+    every site in result.cluster.sites {
+      site.node is some(node)
+        and every outlet in node.outlets { outlet.log.size() == min(scenario.board.steps, 1) }
+    }
   }
 
   var simulation = Simulation.new(scenario, steps_per_row)
   while not simulation.is_over() {
     invariant identical(simulation.cluster.board, scenario.board)
 
+    simulation.skip_quiet_ticks()
     simulation.tick()
   }
 
@@ -177,16 +187,29 @@ fn Simulation.restart_if_due(edit self, district: DistrictId) {
 
 // A step takes one tick, once its rain is known. So a district that's behind gains on the clock.
 fn Simulation.advance_if_due(edit self, district: DistrictId) {
+  proved require @is_up(district)
   claim is_same_tick(old self, self) and @is_up(district)
   claim waits_only_as_needed(old self, self, district)
   claim every id: Int { id == district or is_left_alone(old self, self, id) }
 
-  steps_due = min(@now / @timing.ticks_per_step, @cluster.board.steps)
-  if @cluster.sites[district].running().water.step >= steps_due { return }
-  if not @cluster.allows(:advance(district)) { return @journal.note_wait(district) }
+  if not @is_behind(district) { return }
+  if not @cluster.allows(:advance(district)) { return @journal.note_wait(district, 1) }
 
   @apply(:advance(district))
   @journal.note_step(@cluster.sites[district].running(), @now)
+}
+
+// It's running, and its next step is due.
+fn Simulation.is_behind(self, district: DistrictId) -> Bool {
+  claim result == @has_step_due_by(district, @now)
+
+  @cluster.sites[district].node is some(node) and @next_step_due(node) is some(due) and due <= @now
+}
+
+// This is none once the node has taken the last step.
+fn Simulation.next_step_due(self, node: Node) -> Int? {
+  next = node.water.step + 1
+  if next <= @cluster.board.steps { next * @timing.ticks_per_step } else { none }
 }
 
 fn Simulation.save_if_due(edit self, district: DistrictId) {

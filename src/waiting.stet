@@ -17,6 +17,31 @@ spec fn waits_only_as_needed(before: Simulation, after: Simulation, district: In
   }
 }
 
+// The same goes for the ticks that are passed over. If a running district's next step is due in any
+// of them, it lacks a flow, and just those ticks count as waited.
+spec fn skips_no_step(before: Simulation, after: Simulation, district: Int) -> Bool {
+  next = before.step_of(district) + 1
+  ticks_due = after.now - max(before.now, next * before.timing.ticks_per_step - 1)
+  waits = after.ticks_waited(district) - before.ticks_waited(district)
+  if before.is_up(district) and next <= before.cluster.board.steps and ticks_due > 0 {
+    waits == ticks_due and before.lacks_a_flow(district)
+  } else {
+    waits == 0
+  }
+}
+
+spec fn Simulation.has_step_due_by(self, district: Int, tick: Int) -> Bool {
+  next = @step_of(district) + 1
+  @is_up(district) and next <= @cluster.board.steps and next * @timing.ticks_per_step <= tick
+}
+
+// Unless a flow arrives, it won't take a step or begin to wait before this tick.
+spec fn Simulation.rests_until(self, district: Int, tick: Int) -> Bool {
+  if @has_step_due_by(district, tick - 1) {
+    @has_step_due_by(district, @now) and @lacks_a_flow(district)
+  }
+}
+
 spec fn Simulation.is_up(self, district: Int) -> Bool { node_of(@cluster, district) is not none }
 
 spec fn Simulation.lacks_a_flow(self, district: Int) -> Bool {

@@ -1,0 +1,59 @@
+// Passes over the ticks in which nothing happens, so that a fine clock doesn't make a run slow.
+part of simulation
+
+// Moves the clock on to just before the next tick in which something can happen.
+fn Simulation.skip_quiet_ticks(edit self) {
+  claim identical(self, Simulation { ..old self, now: @now, journal: @journal })
+  claim every district: Int { skips_no_step(old self, self, district) }
+
+  busy = Tick.of(@next_busy_tick()) else fail OutOfTicks {}
+  quiet_ticks = busy - 1 - @now
+  if quiet_ticks == 0 { return }
+
+  for district in 0..@timers.size {
+    invariant identical(self, Simulation { ..old self, journal: @journal })
+    invariant every id: Int {
+      @ticks_waited(id) - (old self).ticks_waited(id)
+        == if id < district and (old self).has_step_due_by(id, @now) { quiet_ticks } else { 0 }
+    }
+
+    if @is_behind(district) { @journal.note_wait(district, quiet_ticks) }
+  }
+
+  @now += quiet_ticks
+}
+
+const not_scheduled = Int.max_value()
+
+fn Simulation.next_busy_tick(self) -> Int {
+  claim result > @now
+  claim result == @now + 1 or every id: Int { @rests_until(id, result) }
+
+  var earliest = @network.next_due() else not_scheduled
+  if @crashes_to_come.first() is some(crash) { earliest = min(earliest, crash.at_tick) }
+  for district in 0..@timers.size {
+    invariant every id in 0..district { @rests_until(id, earliest) }
+
+    if earliest <= @now + 1 { break }
+    earliest = min(earliest, @next_turn(district))
+  }
+
+  max(earliest, @now + 1)
+}
+
+// When a district next has something to do, if no message reaches it first.
+fn Simulation.next_turn(self, district: DistrictId) -> Int {
+  claim @rests_until(district, result)
+
+  site = @cluster.sites[district]
+  timers = @timers[district]
+  node = site.node else return timers.restart
+
+  var earliest = if node.inlets.is_empty() { not_scheduled } else { timers.report }
+  if site.writing is not none { earliest = min(earliest, timers.finish_save) }
+  if @next_step_due(node) is some(due) and (due > @now or node.can_advance(@cluster.board)) {
+    earliest = min(earliest, due)
+  }
+
+  earliest
+}
