@@ -22,3 +22,15 @@ END
 
 # Flows are lost faster than they're resent.
 play '"ticks_per_report": 5' '"loss_percent": 50' ''
+
+# The receiver is down, and meanwhile the sender restarts from a checkpoint with a long log.
+play '"ticks_per_report": 5' '' '
+  {"district": "B", "at_tick": 5, "down_for": 900000},
+  {"district": "A", "at_tick": 800000, "down_for": 10}'
+
+# News of the receiver's checkpoints is rare, or slow to arrive.
+play '"ticks_per_report": 900000' '' ''
+play '"ticks_per_report": 1000' '"min_delay": 400000, "max_delay": 400000' ''
+
+# Checkpoints are slow to become durable.
+play '"ticks_per_save": 900000' '' ''
