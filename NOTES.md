@@ -22,8 +22,7 @@
   n + 1. So each log ends with one record, for the water that's still traveling.
 - Checkpoints are on simulated storage that every spare can reach. One that's half written when its
   machine crashes is lost, and the one before it stands.
-- A sender never waits for its receiver, so its log has no limit. A checkpoint copies the log, so a
-  run slows down if a receiver falls tens of thousands of steps behind.
+- A sender never waits for its receiver, so its log has no limit.
 - A pump that lifts nothing still sends a flow, so that its receiver knows not to wait.
 - One report is answered with at most 16 flows. A message to a district that's down is dropped, and
   isn't counted among those that the network lost.

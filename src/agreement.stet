@@ -1,8 +1,9 @@
 // What it means for a node, a checkpoint or a message to agree with the undisturbed run.
 import ./board { Board }
+import ./flow_log { LogChanges }
 import ./lockstep { earlier_outlets, flow, gathered, inlets, level, outlets, rate, to_sea }
 import ./lockstep { total_outflow, total_rain }
-import ./node { Checkpoint, Inlet, Message, Node, Outlet }
+import ./node { Checkpoint, Inlet, Message, Node, Outlet, Save }
 import ./water { Water }
 
 pub spec fn node_agrees(board: Board, node: Node) -> Bool {
@@ -16,6 +17,27 @@ pub spec fn checkpoint_agrees(board: Board, district: Int, checkpoint: Checkpoin
   0 <= district < board.districts.size
     and water_agrees(board, district, checkpoint.water)
     and outlets_agree(board, district, checkpoint.outlets, checkpoint.water.step)
+}
+
+pub spec fn save_agrees(board: Board, district: Int, durable: Checkpoint, save: Save) -> Bool {
+  water_agrees(board, district, save.water)
+    and save.logs.size == durable.outlets.size
+    and every at, outlet in durable.outlets {
+      changes_agree(board, outlet.pump, save.logs[at], durable.water.step, save.water.step)
+    }
+}
+
+// They carry a log on from step `saved` up to `step`, and every record that they add is right.
+pub spec fn changes_agree(
+  board: Board,
+  pump: Int,
+  changes: LogChanges,
+  saved: Int,
+  step: Int,
+) -> Bool {
+  start = max(changes.first, saved + 1)
+  start + changes.added.size == step + 1
+    and every at, units in changes.added { units == flow(board, pump, start + at) }
 }
 
 pub spec fn message_agrees(board: Board, message: Message) -> Bool {

@@ -7,7 +7,7 @@ import ./conservation { holds_at_one_step }
 import ./guarantees { water_of }
 import ./inbox { Inbox }
 import ./lockstep { is_listed_at_both_ends, level, sent_by, total_outflow, total_rain }
-import ./node { Checkpoint, Message, Node }
+import ./node { Checkpoint, Message, Node, Save }
 import ./progress { flows_are_sent, is_acted_on, keeps_flows, loses_nothing, reports_are_sent }
 import ./safety { is_truthful, site_agrees, site_keeps_records, update_is_safe }
 import ./water { Water }
@@ -26,7 +26,7 @@ pub type Event =
 
 // Where a district runs. Only `durable` survives a crash, since it's on storage that the spares can
 // reach.
-pub data Site { node: Node?, writing: Checkpoint?, durable: Checkpoint }
+pub data Site { node: Node?, writing: Save?, durable: Checkpoint }
 
 pub type Cluster {
   pub readonly board: Board,
@@ -206,15 +206,18 @@ fn Cluster.begin_save(edit self, district: DistrictId) {
   proved require district < @sites.size and @allows(:begin_save(district))
 
   edit site = @sites[district]
-  site.writing = site.running().checkpoint()
+  site.writing = site.running().next_save()
+  proof update_is_safe(@board, old @sites, district, @sites)
 }
 
 fn Cluster.finish_save(edit self, district: DistrictId) {
   proved require district < @sites.size and @allows(:finish_save(district))
 
   edit site = @sites[district]
-  site.durable = site.writing.take() else panic("no checkpoint is being written")
+  save = site.writing.take() else panic("no checkpoint is being written")
+  site.durable.apply(save)
   site.running().note_saved(site.durable.water.step)
+  proof update_is_safe(@board, old @sites, district, @sites)
 }
 
 fn Cluster.crash(edit self, district: DistrictId) {

@@ -5,6 +5,9 @@ import ./board { Step, Units }
 pub type FlowLog { pub readonly first: Step = 1, pub readonly records: Deque<Units> = Deque() }
   claim @first >= 1
 
+// How a log differs from an earlier copy: where it now begins, and the records that the copy lacks.
+pub data LogChanges { first: Step, added: List<Units> }
+
 pub fn FlowLog.new() -> FlowLog { FlowLog {} }
 
 pub fn FlowLog.size(self) -> Size { @records.size }
@@ -39,6 +42,38 @@ pub fn FlowLog.drop_covered(edit self, saved: Step) {
   }
 }
 
+// The changes since a copy that was made at step `saved`.
+pub fn FlowLog.changes_since(self, saved: Step) -> LogChanges {
+  claim result.first == @first
+  claim result.added.size == max(@end() - max(@first, saved + 1), 0)
+  claim every at, units in result.added {
+    units == @records.items()[max(saved + 1 - @first, 0) + at]
+  }
+
+  copied = max(saved + 1 - @first, 0)
+  added = List.filled_by(max(@size() - copied, 0), at => @records[copied + at])
+  LogChanges { first: @first, added }
+}
+
+// Brings that copy up to date.
+pub fn FlowLog.apply(edit self, changes: LogChanges) {
+  claim @first == max(old @first, changes.first)
+  claim @end() == max(old @end(), changes.first) + changes.added.size
+  claim every at, units in @records.items() {
+    kept = max(old @end() - @first, 0)
+    units
+      == if at < kept {
+        (old @records.items())[at + @first - old @first]
+      } else {
+        changes.added[at - kept]
+      }
+  }
+
+  @drop_covered(changes.first)
+  @first = max(@first, changes.first)  // Some records may have come and gone since the copy.
+  for units in changes.added { @append(units) }
+}
+
 fn log_of(flows: [Units]) -> FlowLog {
   var log = FlowLog.new()
   for units in flows { log.append(units) }
@@ -63,4 +98,15 @@ test "a log keeps its place when the receiver is far ahead" {
   log.drop_covered(9)
   log.append(6)
   expect log.get(2) == 6 and log.size() == 1
+}
+
+test "an earlier copy and the changes since make up the whole log" {
+  var log = log_of([5, 0, 7])
+  log.drop_covered(each(0..6))
+  var saved = copy log
+  for units in [8, 9, 4][..each(0..=3)] { log.append(units) }
+  log.drop_covered(each(0..9))
+
+  saved.apply(log.changes_since(3))
+  expect saved == log
 }

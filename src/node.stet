@@ -3,10 +3,11 @@
 //
 // Recovery needs no rules of its own. A node that restarts from a checkpoint reports which flows it
 // lacks, as it would after a lost message, and its neighbors resend them from their logs.
-import ./agreement { checkpoint_agrees, inlet_agrees, message_agrees, node_agrees, outlet_agrees }
-import ./agreement { inlets_agree, outlets_agree, shares_agree, water_agrees }
+import ./agreement { changes_agree, checkpoint_agrees, inlet_agrees, inlets_agree, message_agrees }
+import ./agreement { node_agrees, outlet_agrees, outlets_agree, save_agrees, shares_agree }
+import ./agreement { water_agrees }
 import ./board { Board, DistrictId, PumpId, Step, Units }
-import ./flow_log { FlowLog }
+import ./flow_log { FlowLog, LogChanges }
 import ./inbox { Inbox }
 import ./lockstep
 import ./water { Water }
@@ -29,6 +30,10 @@ pub data Outlet { pump: PumpId, log: FlowLog }
 // The logs are saved too. Replay only rebuilds the records that come after the checkpoint, and a
 // neighbor that also crashes may need earlier ones.
 pub data Checkpoint { water: Water, outlets: List<Outlet> }
+
+// What's written to turn the durable checkpoint into the next. It has only the changes to each
+// outlet's log, since a log can grow very long while its receiver is behind.
+pub data Save { water: Water, logs: List<LogChanges> }
 
 pub type Node {
   pub readonly district: DistrictId,
@@ -53,6 +58,36 @@ pub fn Checkpoint.at_start(board: Board, district: DistrictId) -> Checkpoint {
     water: Water.at_start(board.districts[district]),
     outlets: board.outlets(district).map(pump => Outlet { pump, log: FlowLog.new() }),
   }
+}
+
+pub fn Checkpoint.apply(edit self, save: Save) {
+  proved require save.logs.size == @outlets.size
+  claim @water == save.water and @outlets.size == old @outlets.size
+  claim every at, outlet in @outlets {
+    was = (old @outlets)[at]
+    outlet.pump == was.pump and outlet.log.first == max(was.log.first, save.logs[at].first)
+  }
+
+  claim every board: Board, district: Int {
+    if checkpoint_agrees(board, district, old self)
+        and save_agrees(board, district, old self, save) {
+      checkpoint_agrees(board, district, self)
+    }
+  }
+
+  @water = save.water
+  for at, edit outlet in @outlets { outlet.apply(save.logs[at]) }
+}
+
+fn Outlet.apply(edit self, changes: LogChanges) {
+  claim @pump == old @pump and @log.first == max(old @log.first, changes.first)
+  claim every board: Board, saved: Int, step: Int {
+    if outlet_agrees(board, old self, saved) and changes_agree(board, @pump, changes, saved, step) {
+      outlet_agrees(board, self, step)
+    }
+  }
+
+  @log.apply(changes)
 }
 
 // Starts a district on a fresh machine, from its durable checkpoint.
@@ -253,7 +288,9 @@ pub fn Node.is_due_to_save(self, board: Board, steps_per_checkpoint: Int) -> Boo
   unsaved > 0 and (unsaved >= steps_per_checkpoint or @water.step == board.steps)
 }
 
-pub fn Node.checkpoint(self) -> Checkpoint { Checkpoint { water: @water, outlets: @outlets } }
+pub fn Node.next_save(self) -> Save {
+  Save { water: @water, logs: @outlets.map(outlet => outlet.log.changes_since(@saved)) }
+}
 
 // Call this only once the checkpoint is durable, since the neighbors will drop what it covers.
 pub fn Node.note_saved(edit self, step: Step) { @saved = step }

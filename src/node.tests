@@ -43,9 +43,9 @@ test "a node with no inlets never waits, and stops at the last step" {
 
 test "a report names a checkpoint only once it's durable" {
   var polder = started(1, steps: 1)
-  checkpoint = polder.checkpoint()
+  save = polder.next_save()
   expect polder.reports() == [:report(report(1, saved: 0))]
-  polder.note_saved(checkpoint.water.step)
+  polder.note_saved(save.water.step)
   expect polder.reports() == [:report(report(1, saved: 1))]
 }
 
@@ -66,7 +66,9 @@ test "a long backlog is resent in batches" {
 }
 
 test "a restored node still has its old records, and replay rebuilds the rest" {
-  var hill = Node.restore(valley, 0, started(0, steps: 2).checkpoint())
+  var checkpoint = Checkpoint.at_start(valley, 0)
+  checkpoint.apply(started(0, steps: 2).next_save())
+  var hill = Node.restore(valley, 0, checkpoint)
   expect hill.advance(valley) == [:flow(flow(3, 1))]
   expect hill.receive_report(report(1, saved: 0))
     == [:flow(flow(1, 4)), :flow(flow(2, 4)), :flow(flow(3, 1))]

@@ -1,5 +1,5 @@
 // What holds of a cluster after every event.
-import ./agreement { checkpoint_agrees, message_agrees, node_agrees }
+import ./agreement { checkpoint_agrees, message_agrees, node_agrees, save_agrees }
 import ./board { Board }
 import ./cluster { Site }
 import ./lockstep { receiver }
@@ -15,7 +15,8 @@ pub spec fn site_agrees(board: Board, district: Int, site: Site) -> Bool {
     and node_agrees(board, node)
     and node.saved == saved <= node.water.step <= board.steps
     and if site.writing is some(writing) {
-      checkpoint_agrees(board, district, writing) and saved <= writing.water.step <= node.water.step
+      save_agrees(board, district, site.durable, writing)
+        and saved <= writing.water.step <= node.water.step
     }
 }
 
@@ -27,14 +28,23 @@ pub spec fn saved_by_receiver(board: Board, sites: [Site], pump: Int) -> Int {
 // Every record that these logs have dropped is covered by its receiver's durable checkpoint.
 pub spec fn drops_are_covered(board: Board, sites: [Site], outlets: [Outlet]) -> Bool {
   every outlet in outlets {
-    outlet.log.first <= max(saved_by_receiver(board, sites, outlet.pump), 1)
+    is_covered_before(board, sites, outlet.pump, outlet.log.first)
   }
+}
+
+spec fn is_covered_before(board: Board, sites: [Site], pump: Int, step: Int) -> Bool {
+  step <= max(saved_by_receiver(board, sites, pump), 1)
 }
 
 // That goes for the logs in a site's checkpoints too, as it may restart from them.
 pub spec fn site_keeps_records(board: Board, sites: [Site], site: Site) -> Bool {
   drops_are_covered(board, sites, site.durable.outlets)
-    and (if site.writing is some(writing) { drops_are_covered(board, sites, writing.outlets) })
+    and (if site.writing is some(writing) {
+      every at, outlet in site.durable.outlets {
+        writing.logs.get(at) is some(log)
+          and is_covered_before(board, sites, outlet.pump, log.first)
+      }
+    })
     and (if site.node is some(node) { drops_are_covered(board, sites, node.outlets) })
 }
 
