@@ -47,6 +47,15 @@ test "a name has to be printable" {
     == "district 1 needs a name that can be printed on one line"
 }
 
+fn with_names(names: [Str]) -> Text {
+  with_districts(names.map(name => json.encode(District { name, start: 0, limit: 1 })).join(","))
+}
+
+test "a name is repeated even if its accent is typed another way" {
+  expect refusal(with_names(["Frysl\u{e2}n", "Frysla\u{302}n"]))
+    == "two districts are named Frysla\u{302}n"
+}
+
 test "water comes in whole units that can be added up" {
   rain = each("-1", "0.5")
   expect refusal(
