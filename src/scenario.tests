@@ -1,3 +1,5 @@
+import unicode
+
 const two_districts = `
   "districts": [
     {"name": "A", "start": 3, "limit": 9, "rain": [1, 2]},
@@ -54,6 +56,23 @@ fn with_names(names: [Str]) -> Text {
 test "a name is repeated even if its accent is typed another way" {
   expect refusal(with_names(["Frysl\u{e2}n", "Frysla\u{302}n"]))
     == "two districts are named Frysla\u{302}n"
+}
+
+test "no space, invisible character or other way of typing a letter makes a new name" {
+  for code in 0..0x110000 {
+    char = Char.of(u32(code)) else continue
+    typed = "{char}"
+    if char.is_space() or unicode.is_default_ignorable(char) {
+      expect refusal(with_names([typed])) != "accepted"
+      expect refusal(with_names(["De Hoek", "{typed}De {typed}Hoek{typed}"])) != "accepted"
+    } else if unicode.nfd(typed) != typed {
+      expect refusal(with_names([typed, unicode.nfd(typed)])).starts_with("two districts are named")
+    }
+  }
+}
+
+test "names that can be told apart are different" {
+  expect refusal(with_names(["De Hoek", "de hoek", "DeHoek", "De Ho\u{eb}k"])) == "accepted"
 }
 
 test "water comes in whole units that can be added up" {
