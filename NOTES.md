@@ -34,4 +34,6 @@
 - A scenario is refused if it has an unknown member, no districts, a blank, unprintable or repeated
   name, a start or a target above the limit, a pump from a district to itself, a loss of 100%, a
   crash of a district that's already down, or a run that would go on past tick 2^56.
+- Names are the same if they differ only in extra spaces, the kind of space, invisible characters or
+  how an accent is typed. Case counts.
 - The same scenario and seed always give the same output.

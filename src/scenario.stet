@@ -1,5 +1,6 @@
 // Reads a scenario from its JSON file. Every number and name is checked here, where it comes in.
 import json { Json }
+import unicode
 import ./board { Board, District, DistrictId, Pump, Step, Units }
 import ./network { Conditions, Tick, Ticks }
 
@@ -56,20 +57,32 @@ fn number_districts(districts: [District]) -> Map<Text, DistrictId> {
   var ids = Map<Text, DistrictId>()
   for id, district in districts {
     name = district.name
-    if name.is_blank() or name.chars.any(char => char.is_unsafe_to_print() or char is '\n' | '\t') {
+    key = name_key(name)
+    if key.is_empty() or name.chars.any(char => char.is_unsafe_to_print() or char is '\n' | '\t') {
       fail Invalid { reason: "district {id + 1} needs a name that can be printed on one line" }
     }
 
-    if ids.has(name) { fail Invalid { reason: "two districts are named {name}" } }
+    if ids.has(key) { fail Invalid { reason: "two districts are named {name}" } }
     if district.start > district.limit { fail Invalid { reason: "{name} starts above its limit" } }
     if district.target > district.limit {
       fail Invalid { reason: "{name} has a target above its limit" }
     }
 
-    ids[name] = id
+    ids[key] = id
   }
 
   ids
+}
+
+// Names are the same if they differ only in spacing, in invisible characters or in how an accent is
+// typed. Unlike with `unicode.name_key`, case counts.
+fn name_key(name: Str) -> Text {
+  var visible = ""
+  for char in name.chars {
+    if not unicode.is_default_ignorable(char) { visible.push_char(char) }
+  }
+
+  unicode.nfc(unicode.words(visible).join(" "))
 }
 
 // No amount in a run can exceed all the water that there is, so none overflows if this sum doesn't.
@@ -116,5 +129,5 @@ fn resolve_crashes(entries: [CrashEntry], ids: Map<Text, DistrictId>) -> List<Cr
 }
 
 fn find_district(name: Str, ids: Map<Text, DistrictId>) -> DistrictId {
-  ids.get(name) else fail Invalid { reason: "no district is named {name}" }
+  ids.get(name_key(name)) else fail Invalid { reason: "no district is named {name}" }
 }

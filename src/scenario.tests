@@ -1,5 +1,3 @@
-import unicode
-
 const two_districts = `
   "districts": [
     {"name": "A", "start": 3, "limit": 9, "rain": [1, 2]},
@@ -69,6 +67,22 @@ test "no space, invisible character or other way of typing a letter makes a new 
       expect refusal(with_names([typed, unicode.nfd(typed)])).starts_with("two districts are named")
     }
   }
+}
+
+test "pumps and crashes find a district however its name is typed" {
+  source = `
+    {
+      "steps": 1,
+      "districts": [
+        {"name": "De Hoek", "start": 0, "limit": 1},
+        {"name": "Frysl\u00e2n", "start": 0, "limit": 1}
+      ],
+      "pumps": [{"from": "De\u00a0Hoek", "to": "Frysla\u0302n", "rate": 1}],
+      "crashes": [{"district": "Frysla\u0302n ", "at_tick": 1, "down_for": 1}]
+    }
+    `
+  given = parse(source)
+  expect given.board.pumps == [Pump { from: 0, to: 1, rate: 1 }] and given.crashes[0].district == 1
 }
 
 test "names that can be told apart are different" {
