@@ -5,6 +5,12 @@
   counts as outflow. A full district doesn't hold back its neighbors' pumps.
 - SPEC.md doesn't say how a crash is noticed. Here a crashed machine stops for good, and a spare
   takes over after a given time. Two machines never run the same district at once.
+- Should a district stop reporting when it has no news? Here it reports every `ticks_per_report`
+  ticks regardless, and each report is simulated and counted. So billions of ticks with the default
+  of 5 take minutes or more. Backing off would cure that, but change the message counts and waits.
+- Does "wait only as needed" mean asking for flows as soon as possible? Here a district gets at most
+  16 missing flows for each report, and then waits for its next report, even on a perfect network.
+  If reports are rare, that holds up its spare and all that's downstream. It could ask again at once.
 
 ## Rules that must always hold
 1. No water appears or vanishes: stored plus traveling water is exactly the starting amount plus

@@ -71,27 +71,30 @@ repeated or late messages.
 **Recovery** (src/cluster.stet, src/node.stet and src/recovery.stet)
 
 - A district never goes back or repeats a step, unless it crashes itself.
-- A flow record is dropped only when its receiver's durable checkpoint covers it. So every flow that
-  a replay needs is in the log of a running sender that has reached that step.
+- A flow record is dropped only when its receiver's durable checkpoint covers it. A sender that
+  crashes loses the records that it hadn't saved, and logs each one again as it replays that step.
 - A running district keeps each flow that reaches it, until it takes it in or crashes. Its reports
   ask for the first flow that it lacks. A node whose log has that record answers with it and those
   after it, up to 16 in all.
 - If a crashed district's senders are up and have nothing to replay, its spare can catch up while no
-  other district moves. Each flow takes at most one report and one answer that get through.
+  other district moves.
 - No state is a dead end. Whoever is down and whatever was lost, there are restarts, reports,
   deliveries and steps that bring every district to the last step.
 
-**Waiting** (src/simulation.stet and src/waiting.stet)
+**Waiting** (src/simulation.stet, src/quiet_ticks.stet and src/waiting.stet)
 
 - In every tick, a running district whose next step is due takes it, unless it still lacks a flow
   for it. Those ticks, and no others, are counted as waited. No step is taken early.
 - A district goes down only when one of the crashes still to come names it and is due.
-- If a run ends, every district has taken the last step, and each log holds only that step's record.
+- If a run gives a result, every district has taken the last step, and each log holds only that
+  step's record.
 
 These are only tested:
 
 - That a run does end, and how soon a spare catches up. The proofs show that both are always
   possible, but not that the timers and the random network bring them about.
+- That crashes, takeovers, checkpoints, reports and deliveries happen at the ticks that the scenario
+  sets, and that a run is refused as too long only if it would pass tick 2^56.
 - Reading the scenario, and all that's printed, including the log sizes, peak logs, counts of
   checkpoints and ticks of catching up. Every word of a generated run's output is compared with
   plain models of the water (src/model.tests) and the timing (src/timeline.tests). Those runs have up
