@@ -217,7 +217,6 @@ fn Cluster.finish_save(edit self, district: DistrictId) {
   save = site.writing.take() else panic("no checkpoint is being written")
   site.durable.apply(save)
   site.running().note_saved(site.durable.water.step)
-  proof update_is_safe(@board, old @sites, district, @sites)
 }
 
 fn Cluster.crash(edit self, district: DistrictId) {

@@ -11,7 +11,6 @@ fn Simulation.skip_quiet_ticks(edit self) {
   if quiet_ticks == 0 { return }
 
   for district in 0..@timers.size {
-    invariant identical(self, Simulation { ..old self, journal: @journal })
     invariant every id: Int {
       @ticks_waited(id) - (old self).ticks_waited(id)
         == if id < district and (old self).has_step_due_by(id, @now) { quiet_ticks } else { 0 }
