@@ -225,3 +225,52 @@ test "all that a drawn run prints is what the plain models give" (
     expect single_spaced(ran.stdout) == expected_output(given, steps_per_row)
   })
 }
+
+fn expect_output(arguments: Str, input: Str, expected: Str) {
+  with_tool(() => {
+    expect run_command(arguments, input: input) == CommandResult { stdout: expected }
+  })
+}
+
+test "a spare that was down for four hours doesn't sit idle between reports" with scenarios {
+  input = `
+    {
+      "steps": 1440,
+      "districts": [
+        {"name": "A", "start": 50, "limit": 100},
+        {"name": "B", "start": 50, "limit": 100},
+        {"name": "C", "start": 50, "limit": 100}
+      ],
+      "pumps": [{"from": "A", "to": "B", "rate": 1}, {"from": "B", "to": "C", "rate": 1}],
+      "timing": {"ticks_per_step": 60, "ticks_per_report": 900},
+      "crashes": [{"district": "B", "at_tick": 3600, "down_for": 14400}]
+    }
+    `
+  expected = """
+    Water levels and log sizes (* marks a step that was replayed)
+    step   A   log   B   log    C   log  traveling  rain  outflow
+       0  50     0  50     0   50     0          0     0        0
+     240   0   201   0    11  100     0          0     0       50
+     480   0    21   0    21  100     0          0     0       50
+     720   0    21   0    21  100     0          0     0       50
+     960   0    21   0    21  100     0          0     0       50
+    1200   0    21   0    21  100     0          0     0       50
+    1440   0    21   0    21  100     0          0     0       50
+
+    Crashes
+    tick 3600: B crashed at step 59
+      tick 18000: spare 1 took over from the checkpoint at step 55
+      tick 18005: it caught up, having replayed steps 56 to 59
+
+    district  level  steps replayed  ticks waited  checkpoints  peak log  final log
+    A             0               0             0          288       261          1
+    B             0               4             2          288        24          1
+    C           100               0         14347          288         0          0
+
+    Ticks: 87302
+    Messages: 3432 sent, 0 lost, 0 duplicated
+    Water: 100 stored + 0 traveling = 150 at the start + 0 rain - 50 outflow
+
+    """
+  expect_output("--every 240", input, expected)
+}
