@@ -1,6 +1,6 @@
 import ./board { Board, District, Pump }
 import ./journal { Recovery }
-import ./model { BoardSketch, undisturbed }
+import ./model { BoardSketch, Few, undisturbed }
 import ./timeline
 import ./trouble { Trouble, heavy_loss }
 
@@ -201,6 +201,43 @@ test "a replay that needs several answers of 16 flows catches up" (
   round_trip = scenario.timing.ticks_per_report + 2 * scenario.network.max_delay
   if scenario.network.loss_percent == 0 {
     expect recovery.caught_up_at is some(tick) and tick <= at_tick + 3 + 3 * round_trip + 40
+  }
+}
+
+fn Simulation.play_until(edit self, tick: Int) {
+  while @now < tick { @tick() }
+}
+
+type StepsDown = Int where 1 <= it <= 300
+
+test "if nothing is lost, each round trip brings a spare 16 of the flows that it missed" (
+  sketch: BoardSketch,
+  trouble: Trouble,
+  which_pump: Few,
+  steps_down: StepsDown,
+) {
+  set_time_limit(120s)
+  var scenario = Trouble { ..trouble, loss_percent: 0 }.scenario(sketch)
+  pumps = scenario.board.pumps
+  if pumps.is_empty() { return }
+
+  // The long outage comes after the drawn ones, and no machine gets to its second regular report.
+  district = pumps[which_pump % pumps.size].to
+  at_tick = scenario.crashes.map(crash => crash.at_tick + crash.down_for).max() else 1
+  down_for = steps_down * scenario.timing.ticks_per_step
+  scenario.crashes.push(Crash { district, at_tick, down_for })
+  scenario.board.steps += steps_down
+  scenario.timing.ticks_per_report = 1_000_000
+
+  var takeover = Simulation.new(scenario, 1)
+  takeover.play_until(at_tick + down_for)
+  spare = takeover.cluster.sites[district].running()
+  for at, inlet in spare.inlets {
+    last_missed = takeover.cluster.sites[pumps[inlet.pump].from].running().water.step
+    round_trips = (last_missed + 1 - max(spare.saved, 1)).ceil_div(16)
+    var later = copy takeover
+    later.play_until(takeover.now + round_trips * 2 * scenario.network.max_delay)
+    expect later.cluster.sites[district].running().inlets[at].inbox.missing > last_missed
   }
 }
 
