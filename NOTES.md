@@ -8,9 +8,6 @@
 - Should a district stop reporting when it has no news? Here it reports every `ticks_per_report`
   ticks regardless, and each report is simulated and counted. So billions of ticks with the default
   of 5 take minutes or more. Backing off would cure that, but change the message counts and waits.
-- Does "wait only as needed" mean asking for flows as soon as possible? Here a district gets at most
-  16 missing flows for each report, and then waits for its next report, even on a perfect network.
-  If reports are rare, that holds up its spare and all that's downstream. It could ask again at once.
 
 ## Rules that must always hold
 1. No water appears or vanishes: stored plus traveling water is exactly the starting amount plus
@@ -21,6 +18,10 @@
 4. A flow record is dropped only when its receiver's durable checkpoint covers it.
 5. A district waits for a neighbor only while it lacks the flow that its next step needs.
 6. A crashed district catches up, and the run ends.
+7. While its senders are up with the records in their logs, and the network loses nothing, a spare
+   never has to wait for its second regular report to get the flows that it missed.
+8. A machine sends at most one extra report on a pump for every 16 different flows that reach it
+   from that pump, however the network repeats or delays them.
 
 ## Other rules
 - Steps after the end of a district's `rain` list are dry.
@@ -32,6 +33,11 @@
 - A pump that lifts nothing still sends a flow, so that its receiver knows not to wait.
 - One report is answered with at most 16 flows. A message to a district that's down is dropped, and
   isn't counted among those that the network lost.
+- A district's reports go out at the end of its turn in a tick, with pumps in the order listed. An
+  extra report goes out in the tick in which it's earned, even if the district isn't behind or no
+  flows are left to come, and is counted like any message.
+- Regular reports begin in a machine's first tick, and extra ones don't move them. If both kinds
+  fall on one pump in one tick, one report is sent.
 - "Ticks waited" counts the ticks in which a running district's next step was due, but a flow was
   missing. A spare has "caught up" when it reaches the furthest step that its district ever took.
 - A row of the table shows each district as it first finished that step, whenever that was. Its rain

@@ -49,9 +49,16 @@ These are in src/node.stet.
   sends what its own pumps lift, and ignores any flow that it has had before.
 - Every few steps it writes a checkpoint of its water and its logs.
 - Every few ticks it reports upstream which flow it lacks, and the step of its durable checkpoint.
-- On such a report, it drops the records which that checkpoint covers, and resends from its log.
+- It sends an extra report on a pump as soon as the first flow that it lacks is 16 or more steps past
+  the one that its latest report on that pump named.
+- On either kind of report, it drops the records which that checkpoint covers, and resends up to 16
+  flows from its log.
 
 A spare starts from the durable checkpoint, and follows the same rules.
+
+If a report or a flow is lost, or a report finds its sender down, the next regular report is what
+makes up for it. So on a lossy network, reports that are too rare leave a district ever further
+behind.
 
 ## What's proved, and what's tested
 

@@ -8,7 +8,8 @@ import ./guarantees { water_of }
 import ./inbox { Inbox }
 import ./lockstep { is_listed_at_both_ends, level, sent_by, total_outflow, total_rain }
 import ./node { Checkpoint, Message, Node, Save }
-import ./progress { flows_are_sent, is_acted_on, keeps_flows, loses_nothing, reports_are_sent }
+import ./progress { flows_are_sent, is_acted_on, keeps_flows, loses_nothing, report_is_sent }
+import ./progress { holds_the_same }
 import ./safety { is_truthful, site_agrees, site_keeps_records, update_is_safe }
 import ./water { Water }
 
@@ -16,7 +17,7 @@ pub type MessageId = Size
 
 pub type Event =
   | advance(DistrictId)  // It takes its next step.
-  | report(DistrictId)  // It tells its upstream neighbors what it lacks, and what it has saved.
+  | report(DistrictId, Size)  // It tells this inlet's sender what it lacks, and what it has saved.
   | begin_save(DistrictId)  // It starts to write a checkpoint, and carries on meanwhile.
   | finish_save(DistrictId)  // That checkpoint becomes durable.
   | crash(DistrictId)  // Its machine is lost, along with any checkpoint that's half written.
@@ -84,7 +85,8 @@ fn start_site(board: Board, district: DistrictId) -> Site {
 pub fn Cluster.allows(self, event: Event) -> Bool {
   match event {
     :advance(district) => @sites[district].node is some(node) and node.can_advance(@board)
-    :report(district) | :crash(district) => @sites[district].node is not none
+    :report(district, at) => @sites[district].node is some(node) and at < node.inlets.size
+    :crash(district) => @sites[district].node is not none
     :begin_save(district) => @sites[district].node is not none and @sites[district].writing is none
     :finish_save(district) => @sites[district].writing is not none
     :restart(district) => @sites[district].node is none
@@ -141,7 +143,7 @@ pub fn Cluster.apply(edit self, event: Event) {
   // What a district holds changes only by a delivery, or by its own step.
   claim every district, was in old @sites {
     if was.node is some(before) and @sites[district].node is some(after) {
-      event is :deliver(_) or event == :advance(district) or identical(after.inlets, before.inlets)
+      event is :deliver(_) or event == :advance(district) or holds_the_same(before, after)
     }
   }
 
@@ -152,7 +154,7 @@ pub fn Cluster.apply(edit self, event: Event) {
 
   // Each event does its job.
   claim if event is :advance(district) { flows_are_sent(old self, district, self) }
-  claim if event is :report(district) { reports_are_sent(old self, district, self) }
+  claim if event is :report(district, at) { report_is_sent(old self, district, at, self) }
   claim if event is :deliver(id) { is_acted_on(old self, (old @in_flight)[id], self) }
   claim if event is :begin_save(district) {
     @sites[district].writing?.water == (old @sites)[district].node?.water
@@ -169,7 +171,7 @@ pub fn Cluster.apply(edit self, event: Event) {
 
   match event {
     :advance(district) => @advance(district)
-    :report(district) => @report(district)
+    :report(district, at) => @report(district, at)
     :begin_save(district) => @begin_save(district)
     :finish_save(district) => @finish_save(district)
     :crash(district) => @crash(district)
@@ -194,12 +196,13 @@ fn Cluster.advance(edit self, district: DistrictId) {
   @post(sent)
 }
 
-fn Cluster.report(edit self, district: DistrictId) {
-  proved require district < @sites.size and @allows(:report(district))
-  claim loses_nothing(old self, self, none) and reports_are_sent(old self, district, self)
-  claim identical(@sites, old @sites)
+fn Cluster.report(edit self, district: DistrictId, at: Size) {
+  proved require district < @sites.size and @allows(:report(district, at))
+  claim loses_nothing(old self, self, none) and report_is_sent(old self, district, at, self)
 
-  @post(@sites[district].running().reports())
+  report = @sites[district].running().report(at)
+  proof update_is_safe(@board, old @sites, district, @sites)
+  @post([:report(report)])
 }
 
 fn Cluster.begin_save(edit self, district: DistrictId) {

@@ -17,6 +17,10 @@ fn Cluster.try_to(edit self, event: Event) {
   if @allows(event) { @apply(event) }
 }
 
+fn Cluster.report_all(edit self, district: DistrictId) {
+  for at in 0..@board.inlets(district).size { @apply(:report(district, at)) }
+}
+
 fn Cluster.deliver_all(edit self) {
   while @in_flight.keys().min() is some(id) {
     @apply(:deliver(id))
@@ -28,7 +32,7 @@ fn Cluster.deliver_all(edit self) {
 fn Cluster.calm_rounds(edit self, count: Int) {
   for _ in 0..count {
     for district in 0..@sites.size { @try_to(:restart(district)) }
-    for district in 0..@sites.size { @apply(:report(district)) }
+    for district in 0..@sites.size { @report_all(district) }
     @deliver_all()
     for district in 0..@sites.size { @try_to(:advance(district)) }
   }
@@ -52,7 +56,7 @@ test "a crashed district catches up while its neighbor stays where it is" {
   cluster.apply(:restart(1))
   expect cluster.steps() == [5, 2]
 
-  cluster.apply(:report(1))
+  cluster.report_all(1)
   cluster.deliver_all()
   for _ in 0..3 { cluster.apply(:advance(1)) }
   expect cluster.steps() == [5, 5]
@@ -135,7 +139,7 @@ fn any_event(cluster: Cluster, edit rng: random.Rng) -> Event {
     1..=3 => :restart(district)
     4..=5 => :begin_save(district)
     6..=7 => :finish_save(district)
-    8..=10 => :report(district)
+    8..=10 => :report(district, rng.below(max(cluster.board.inlets(district).size, 1)))
     11..=16 => :advance(district)
     17..=24 => :discard(message)
     else => :deliver(message)

@@ -24,7 +24,9 @@ pub data Flow { pump: PumpId, step: Step, units: Units }
 // Goes upstream: the first flow that the receiver lacks, and the step of its durable checkpoint.
 pub data Report { pump: PumpId, missing: Step, saved: Step }
 
-pub data Inlet { pump: PumpId, inbox: Inbox }
+// `reported` is the step that this machine's latest report on the pump named as missing.
+pub data Inlet { pump: PumpId, inbox: Inbox, reported: Step }
+
 pub data Outlet { pump: PumpId, log: FlowLog }
 
 // The logs are saved too. Replay only rebuilds the records that come after the checkpoint, and a
@@ -96,10 +98,11 @@ pub fn Node.restore(board: Board, district: DistrictId, checkpoint: Checkpoint) 
   claim node_agrees(board, result)
 
   step = checkpoint.water.step
+  inbox = Inbox.new(step)
   Node {
     district,
     water: checkpoint.water,
-    inlets: board.inlets(district).map(pump => Inlet { pump, inbox: Inbox.new(step) }),
+    inlets: board.inlets(district).map(pump => Inlet { pump, inbox, reported: inbox.missing }),
     outlets: checkpoint.outlets,
     saved: step,
   }
@@ -190,19 +193,17 @@ fn log_and_send(edit outlets: List<Outlet>, step: Step, flows: [Units]) -> List<
   messages
 }
 
-// Nodes send these regularly, which makes up for any message that's lost.
-pub fn Node.reports(self) -> List<Message> {
-  claim result.size == @inlets.size
-  claim every at, inlet in @inlets {
-    result[at] == :report(Report { pump: inlet.pump, missing: inlet.inbox.missing, saved: @saved })
-  }
+// Reports on one inlet. Nodes do this regularly, which makes up for any message that's lost.
+pub fn Node.report(edit self, at: Size) -> Report {
+  proved require at < @inlets.size
 
-  @inlets.map(inlet => :report(Report {
-    pump: inlet.pump,
-    missing: inlet.inbox.missing,
-    saved: @saved,
-  }))
+  edit inlet = @inlets[at]
+  inlet.reported = inlet.inbox.missing
+  Report { pump: inlet.pump, missing: inlet.inbox.missing, saved: @saved }
 }
+
+// It has all that the latest report can bring, so it shouldn't wait for the next regular one.
+pub fn Inlet.needs_extra_report(self) -> Bool { @inbox.missing - @reported >= resend_batch }
 
 pub fn Node.receive_flow(edit self, flow: Flow) {
   proved require any inlet in @inlets { inlet.pump == flow.pump }

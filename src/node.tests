@@ -44,9 +44,9 @@ test "a node with no inlets never waits, and stops at the last step" {
 test "a report names a checkpoint only once it's durable" {
   var polder = started(1, steps: 1)
   save = polder.next_save()
-  expect polder.reports() == [:report(report(1, saved: 0))]
+  expect polder.report(0) == report(1, saved: 0)
   polder.note_saved(save.water.step)
-  expect polder.reports() == [:report(report(1, saved: 1))]
+  expect polder.report(0) == report(1, saved: 1)
 }
 
 test "a report is answered from the log, and drops only what's saved" {

@@ -23,6 +23,12 @@ pub spec fn keeps_flows(before: Node, after: Node) -> Bool {
   }
 }
 
+pub spec fn holds_the_same(before: Node, after: Node) -> Bool {
+  after.inlets.size == before.inlets.size and every at, inlet in after.inlets {
+    inlet.pump == before.inlets[at].pump and identical(inlet.inbox, before.inlets[at].inbox)
+  }
+}
+
 // No message or flow is lost, and no district starts, stops or moves, apart from one step by
 // `mover`.
 pub spec fn loses_nothing(before: Cluster, after: Cluster, mover: Int?) -> Bool {
@@ -47,12 +53,12 @@ pub spec fn flows_are_sent(before: Cluster, district: Int, after: Cluster) -> Bo
   }
 }
 
-// A district that reports asks each pump that fills it for the first flow that it lacks.
-pub spec fn reports_are_sent(before: Cluster, district: Int, after: Cluster) -> Bool {
-  node_of(before, district) is some(node) and every at, inlet in node.inlets {
-    new_message(before, after, at) is some(:report(report))
-      and report == Report { pump: inlet.pump, missing: inlet.inbox.missing, saved: node.saved }
-  }
+// A district that reports on a pump asks for the first flow that it lacks.
+pub spec fn report_is_sent(before: Cluster, district: Int, at: Int, after: Cluster) -> Bool {
+  node_of(before, district) is some(node)
+    and node.inlets.get(at) is some(inlet)
+    and new_message(before, after, 0) is some(:report(report))
+    and report == Report { pump: inlet.pump, missing: inlet.inbox.missing, saved: node.saved }
 }
 
 // A running district keeps a flow that reaches it, and answers a report.

@@ -141,8 +141,8 @@ fn fetch(edit cluster: Cluster, district: DistrictId, step: Step, at: Size) {
   prove receiver(cluster.board, pump) == district and step >= 1
   prove step_at(cluster, sender(cluster.board, pump)) >= step
 
-  question = cluster.messages_sent + at
-  happen(edit cluster, :report(district))
+  question = cluster.messages_sent
+  happen(edit cluster, :report(district, at))
   prove only_moves(old cluster, cluster, district, step)
   prove cluster.in_flight.get(question) is some(:report(report))
     and report.pump == pump

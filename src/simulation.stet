@@ -231,8 +231,13 @@ fn Simulation.save_if_due(edit self, district: DistrictId) {
 fn Simulation.report_if_due(edit self, district: DistrictId) {
   claim is_same_tick(old self, self) and every id: Int { is_left_alone(old self, self, id) }
 
-  if @timers[district].report <= @now {
-    @apply(:report(district))
-    @timers[district].report = @now + @timing.ticks_per_report
+  is_regular = @timers[district].report <= @now
+  if is_regular { @timers[district].report = @now + @timing.ticks_per_report }
+  for at in 0..@cluster.sites[district].running().inlets.size {
+    invariant every id: Int { is_left_alone(old self, self, id) }
+
+    if is_regular or @cluster.sites[district].running().inlets[at].needs_extra_report() {
+      @apply(:report(district, at))
+    }
   }
 }

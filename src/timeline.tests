@@ -6,9 +6,11 @@ import ./scenario { Crash, Scenario }
 
 type Note = flow(pump: Int, step: Int) | report(pump: Int, lacks: Int, saved: Int)
 
-// `arrived` is what has reached the receiver's present machine, and the logs are the sender's.
+// `arrived` is what has reached the receiver's present machine, and `asked_for` is the flow that
+// its latest report named. The logs are the sender's.
 data Canal {
   arrived: Set<Int> = Set(),
+  asked_for: Int = 0,
   log: List<Int> = [],
   log_being_saved: List<Int> = [],
   saved_log: List<Int> = [],
@@ -157,10 +159,12 @@ fn Timeline.save(edit self, district: Int) {
 }
 
 fn Timeline.report(edit self, district: Int) {
-  if (@now - @machines[district].first_report) % @scenario.timing.ticks_per_report != 0 { return }
+  is_regular = (@now - @machines[district].first_report) % @scenario.timing.ticks_per_report == 0
   for pump in @pumps_to(district) {
     var lacks = max(@machines[district].step, 1)
     while @canals[pump].arrived.has(lacks) { lacks += 1 }
+    if not is_regular and lacks < @canals[pump].asked_for + 16 { continue }
+    @canals[pump].asked_for = lacks
     @send(:report(pump, lacks, @machines[district].saved))
   }
 }

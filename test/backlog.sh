@@ -3,8 +3,8 @@
 # Each takes a second or two, but many minutes if a step's work grows with the size of the log.
 set -e
 
-# Takes the scenario's timing, network and crashes.
-play() {
+# Takes the scenario's timing, network and crashes, and sets peak_log.
+measure() {
   cat > backlog.json <<END
 {
   "steps": 1000000,
@@ -16,8 +16,13 @@ play() {
 }
 END
   timeout 60 "$PROGRAM" backlog.json --every 100000 > out
-  test "$(awk '$1 == "A" { print $6 }' out)" -gt 500000
+  peak_log=$(awk '$1 == "A" { print $6 }' out)
   grep -qx 'Water: 9 stored + 0 traveling = 9 at the start + 0 rain - 0 outflow' out
+}
+
+play() {
+  measure "$@"
+  test "$peak_log" -gt 500000
 }
 
 # Flows are lost faster than they're resent.
@@ -28,8 +33,12 @@ play '"ticks_per_report": 5' '' '
   {"district": "B", "at_tick": 5, "down_for": 900000},
   {"district": "A", "at_tick": 800000, "down_for": 10}'
 
-# News of the receiver's checkpoints is rare, or slow to arrive.
-play '"ticks_per_report": 900000' '' ''
+# Rare reports alone don't make a log long, but with a little loss they do.
+measure '"ticks_per_report": 900000' '' ''
+test "$peak_log" = 22
+play '"ticks_per_report": 900000' '"loss_percent": 1' ''
+
+# News of the receiver's checkpoints is slow to arrive.
 play '"ticks_per_report": 1000' '"min_delay": 400000, "max_delay": 400000' ''
 
 # Checkpoints are slow to become durable.
