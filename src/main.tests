@@ -210,6 +210,14 @@ test "the examples print what the plain models give, with many seeds" with scena
   })
 }
 
+fn expect_modeled_output(given: Scenario, steps_per_row: Int) {
+  with_tool(() => {
+    ran = run_command("--every {steps_per_row}", input: scenario_file(given))
+    expect ran.exit_code == 0 and ran.stderr == ""
+    expect single_spaced(ran.stdout) == expected_output(given, steps_per_row)
+  })
+}
+
 type RowGap = Int where 1 <= it <= 7
 
 test "all that a drawn run prints is what the plain models give" (
@@ -218,12 +226,28 @@ test "all that a drawn run prints is what the plain models give" (
   steps_per_row: RowGap,
 ) with scenarios {
   set_time_limit(120s)
-  given = trouble.scenario(sketch)
-  with_tool(() => {
-    ran = run_command("--every {steps_per_row}", input: scenario_file(given))
-    expect ran.exit_code == 0 and ran.stderr == ""
-    expect single_spaced(ran.stdout) == expected_output(given, steps_per_row)
-  })
+  expect_modeled_output(trouble.scenario(sketch), steps_per_row)
+}
+
+type StepsPerReport = Int where 10 <= it <= 70
+type LightLoss = Int where 0 <= it <= 10
+
+// In the runs above, regular reports are so frequent that extra ones are seldom needed.
+test "so is all that a run with rare reports and long outages prints" (
+  sketch: BoardSketch,
+  trouble: Trouble,
+  steps_per_report: StepsPerReport,
+  loss_percent: LightLoss,
+) with scenarios {
+  set_time_limit(120s)
+  var given = Trouble { ..trouble, steps: 60, loss_percent }.scenario(sketch)
+  given.timing.ticks_per_report = steps_per_report * given.timing.ticks_per_step
+  for edit crash in given.crashes {
+    crash.at_tick *= 3
+    crash.down_for *= 3
+  }
+
+  expect_modeled_output(given, 1)
 }
 
 fn expect_output(arguments: Str, input: Str, expected: Str) {
