@@ -241,6 +241,53 @@ test "if nothing is lost, each round trip brings a spare 16 of the flows that it
   }
 }
 
+// What the present machine of a pump's receiver has sent on it, as seen on the network.
+data Reporter { first_tick: Int, first_flow: Int, reports: Int = 0 }
+
+type TicksPerReport = Int where 1 <= it <= 500
+
+test "a machine sends each regular report, and at most one extra for every 16 different flows" (
+  sketch: BoardSketch,
+  trouble: Trouble,
+  ticks_per_report: TicksPerReport,
+  loss_percent: Few,
+) {
+  set_time_limit(120s)
+  var scenario = Trouble { ..trouble, loss_percent }.scenario(sketch)
+  scenario.board.steps += 100
+  scenario.timing.ticks_per_report = ticks_per_report
+
+  var simulation = Simulation.new(scenario, 1)
+  var reporters = scenario.board.pumps.map(_ => Reporter { first_tick: 1, first_flow: 1 })
+  while not simulation.is_over() {
+    first_new = simulation.cluster.messages_sent
+    simulation.skip_quiet_ticks()
+    simulation.tick()
+    Simulation { cluster, now, .. } = simulation
+    for district, site in cluster.sites {
+      node = site.node else continue
+      is_new = scenario.crashes.any(
+        crash => crash.district == district and crash.at_tick + crash.down_for == now
+      )
+      for inlet in node.inlets {
+        edit reporter = reporters[inlet.pump]
+        if is_new {
+          reporter = Reporter { first_tick: now, first_flow: max(node.saved, 1) }
+        }
+
+        reporter.reports += cluster.in_flight.count(
+          (id, message) => id >= first_new
+            and message is :report(report)
+            and report.pump == inlet.pump
+        )
+        regular = (now - reporter.first_tick) / ticks_per_report + 1
+        flows = inlet.inbox.next + inlet.inbox.flows.size - reporter.first_flow
+        expect regular <= reporter.reports <= regular + flows / 16
+      }
+    }
+  }
+}
+
 // The districts that crash, and all that their water can reach.
 fn downstream_of_crashes(scenario: Scenario) -> Set<DistrictId> {
   var reached = Set.of(scenario.crashes.map(crash => crash.district))
