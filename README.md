@@ -92,6 +92,9 @@ repeated or late messages.
 
 - In every tick, a running district whose next step is due takes it, unless it still lacks a flow
   for it. Those ticks, and no others, are counted as waited. No step is taken early.
+- Once a machine has reported on a pump, no tick ends with the first flow that it lacks there 16 or
+  more steps past the one that its latest report named. Between regular reports, a district's turn
+  sends one report for each pump on which it has got that far, and no more.
 - A district goes down only when one of the crashes still to come names it and is due.
 - If a run gives a result, every district has taken the last step, and each log holds only that
   step's record.
@@ -100,8 +103,12 @@ These are only tested:
 
 - That a run does end, and how soon a spare catches up. The proofs show that both are always
   possible, but not that the timers and the random network bring them about.
-- That crashes, takeovers, checkpoints, reports and deliveries happen at the ticks that the scenario
-  sets, and that a run is refused as too long only if it would pass tick 2^56.
+- That if its senders are up and nothing is lost, a spare gets all the flows that it missed without
+  a second regular report, 16 in each round trip.
+- That over a whole run, a machine sends at most one extra report on a pump for every 16 different
+  flows that reach it. The proofs give the rule for each turn, but don't add the turns up.
+- That crashes, takeovers, checkpoints, regular reports and deliveries happen at the ticks that the
+  scenario sets, and that a run is refused as too long only if it would pass tick 2^56.
 - Reading the scenario, and all that's printed, including the log sizes, peak logs, counts of
   checkpoints and ticks of catching up. Every word of a generated run's output is compared with
   plain models of the water (src/model.tests) and the timing (src/timeline.tests). Those runs have up

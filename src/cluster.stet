@@ -8,8 +8,8 @@ import ./guarantees { water_of }
 import ./inbox { Inbox }
 import ./lockstep { is_listed_at_both_ends, level, sent_by, total_outflow, total_rain }
 import ./node { Checkpoint, Message, Node, Save }
-import ./progress { flows_are_sent, is_acted_on, keeps_flows, loses_nothing, report_is_sent }
-import ./progress { holds_the_same }
+import ./progress { flows_are_sent, holds_the_same, is_acted_on, keeps_flows, loses_nothing }
+import ./progress { report_is_sent }
 import ./safety { is_truthful, site_agrees, site_keeps_records, update_is_safe }
 import ./water { Water }
 
@@ -144,6 +144,16 @@ pub fn Cluster.apply(edit self, event: Event) {
   claim every district, was in old @sites {
     if was.node is some(before) and @sites[district].node is some(after) {
       event is :deliver(_) or event == :advance(district) or holds_the_same(before, after)
+    }
+  }
+
+  // A machine remembers just what its latest report on each pump named.
+  claim every district, was in old @sites {
+    if was.node is some(before) and @sites[district].node is some(after) {
+      after.inlets.size == before.inlets.size and every at, inlet in before.inlets {
+        after.inlets[at].reported
+          == if event == :report(district, at) { inlet.inbox.missing } else { inlet.reported }
+      }
     }
   }
 

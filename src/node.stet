@@ -133,6 +133,7 @@ pub fn Node.advance(edit self, board: Board) -> List<Message> {
   claim every message in result { message is :flow(_) and message_agrees(board, message) }
   claim @water.step == old @water.step + 1 and @district == old @district and @saved == old @saved
   claim every at, outlet in @outlets { outlet.log.first == (old @outlets)[at].log.first }
+  claim every at, inlet in @inlets { inlet.reported == (old @inlets)[at].reported }
 
   // Each pump's flow is sent, and flows that came early are kept for the steps that need them.
   claim result.size == @outlets.size
@@ -157,6 +158,7 @@ fn take_inflow(edit inlets: List<Inlet>) -> Units {
   claim every at, inlet in inlets {
     was = (old inlets)[at]
     inlet.pump == was.pump
+      and inlet.reported == was.reported
       and inlet.inbox.next == was.inbox.next + 1
       and was.inbox.flows.has(was.inbox.next)
       and every step, units in inlet.inbox.flows { was.inbox.flows.get(step) == units }

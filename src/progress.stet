@@ -57,6 +57,7 @@ pub spec fn flows_are_sent(before: Cluster, district: Int, after: Cluster) -> Bo
 pub spec fn report_is_sent(before: Cluster, district: Int, at: Int, after: Cluster) -> Bool {
   node_of(before, district) is some(node)
     and node.inlets.get(at) is some(inlet)
+    and after.messages_sent == before.messages_sent + 1
     and new_message(before, after, 0) is some(:report(report))
     and report == Report { pump: inlet.pump, missing: inlet.inbox.missing, saved: node.saved }
 }

@@ -7,7 +7,7 @@ import ./cluster { Cluster, Event, Site }
 import ./guarantees { water_of }
 import ./journal { Journal }
 import ./network { Network, Tick, Traffic }
-import ./node { Node }
+import ./node { Inlet, Node }
 import ./progress { node_of }
 import ./safety { saved_by_receiver }
 import ./scenario { Crash, Scenario, StepCount, Timing }
@@ -88,6 +88,7 @@ fn Simulation.tick(edit self) {
   claim @now == old @now + 1 and @timing == old @timing
   claim identical(@cluster.board, old @cluster.board)
   claim every district: Int { waits_only_as_needed(old self, self, district) }
+  claim every district: Int { @has_asked(district) }
 
   // A district only goes down when the scenario says so.
   claim every district: Int {
@@ -142,7 +143,10 @@ fn Simulation.take_turns(edit self) {
     waits_only_as_needed(old self, self, id) and @is_up(id) == (old self).is_up(id)
   }
 
+  claim every id: Int { @has_asked(id) }
+
   for district in 0..@timers.size {
+    invariant every id in 0..district { @has_asked(id) }
     invariant every id: Int { @is_up(id) == (old self).is_up(id) }
     invariant every id: Int {
       if id < district {
@@ -191,6 +195,7 @@ fn Simulation.advance_if_due(edit self, district: DistrictId) {
   claim is_same_tick(old self, self) and @is_up(district)
   claim waits_only_as_needed(old self, self, district)
   claim every id: Int { id == district or is_left_alone(old self, self, id) }
+  claim every id: Int { id == district or @has_asked(id) == (old self).has_asked(id) }
 
   if not @is_behind(district) { return }
   if not @cluster.allows(:advance(district)) { return @journal.note_wait(district, 1) }
@@ -214,6 +219,7 @@ fn Simulation.next_step_due(self, node: Node) -> Int? {
 
 fn Simulation.save_if_due(edit self, district: DistrictId) {
   claim is_same_tick(old self, self) and every id: Int { is_left_alone(old self, self, id) }
+  claim every id: Int { @has_asked(id) == (old self).has_asked(id) }
 
   if @cluster.allows(:finish_save(district)) and @timers[district].finish_save <= @now {
     @apply(:finish_save(district))
@@ -229,12 +235,25 @@ fn Simulation.save_if_due(edit self, district: DistrictId) {
 }
 
 fn Simulation.report_if_due(edit self, district: DistrictId) {
+  proved require @is_up(district)
   claim is_same_tick(old self, self) and every id: Int { is_left_alone(old self, self, id) }
+  claim every id: Int {
+    @has_asked(id) == (id == district or (old self).has_asked(id))
+  }
+
+  // Between regular reports, it sends one only for a pump on which it has got 16 flows further.
+  spec inlets = (old @cluster).sites[district].running().inlets
+  claim @cluster.messages_sent - old @cluster.messages_sent
+    == inlets.count(inlet => old @timers[district].report <= @now or has_whole_answer(inlet))
 
   is_regular = @timers[district].report <= @now
   if is_regular { @timers[district].report = @now + @timing.ticks_per_report }
   for at in 0..@cluster.sites[district].running().inlets.size {
     invariant every id: Int { is_left_alone(old self, self, id) }
+    invariant every id: Int { id == district or @has_asked(id) == (old self).has_asked(id) }
+    invariant @has_asked_before(district, at, inlets)
+    invariant @cluster.messages_sent - old @cluster.messages_sent
+      == inlets[..at].count(inlet => is_regular or has_whole_answer(inlet))
 
     if is_regular or @cluster.sites[district].running().inlets[at].needs_extra_report() {
       @apply(:report(district, at))

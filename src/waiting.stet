@@ -30,6 +30,23 @@ spec fn skips_no_step(before: Simulation, after: Simulation, district: Int) -> B
   }
 }
 
+spec fn has_whole_answer(inlet: Inlet) -> Bool { inlet.inbox.missing >= inlet.reported + 16 }
+
+// On every pump, the first flow that it lacks is one that its latest report can bring.
+spec fn Simulation.has_asked(self, district: Int) -> Bool {
+  if node_of(@cluster, district) is some(node) {
+    every inlet in node.inlets { not has_whole_answer(inlet) }
+  }
+}
+
+// That's true of the inlets before `next`, and the rest are still as they were.
+spec fn Simulation.has_asked_before(self, district: Int, next: Int, were: [Inlet]) -> Bool {
+  node = node_of(@cluster, district) else return false
+  node.inlets.size == were.size and every at, inlet in node.inlets {
+    has_whole_answer(inlet) == (at >= next and has_whole_answer(were[at]))
+  }
+}
+
 spec fn Simulation.has_step_due_by(self, district: Int, tick: Int) -> Bool {
   next = @step_of(district) + 1
   @is_up(district) and next <= @cluster.board.steps and next * @timing.ticks_per_step <= tick
