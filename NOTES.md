@@ -1,13 +1,7 @@
 # Notes
 
 ## Open questions
-- SPEC.md doesn't say where water goes above a storage limit. Here it spills out of the model and
-  counts as outflow. A full district doesn't hold back its neighbors' pumps.
-- SPEC.md doesn't say how a crash is noticed. Here a crashed machine stops for good, and a spare
-  takes over after a given time. Two machines never run the same district at once.
-- Should a district stop reporting when it has no news? Here it reports every `ticks_per_report`
-  ticks regardless, and each report is simulated and counted. So billions of ticks with the default
-  of 5 take minutes or more. Backing off would cure that, but change the message counts and waits.
+None.
 
 ## Rules that must always hold
 1. No water appears or vanishes: stored plus traveling water is exactly the starting amount plus
@@ -24,6 +18,11 @@
    from that pump, however the network repeats or delays them.
 
 ## Other rules
+- Water above a storage limit spills out of the model, and counts as outflow. Being full doesn't by
+  itself hold back a neighbor's pump.
+- A crashed machine stops for good, and a spare takes over after the given time. Two machines never
+  run the same district at once.
+- A district goes on reporting when it has no news, and each report is simulated and counted.
 - Steps after the end of a district's `rain` list are dry.
 - A checkpoint at step n covers the flows of the steps before n, since step n's flow arrives in step
   n + 1. So each log ends with one record, for the water that's still traveling.
