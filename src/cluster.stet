@@ -9,7 +9,7 @@ import ./inbox { Inbox }
 import ./lockstep { is_listed_at_both_ends, level, sent_by, total_outflow, total_rain }
 import ./node { Checkpoint, Message, Node, Save }
 import ./progress { flows_are_sent, holds_the_same, is_acted_on, keeps_flows, loses_nothing }
-import ./progress { report_is_sent }
+import ./progress { remembers_reports, report_is_sent }
 import ./safety { is_truthful, site_agrees, site_keeps_records, update_is_safe }
 import ./water { Water }
 
@@ -148,14 +148,11 @@ pub fn Cluster.apply(edit self, event: Event) {
   }
 
   // A machine remembers just what its latest report on each pump named.
-  claim every district, was in old @sites {
-    if was.node is some(before) and @sites[district].node is some(after) {
-      after.inlets.size == before.inlets.size and every at, inlet in before.inlets {
-        after.inlets[at].reported
-          == if event == :report(district, at) { inlet.inbox.missing } else { inlet.reported }
-      }
-    }
-  }
+  claim remembers_reports(
+    old self,
+    self,
+    if event is :report(district, at) { (district, at) } else { none },
+  )
 
   // A message stays in flight until the network discards it.
   claim every id, message in old @in_flight {
@@ -194,6 +191,7 @@ pub fn Cluster.apply(edit self, event: Event) {
 fn Cluster.advance(edit self, district: DistrictId) {
   proved require district < @sites.size and @allows(:advance(district))
   claim loses_nothing(old self, self, district) and flows_are_sent(old self, district, self)
+  claim remembers_reports(old self, self, none)
   claim every id, site in @sites { id == district or identical(site, (old @sites)[id]) }
   claim every id, site in @sites {
     @furthest[id] == max((old @furthest)[id], water_of(site).step)
@@ -209,6 +207,7 @@ fn Cluster.advance(edit self, district: DistrictId) {
 fn Cluster.report(edit self, district: DistrictId, at: Size) {
   proved require district < @sites.size and @allows(:report(district, at))
   claim loses_nothing(old self, self, none) and report_is_sent(old self, district, at, self)
+  claim remembers_reports(old self, self, (district, at))
 
   report = @sites[district].running().report(at)
   proof update_is_safe(@board, old @sites, district, @sites)
@@ -251,6 +250,7 @@ fn Cluster.deliver(edit self, message: Message) {
   proved require is_truthful(@board, @sites, message)
   proved require message_was_pumped(@board, @furthest, message)
   claim loses_nothing(old self, self, none) and is_acted_on(old self, message, self)
+  claim remembers_reports(old self, self, none)
 
   district = message.addressee(@board)
   edit node = @sites[district].node else return

@@ -198,6 +198,8 @@ fn log_and_send(edit outlets: List<Outlet>, step: Step, flows: [Units]) -> List<
 // Reports on one inlet. Nodes do this regularly, which makes up for any message that's lost.
 pub fn Node.report(edit self, at: Size) -> Report {
   proved require at < @inlets.size
+  spec was = (old @inlets)[at]
+  claim result == Report { pump: was.pump, missing: was.inbox.missing, saved: @saved }
 
   edit inlet = @inlets[at]
   inlet.reported = inlet.inbox.missing
@@ -216,6 +218,7 @@ pub fn Node.receive_flow(edit self, flow: Flow) {
   }
 
   claim identical(self, Node { ..old self, inlets: @inlets })
+  claim every at, inlet in @inlets { inlet.reported == (old @inlets)[at].reported }
 
   // It keeps this flow, and forgets no other.
   claim every pump: Int, step: Step {

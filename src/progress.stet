@@ -62,6 +62,18 @@ pub spec fn report_is_sent(before: Cluster, district: Int, at: Int, after: Clust
     and report == Report { pump: inlet.pump, missing: inlet.inbox.missing, saved: node.saved }
 }
 
+// `reporter` is the district and the inlet that have just reported, if any have.
+pub spec fn remembers_reports(before: Cluster, after: Cluster, reporter: (Int, Int)?) -> Bool {
+  every district, site in before.sites {
+    if site.node is some(was) and node_of(after, district) is some(node) {
+      node.inlets.size == was.inlets.size and every at, inlet in was.inlets {
+        node.inlets[at].reported
+          == if reporter == (district, at) { inlet.inbox.missing } else { inlet.reported }
+      }
+    }
+  }
+}
+
 // A running district keeps a flow that reaches it, and answers a report.
 pub spec fn is_acted_on(before: Cluster, message: Message, after: Cluster) -> Bool {
   match message {
