@@ -57,7 +57,8 @@ pub type Cluster {
   // No number is used for two messages.
   claim every id, _ in @in_flight { id < @messages_sent }
 
-pub data Balance { start: Int, rain: Int, outflow: Int, stored: Int, traveling: Int }
+// `spilled` is the part of the outflow that didn't go to sea.
+pub data Balance { start: Int, rain: Int, outflow: Int, spilled: Int, stored: Int, traveling: Int }
 
 pub fn Cluster.new(board: Board) -> Cluster {
   claim identical(result.board, board)
@@ -288,7 +289,7 @@ pub fn Cluster.balance(self) -> Balance {
   claim result.traveling == districts.sum(district => sent_by(@board, district, last))
 
   proof holds_at_one_step(@board, last)
-  var balance = Balance { start: 0, rain: 0, outflow: 0, stored: 0, traveling: 0 }
+  var balance = Balance { start: 0, rain: 0, outflow: 0, spilled: 0, stored: 0, traveling: 0 }
   for district, site in @sites {
     spec done = range_list(0, district)
 
@@ -302,6 +303,7 @@ pub fn Cluster.balance(self) -> Balance {
     balance.start += @board.districts[district].start
     balance.rain += node.water.rain
     balance.outflow += node.water.outflow
+    balance.spilled += node.water.spilled
     balance.stored += node.water.level
     balance.traveling += node.last_sent()
   }

@@ -187,11 +187,12 @@ test "events in any order keep the rules, and calm lets every district finish" (
   expect cluster.steps() == board.districts.map(_ => some(8))
   expect cluster.levels() == history[8].levels
 
-  Snapshot { levels, canals, rain, outflow } = history[8]
+  Snapshot { levels, canals, rain, outflow, .. } = history[8]
   expect cluster.balance() == Balance {
     start: history[0].levels.sum(),
     rain,
     outflow,
+    spilled: history.sum(snapshot => snapshot.spills.sum()),
     stored: levels.sum(),
     traveling: canals.sum(),
   }

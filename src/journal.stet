@@ -1,5 +1,6 @@
 // What an observer writes down during a run. It outlives every crash, and no node reads it.
 import ./board { Board, DistrictId, Step, Units }
+import ./floods { FloodHistory }
 import ./network { Tick }
 import ./node { Node }
 import ./scenario { Crash, StepCount }
@@ -33,15 +34,19 @@ pub type Journal {
   pub readonly rows: Map<Step, Row>,  // in order of step
   pub readonly tallies: List<Tally>,
   pub readonly recoveries: List<Recovery> = [],
+
+  // These are kept only if they're asked for, since they can grow with every step.
+  pub readonly floods: List<FloodHistory>?,
 }
 
-pub fn Journal.new(board: Board, steps_per_row: StepCount) -> Journal {
+pub fn Journal.new(board: Board, steps_per_row: StepCount, notes_floods: Bool) -> Journal {
   start = Row { cells: board.districts.map(district => Cell { level: district.start }) }
   Journal {
     steps_per_row,
     last_step: board.steps,
     rows: Map.of_pairs([(0, start)]),
     tallies: List.filled(board.districts.size, Tally {}),
+    floods: if notes_floods { board.districts.map(FloodHistory.new) } else { none },
   }
 }
 
@@ -55,6 +60,7 @@ pub fn Journal.note_step(edit self, node: Node, now: Tick) {
 fn Journal.note_new_step(edit self, node: Node) {
   step = node.water.step
   @tallies[node.district].furthest = step
+  if edit @floods is some(histories) { histories[node.district].note_step(node.water) }
   if step % @steps_per_row != 0 and step != @last_step { return }
 
   district_count = @tallies.size

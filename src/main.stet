@@ -1,4 +1,4 @@
-// districts [FILE] [--seed N] [--every N] [--calm]
+// districts [FILE] [--seed N] [--every N] [--calm] [--floods]
 //
 // Reads a scenario from the named file, or from standard input if there's none, plays it, and
 // prints what happened.
@@ -15,6 +15,7 @@ data Options {
   seed: Int?,            // seed the network's faults with N, in place of the scenario's seed
   every: StepCount = 1,  // show only every Nth step, and the last
   calm: Bool,            // leave out the crashes, and use a perfect network
+  floods: Bool,          // end with a report of where and when water spilled
 }
 
 Options is cli.Cli { file as "FILE" }
@@ -36,7 +37,7 @@ fn main() -> u8 {
     }
   }
 
-  outcome = simulation.run(given, options.every) catch simulation.OutOfTicks(_) {
+  outcome = simulation.run(given, options.every, options.floods) catch simulation.OutOfTicks(_) {
     return io.report(1, "districts: the run would go on past the last tick that can be counted")
   }
 

@@ -178,7 +178,7 @@ fn expected_output(given: Scenario, steps_per_row: Int) -> List<Text> {
   lines.append(["", if given.crashes.is_empty() { "No district crashed." } else { "Crashes" }])
   for index, story in played.stories { lines.append(expected_story(given, index + 1, story)) }
 
-  Snapshot { levels, canals, rain, outflow } = history[last]
+  Snapshot { levels, canals, rain, outflow, .. } = history[last]
   lines.append(["", "district level steps replayed ticks waited checkpoints peak log final log"])
   for id, machine in played.machines {
     counts = "{machine.taken.size - last} {machine.ticks_waited} {machine.checkpoints}"
@@ -191,6 +191,37 @@ fn expected_output(given: Scenario, steps_per_row: Int) -> List<Text> {
   lines.push("Messages: {lost + single + duplicated} sent, {lost} lost, {duplicated} duplicated")
   sources = "{history[0].levels.sum()} at the start + {rain} rain - {outflow} outflow"
   lines + ["Water: {levels.sum()} stored + {canals.sum()} traveling = {sources}"]
+}
+
+// If a spell begins at step `first`, this is its last step.
+fn end_of_spell(history: [Snapshot], first: Int, holds: fn(Snapshot) -> Bool) -> Int? {
+  if holds(history[first - 1]) or not holds(history[first]) { return none }
+  var last = first
+  while history.get(last + 1) is some(next) and holds(next) { last += 1 }
+  last
+}
+
+fn expected_steps(first: Int, last: Int) -> Text {
+  if last > first { "steps {first} to {last}" } else { "step {first}" }
+}
+
+// The lines that --floods adds.
+fn expected_floods(given: Scenario) -> List<Text> {
+  history = undisturbed(given.board)
+  var spells = List<Text>()
+  for first in 1..history.size {
+    for id, district in given.board.districts {
+      if end_of_spell(history, first, water => water.spills[id] > 0) is some(last) {
+        total = history[first..last + 1].sum(water => water.spills[id])
+        spells.push("{expected_steps(first, last)}: {district.name} spilled {total}")
+      }
+    }
+  }
+
+  heading = if spells.is_empty() { "No floods or pump stops." } else { "Floods and pump stops" }
+  spilled = history.sum(water => water.spills.sum())
+  lines: List<Text> = ["", heading]
+  lines + spells + ["Outflow: {history[given.board.steps].to_sea} to sea + {spilled} spilled"]
 }
 
 fn single_spaced(text: Str) -> List<Text> {
@@ -215,6 +246,10 @@ fn expect_modeled_output(given: Scenario, steps_per_row: Int) {
     ran = run_command("--every {steps_per_row}", input: scenario_file(given))
     expect ran.exit_code == 0 and ran.stderr == ""
     expect single_spaced(ran.stdout) == expected_output(given, steps_per_row)
+
+    report = expected_floods(given).join("\n")
+    expect run_command("--every {steps_per_row} --floods", input: scenario_file(given))
+      == CommandResult { stdout: "{ran.stdout}{report}\n" }
   })
 }
 
@@ -575,4 +610,33 @@ test "a healthy district's extra reports keep its sender's log short" with scena
 
     """
   expect_output("--every 5", input, expected)
+}
+
+test "--floods shows every spill, however few rows are shown" with scenarios {
+  expected = """
+    Water levels and log sizes (* marks a step that was replayed)
+    step  Beemster   log  Schermer   log  Boezem   log  traveling  rain  outflow
+       0        40     0        55     0     100     0          0     0        0
+       6        70     2        90     2     126     0         27   185       67
+      12        40     3        56     3     140     0         18   233      174
+
+    No district crashed.
+
+    district  level  steps replayed  ticks waited  checkpoints  peak log  final log
+    Beemster     40               0             0            3         6          1
+    Schermer     56               0             0            3         6          1
+    Boezem      140               0             0            3         0          0
+
+    Ticks: 127
+    Messages: 76 sent, 0 lost, 0 duplicated
+    Water: 236 stored + 18 traveling = 195 at the start + 233 rain - 174 outflow
+
+    Floods and pump stops
+    steps 5 to 6: Beemster spilled 13
+    step 7: Schermer spilled 6
+    steps 8 to 12: Boezem spilled 17
+    Outflow: 138 to sea + 36 spilled
+
+    """
+  expect_output("--floods --calm --every 6", storm, expected)
 }

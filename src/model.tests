@@ -39,15 +39,25 @@ pub fn BoardSketch.board(self, steps: Size) -> Board {
   Board { steps, districts, pumps: pumps.filter(pump => pump.from != pump.to) }
 }
 
-// The whole board at the end of a step. `canals` has what each pump lifted in that step.
-pub data Snapshot { levels: List<Int>, canals: List<Int>, rain: Int, outflow: Int }
+// The whole board at the end of a step. `canals` has what each pump lifted in that step, and
+// `spills` what each district spilled in it.
+pub data Snapshot {
+  levels: List<Int>,
+  canals: List<Int>,
+  spills: List<Int>,
+  rain: Int,
+  to_sea: Int,
+  outflow: Int,
+}
 
 // Returns a snapshot for each step from 0 to the last.
 pub fn undisturbed(board: Board) -> List<Snapshot> {
   var now = Snapshot {
     levels: board.districts.map(district => district.start),
     canals: List.filled(board.pumps.size, 0),
+    spills: List.filled(board.districts.size, 0),
     rain: 0,
+    to_sea: 0,
     outflow: 0,
   }
 
@@ -58,7 +68,9 @@ pub fn undisturbed(board: Board) -> List<Snapshot> {
       rain = district.rain.get(step) else 0
       now.levels[id] += rain
       now.rain += rain
-      now.outflow += lift(edit now.levels[id], district.target, district.sea_pump)
+      to_sea = lift(edit now.levels[id], district.target, district.sea_pump)
+      now.to_sea += to_sea
+      now.outflow += to_sea
     }
 
     for id, pump in board.pumps {
@@ -67,7 +79,8 @@ pub fn undisturbed(board: Board) -> List<Snapshot> {
     }
 
     for id, district in board.districts {
-      now.outflow += lift(edit now.levels[id], district.limit, Int.max_value())
+      now.spills[id] = lift(edit now.levels[id], district.limit, Int.max_value())
+      now.outflow += now.spills[id]
     }
 
     history.push(now)

@@ -2,17 +2,22 @@
 import unicode { Align }
 import ./board { Board }
 import ./cluster { Balance }
+import ./floods { FloodHistory, Spell }
 import ./journal { Journal, Recovery, Row }
 import ./simulation { Outcome }
 
 pub fn describe(outcome: Outcome) -> Text {
   board = outcome.cluster.board
-  sections = [
+  var sections: List<Text> = [
     steps_section(board, outcome.journal),
     crashes_section(board, outcome.journal.recoveries),
     districts_section(outcome),
     summary_section(outcome),
   ]
+
+  if outcome.journal.floods is some(histories) {
+    sections.push(floods_section(board, histories, outcome.cluster.balance()))
+  }
 
   sections.join("\n")
 }
@@ -54,13 +59,8 @@ fn crashes_section(board: Board, recoveries: [Recovery]) -> Text {
 }
 
 fn replay_story(recovery: Recovery) -> Text {
-  first = recovery.checkpoint + 1
-  steps = match recovery.replayed {
-    0 => "nothing"
-    1 => "step {first}"
-    else => "steps {first} to {recovery.checkpoint + recovery.replayed}"
-  }
-
+  Recovery { checkpoint, replayed, .. } = recovery
+  steps = if replayed == 0 { "nothing" } else { step_range(checkpoint + 1, checkpoint + replayed) }
   tick = recovery.caught_up_at else return "it replayed {steps} before it crashed too"
   "tick {tick}: it caught up, having replayed {steps}"
 }
@@ -91,11 +91,30 @@ fn districts_section(outcome: Outcome) -> Text {
 
 fn summary_section(outcome: Outcome) -> Text {
   traffic = outcome.traffic
-  Balance { start, rain, outflow, stored, traveling } = outcome.cluster.balance()
+  Balance { start, rain, outflow, stored, traveling, .. } = outcome.cluster.balance()
   """
     Ticks: {outcome.last_tick}
     Messages: {traffic.sent} sent, {traffic.lost} lost, {traffic.duplicated} duplicated
     Water: {stored} stored + {traveling} traveling = {start} at the start + {rain} rain - {outflow} outflow
 
     """
+}
+
+fn floods_section(board: Board, histories: [FloodHistory], balance: Balance) -> Text {
+  var lines = List<(Spell, Text)>()
+  for district, history in histories {
+    name = board.districts[district].name
+    for spell in history.spills { lines.push((spell, "{name} spilled {spell.spilled}")) }
+  }
+
+  // The sort is stable, so spells that begin together stay in the order above.
+  lines.sort_by_int(((spell, _)) => spell.first)
+
+  var text = if lines.is_empty() { "No floods or pump stops.\n" } else { "Floods and pump stops\n" }
+  for (spell, event) in lines { text.add("{step_range(spell.first, spell.last)}: {event}\n") }
+  text + "Outflow: {balance.outflow - balance.spilled} to sea + {balance.spilled} spilled\n"
+}
+
+fn step_range(first: Int, last: Int) -> Text {
+  if first == last { "step {first}" } else { "steps {first} to {last}" }
 }

@@ -32,7 +32,11 @@ type Simulation {
 }
   claim @timers.size == @cluster.sites.size
 
-pub fn run(scenario: Scenario, steps_per_row: StepCount = 1) -> Outcome {
+pub fn run(
+  scenario: Scenario,
+  steps_per_row: StepCount = 1,
+  notes_floods: Bool = false,
+) -> Outcome {
   // It doesn't end until every district has taken the last step, and only that step's flows are
   // logged.
   claim if succeeds {
@@ -46,7 +50,7 @@ pub fn run(scenario: Scenario, steps_per_row: StepCount = 1) -> Outcome {
     }
   }
 
-  var simulation = Simulation.new(scenario, steps_per_row)
+  var simulation = Simulation.new(scenario, steps_per_row, notes_floods)
   while not simulation.is_over() {
     invariant identical(simulation.cluster.board, scenario.board)
 
@@ -63,12 +67,16 @@ pub fn run(scenario: Scenario, steps_per_row: StepCount = 1) -> Outcome {
   Outcome { cluster, journal, traffic: network.traffic, last_tick: now }
 }
 
-fn Simulation.new(scenario: Scenario, steps_per_row: StepCount) -> Simulation {
+fn Simulation.new(
+  scenario: Scenario,
+  steps_per_row: StepCount,
+  notes_floods: Bool = false,
+) -> Simulation {
   Simulation {
     timing: scenario.timing,
     cluster: Cluster.new(scenario.board),
     network: Network.new(scenario.network),
-    journal: Journal.new(scenario.board, steps_per_row),
+    journal: Journal.new(scenario.board, steps_per_row, notes_floods),
     crashes_to_come: Deque.of(scenario.crashes),
     timers: List.filled(scenario.board.districts.size, Timers {}),
   }

@@ -2,8 +2,14 @@
 // which is why replaying it gives the same flows again.
 import ./board { District, Step, Units }
 
-// `rain` and `outflow` are totals since the start of the run.
-pub data Water { step: Step, level: Units, rain: Units, outflow: Units }
+// `rain`, `outflow` and `spilled` are totals since the start of the run.
+pub data Water {
+  step: Step,
+  level: Units,
+  rain: Units,
+  outflow: Units,
+  spilled: Units = 0,  // The part of the outflow that didn't go to sea.
+}
 
 pub fn Water.at_start(district: District) -> Water {
   Water { step: 0, level: district.start, rain: 0, outflow: 0 }
@@ -27,6 +33,7 @@ pub fn Water.advance(edit self, district: District, inflow: Units, rates: [Units
     level: remaining - spilled,
     rain: @rain + rain,
     outflow: @outflow + to_sea + spilled,
+    spilled: @spilled + spilled,
   }
 
   flows
@@ -59,7 +66,7 @@ test "the sea pump goes first, and the others follow in order" {
 test "what the pumps can't keep under the limit spills" {
   var water = Water { step: 1, level: 8, rain: 5, outflow: 3 }
   expect water.advance(polder, 0, [4]) == [4]
-  expect water == Water { step: 2, level: 20, rain: 45, outflow: 3 + 3 + 21 }
+  expect water == Water { step: 2, level: 20, rain: 45, outflow: 3 + 3 + 21, spilled: 21 }
 }
 
 test "nothing is pumped from below the target" {

@@ -1,0 +1,47 @@
+// The spells in which one district spilled, for the flood report.
+import ./board { District, Step, Units }
+import ./water { Water }
+
+// An unbroken run of steps, and what spilled in them.
+pub data Spell { first: Step, last: Step, spilled: Units }
+
+pub type FloodHistory {
+  pub readonly latest: Water,  // The district after the latest step that was noted.
+  pub readonly spills: List<Spell> = [],
+}
+
+pub fn FloodHistory.new(district: District) -> FloodHistory {
+  FloodHistory { latest: Water.at_start(district) }
+}
+
+// Call this once for each step, in order, and so not for a replay.
+pub fn FloodHistory.note_step(edit self, water: Water) {
+  spilled = water.spilled - @latest.spilled
+  if spilled > 0 { add_step(edit @spills, water.step, spilled) }
+  @latest = water
+}
+
+fn add_step(edit spells: List<Spell>, step: Step, spilled: Units) {
+  if edit spells.last() is some(spell) and spell.last == step - 1 {
+    spell.last = step
+    spell.spilled += spilled
+  } else {
+    spells.push(Spell { first: step, last: step, spilled })
+  }
+}
+
+fn history_of(district: District) -> FloodHistory {
+  var history = FloodHistory.new(district), water = Water.at_start(district)
+  for _ in district.rain {
+    _ = water.advance(district, 0, [])
+    history.note_step(water)
+  }
+
+  history
+}
+
+test "a step in which nothing spills ends a spell, even if the district stays full" {
+  history = history_of(District { name: "A", start: 8, limit: 9, rain: [1, 2, 3, 0, 4] })
+  expect history.spills
+    == [Spell { first: 2, last: 3, spilled: 5 }, Spell { first: 5, last: 5, spilled: 4 }]
+}
