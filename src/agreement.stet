@@ -23,27 +23,27 @@ pub spec fn save_agrees(board: Board, district: Int, durable: Checkpoint, save: 
   water_agrees(board, district, save.water)
     and save.logs.size == durable.outlets.size
     and every at, outlet in durable.outlets {
-      changes_agree(board, outlet.pump, save.logs[at], durable.water.step, save.water.step)
+      changes_agree(board, outlet.link, save.logs[at], durable.water.step, save.water.step)
     }
 }
 
 // They carry a log on from step `saved` up to `step`, and every record that they add is right.
 pub spec fn changes_agree(
   board: Board,
-  pump: Int,
+  link: Int,
   changes: LogChanges,
   saved: Int,
   step: Int,
 ) -> Bool {
   start = max(changes.first, saved + 1)
   start + changes.added.size == step + 1
-    and every at, units in changes.added { units == flow(board, pump, start + at) }
+    and every at, units in changes.added { units == flow(board, link, start + at) }
 }
 
 pub spec fn message_agrees(board: Board, message: Message) -> Bool {
   match message {
-    :flow(sent) => sent.pump < board.pumps.size and sent.units == flow(board, sent.pump, sent.step)
-    :report(report) => report.pump < board.pumps.size
+    :flow(sent) => sent.link < board.pumps.size and sent.units == flow(board, sent.link, sent.step)
+    :report(report) => report.link < board.pumps.size
   }
 }
 
@@ -56,27 +56,27 @@ pub spec fn water_agrees(board: Board, district: Int, water: Water) -> Bool {
 pub spec fn inlets_agree(board: Board, district: Int, held: [Inlet], step: Int) -> Bool {
   pumps = inlets(board, district)
   held.size == pumps.size
-    and every at, inlet in held { inlet.pump == pumps[at] and inlet_agrees(board, inlet, step) }
+    and every at, inlet in held { inlet.link == pumps[at] and inlet_agrees(board, inlet, step) }
 }
 
 pub spec fn outlets_agree(board: Board, district: Int, held: [Outlet], step: Int) -> Bool {
   pumps = outlets(board, district)
   held.size == pumps.size and every at, outlet in held {
-    outlet.pump == pumps[at] and outlet_agrees(board, outlet, step)
+    outlet.link == pumps[at] and outlet_agrees(board, outlet, step)
   }
 }
 
 // It has given up the flows before `step`, and those that it holds are right.
 pub spec fn inlet_agrees(board: Board, inlet: Inlet, step: Int) -> Bool {
   inlet.inbox.next == step
-    and every sent_in, units in inlet.inbox.flows { units == flow(board, inlet.pump, sent_in) }
+    and every sent_in, units in inlet.inbox.flows { units == flow(board, inlet.link, sent_in) }
 }
 
 // Its log reaches up to `step`, and every record in it is right.
 pub spec fn outlet_agrees(board: Board, outlet: Outlet, step: Int) -> Bool {
   log = outlet.log
   log.first + log.records.size == step + 1
-    and every at, units in log.records.items() { units == flow(board, outlet.pump, log.first + at) }
+    and every at, units in log.records.items() { units == flow(board, outlet.link, log.first + at) }
 }
 
 // Sharing out the surplus in order gives the flows of the undisturbed run.

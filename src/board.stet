@@ -8,6 +8,10 @@ pub type Units = Int where it >= 0
 pub type DistrictId = Size
 pub type PumpId = Size
 
+// A link takes one record a step from one machine to another. Each pump's link has the pump's
+// number.
+pub type LinkId = Size
+
 // Steps are numbered from 1. A district that is "at step 0" hasn't taken one yet.
 pub type Step = Size
 

@@ -7,19 +7,19 @@ import ./guarantees { water_of }
 import ./lockstep { sender }
 import ./node { Message }
 
-pub spec fn was_pumped(board: Board, furthest: [Int], pump: Int, step: Int) -> Bool {
-  step <= step_of(furthest, sender(board, pump))
+pub spec fn was_pumped(board: Board, furthest: [Int], link: Int, step: Int) -> Bool {
+  step <= step_of(furthest, sender(board, link))
 }
 
 pub spec fn message_was_pumped(board: Board, furthest: [Int], message: Message) -> Bool {
-  if message is :flow(flow) { was_pumped(board, furthest, flow.pump, flow.step) }
+  if message is :flow(flow) { was_pumped(board, furthest, flow.link, flow.step) }
 }
 
 pub spec fn site_is_within(board: Board, furthest: [Int], district: Int, site: Site) -> Bool {
   water_of(site).step <= step_of(furthest, district) <= board.steps
     and if site.node is some(node) {
-      every pump: Int, step: Step {
-        if node.has_had(pump, step) { was_pumped(board, furthest, pump, step) }
+      every link: Int, step: Step {
+        if node.has_had(link, step) { was_pumped(board, furthest, link, step) }
       }
     }
 }

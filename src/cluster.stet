@@ -148,7 +148,7 @@ pub fn Cluster.apply(edit self, event: Event) {
     }
   }
 
-  // A machine remembers just what its latest report on each pump named.
+  // A machine remembers just what its latest report on each link named.
   claim remembers_reports(
     old self,
     self,
@@ -257,12 +257,12 @@ fn Cluster.deliver(edit self, message: Message) {
   edit node = @sites[district].node else return
   match message {
     :flow(flow) => {
-      proof is_listed_at_both_ends(@board, flow.pump)
+      proof is_listed_at_both_ends(@board, flow.link)
       node.receive_flow(flow)
       proof update_is_safe(@board, old @sites, district, @sites)
     }
     :report(report) => {
-      proof is_listed_at_both_ends(@board, report.pump)
+      proof is_listed_at_both_ends(@board, report.link)
       sent = node.receive_report(report)
       proof update_is_safe(@board, old @sites, district, @sites)
       @post(sent)

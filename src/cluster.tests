@@ -106,7 +106,7 @@ fn Cluster.excess_water(self) -> Int {
     excess += node.water.level - @board.districts[district].start
     excess += node.water.outflow - node.water.rain
     for outlet in node.outlets {
-      receiver = @sites[@board.pumps[outlet.pump].to].running()
+      receiver = @sites[@board.pumps[outlet.link].to].running()
       for step in max(receiver.water.step, 1)..=node.water.step {
         excess += outlet.log.get(step) else panic("a record that's needed has gone")
       }
@@ -151,9 +151,9 @@ fn expect_rules(cluster: Cluster, history: [Snapshot]) {
     node = site.node else continue
     expect node.water.level == history[node.water.step].levels[district]
     for outlet in node.outlets {
-      saved = cluster.sites[cluster.board.pumps[outlet.pump].to].durable.water.step
+      saved = cluster.sites[cluster.board.pumps[outlet.link].to].durable.water.step
       for step in max(saved, 1)..=node.water.step {
-        expect outlet.log.get(step) == history[step].canals[outlet.pump]
+        expect outlet.log.get(step) == history[step].canals[outlet.link]
       }
     }
   }

@@ -51,7 +51,7 @@ pub proof fn replay_finds_its_records(cluster: Cluster, pump: Int, step: Int) {
 
   claim if cluster.sites[ends.from].node is some(node) and step <= node.water.step {
     any outlet in node.outlets {
-      outlet.pump == pump
+      outlet.link == pump
         and outlet.log.get(step) is some(units)
         and units == flow(cluster.board, pump, step)
     }

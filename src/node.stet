@@ -6,7 +6,7 @@
 import ./agreement { changes_agree, checkpoint_agrees, inlet_agrees, inlets_agree, message_agrees }
 import ./agreement { node_agrees, outlet_agrees, outlets_agree, save_agrees, shares_agree }
 import ./agreement { water_agrees }
-import ./board { Board, DistrictId, PumpId, Step, Units }
+import ./board { Board, DistrictId, LinkId, Step, Units }
 import ./flow_log { FlowLog, LogChanges }
 import ./inbox { Inbox }
 import ./lockstep
@@ -19,15 +19,15 @@ const resend_batch = 16
 pub type Message = flow(Flow) | report(Report)
 
 // Goes downstream: what a pump lifted in a step.
-pub data Flow { pump: PumpId, step: Step, units: Units }
+pub data Flow { link: LinkId, step: Step, units: Units }
 
 // Goes upstream: the first flow that the receiver lacks, and the step of its durable checkpoint.
-pub data Report { pump: PumpId, missing: Step, saved: Step }
+pub data Report { link: LinkId, missing: Step, saved: Step }
 
-// `reported` is the step that this machine's latest report on the pump named as missing.
-pub data Inlet { pump: PumpId, inbox: Inbox, reported: Step }
+// `reported` is the step that this machine's latest report on the link named as missing.
+pub data Inlet { link: LinkId, inbox: Inbox, reported: Step }
 
-pub data Outlet { pump: PumpId, log: FlowLog }
+pub data Outlet { link: LinkId, log: FlowLog }
 
 // The logs are saved too. Replay only rebuilds the records that come after the checkpoint, and a
 // neighbor that also crashes may need earlier ones.
@@ -47,8 +47,8 @@ pub type Node {
 
 pub fn Message.addressee(self, board: Board) -> DistrictId {
   match self {
-    :flow(flow) => board.pumps[flow.pump].to
-    :report(report) => board.pumps[report.pump].from
+    :flow(flow) => board.pumps[flow.link].to
+    :report(report) => board.pumps[report.link].from
   }
 }
 
@@ -58,7 +58,7 @@ pub fn Checkpoint.at_start(board: Board, district: DistrictId) -> Checkpoint {
 
   Checkpoint {
     water: Water.at_start(board.districts[district]),
-    outlets: board.outlets(district).map(pump => Outlet { pump, log: FlowLog.new() }),
+    outlets: board.outlets(district).map(link => Outlet { link, log: FlowLog.new() }),
   }
 }
 
@@ -67,7 +67,7 @@ pub fn Checkpoint.apply(edit self, save: Save) {
   claim @water == save.water and @outlets.size == old @outlets.size
   claim every at, outlet in @outlets {
     was = (old @outlets)[at]
-    outlet.pump == was.pump and outlet.log.first == max(was.log.first, save.logs[at].first)
+    outlet.link == was.link and outlet.log.first == max(was.log.first, save.logs[at].first)
   }
 
   claim every board: Board, district: Int {
@@ -82,9 +82,9 @@ pub fn Checkpoint.apply(edit self, save: Save) {
 }
 
 fn Outlet.apply(edit self, changes: LogChanges) {
-  claim @pump == old @pump and @log.first == max(old @log.first, changes.first)
+  claim @link == old @link and @log.first == max(old @log.first, changes.first)
   claim every board: Board, saved: Int, step: Int {
-    if outlet_agrees(board, old self, saved) and changes_agree(board, @pump, changes, saved, step) {
+    if outlet_agrees(board, old self, saved) and changes_agree(board, @link, changes, saved, step) {
       outlet_agrees(board, self, step)
     }
   }
@@ -102,15 +102,15 @@ pub fn Node.restore(board: Board, district: DistrictId, checkpoint: Checkpoint) 
   Node {
     district,
     water: checkpoint.water,
-    inlets: board.inlets(district).map(pump => Inlet { pump, inbox, reported: inbox.missing }),
+    inlets: board.inlets(district).map(link => Inlet { link, inbox, reported: inbox.missing }),
     outlets: checkpoint.outlets,
     saved: step,
   }
 }
 
 // This flow has reached the node, or is part of the checkpoint that it started from.
-pub spec fn Node.has_had(self, pump: Int, step: Step) -> Bool {
-  any inlet in @inlets { inlet.pump == pump and inlet.inbox.has_had(step) }
+pub spec fn Node.has_had(self, link: Int, step: Step) -> Bool {
+  any inlet in @inlets { inlet.link == link and inlet.inbox.has_had(step) }
 }
 
 // A node waits for nothing but the flows that arrive in its next step.
@@ -135,16 +135,16 @@ pub fn Node.advance(edit self, board: Board) -> List<Message> {
   claim every at, outlet in @outlets { outlet.log.first == (old @outlets)[at].log.first }
   claim every at, inlet in @inlets { inlet.reported == (old @inlets)[at].reported }
 
-  // Each pump's flow is sent, and flows that came early are kept for the steps that need them.
+  // Each link's flow is sent, and flows that came early are kept for the steps that need them.
   claim result.size == @outlets.size
   claim every at, outlet in @outlets {
-    result[at] is :flow(flow) and flow.pump == outlet.pump and flow.step == @water.step
+    result[at] is :flow(flow) and flow.link == outlet.link and flow.step == @water.step
   }
 
-  claim every pump: Int, step: Step { @has_had(pump, step) == (old self).has_had(pump, step) }
+  claim every link: Int, step: Step { @has_had(link, step) == (old self).has_had(link, step) }
 
   inflow = take_inflow(edit @inlets)
-  rates = @outlets.map(outlet => board.pumps[outlet.pump].rate)
+  rates = @outlets.map(outlet => board.pumps[outlet.link].rate)
   prove @water.level + board.districts[@district].rain_in(@water.step + 1) + inflow
     == lockstep.gathered(board, @district, @water.step + 1)
   flows = @water.advance(board.districts[@district], inflow, rates)
@@ -157,7 +157,7 @@ fn take_inflow(edit inlets: List<Inlet>) -> Units {
   claim result == (old inlets).sum(inlet => inlet.inbox.flows.get(inlet.inbox.next) else 0)
   claim every at, inlet in inlets {
     was = (old inlets)[at]
-    inlet.pump == was.pump
+    inlet.link == was.link
       and inlet.reported == was.reported
       and inlet.inbox.next == was.inbox.next + 1
       and was.inbox.flows.has(was.inbox.next)
@@ -180,16 +180,16 @@ fn log_and_send(edit outlets: List<Outlet>, step: Step, flows: [Units]) -> List<
   claim outlets.size == old outlets.size and result.size == outlets.size
   claim every at, outlet in outlets {
     was = (old outlets)[at]
-    outlet.pump == was.pump
+    outlet.link == was.link
       and outlet.log.first == was.log.first
       and outlet.log.records.items() == was.log.records.items() + [flows[at]]
-      and result[at] == :flow(Flow { pump: was.pump, step, units: flows[at] })
+      and result[at] == :flow(Flow { link: was.link, step, units: flows[at] })
   }
 
   var messages = List<Message>()
   for at, edit outlet in outlets {
     outlet.log.append(flows[at])
-    messages.push(:flow(Flow { pump: outlet.pump, step, units: flows[at] }))
+    messages.push(:flow(Flow { link: outlet.link, step, units: flows[at] }))
   }
 
   messages
@@ -199,18 +199,18 @@ fn log_and_send(edit outlets: List<Outlet>, step: Step, flows: [Units]) -> List<
 pub fn Node.report(edit self, at: Size) -> Report {
   proved require at < @inlets.size
   spec was = (old @inlets)[at]
-  claim result == Report { pump: was.pump, missing: was.inbox.missing, saved: @saved }
+  claim result == Report { link: was.link, missing: was.inbox.missing, saved: @saved }
 
   edit inlet = @inlets[at]
   inlet.reported = inlet.inbox.missing
-  Report { pump: inlet.pump, missing: inlet.inbox.missing, saved: @saved }
+  Report { link: inlet.link, missing: inlet.inbox.missing, saved: @saved }
 }
 
 // It has all that the latest report can bring, so it shouldn't wait for the next regular one.
 pub fn Inlet.needs_extra_report(self) -> Bool { @inbox.missing - @reported >= resend_batch }
 
 pub fn Node.receive_flow(edit self, flow: Flow) {
-  proved require any inlet in @inlets { inlet.pump == flow.pump }
+  proved require any inlet in @inlets { inlet.link == flow.link }
   claim every board: Board {
     if node_agrees(board, old self) and message_agrees(board, :flow(flow)) {
       node_agrees(board, self)
@@ -221,19 +221,19 @@ pub fn Node.receive_flow(edit self, flow: Flow) {
   claim every at, inlet in @inlets { inlet.reported == (old @inlets)[at].reported }
 
   // It keeps this flow, and forgets no other.
-  claim every pump: Int, step: Step {
-    @has_had(pump, step)
-      == ((old self).has_had(pump, step) or (pump == flow.pump and step == flow.step))
+  claim every link: Int, step: Step {
+    @has_had(link, step)
+      == ((old self).has_had(link, step) or (link == flow.link and step == flow.step))
   }
 
-  at = @inlets.find_where(inlet => inlet.pump == flow.pump)
-    else panic("a flow is addressed to its pump's receiver")
+  at = @inlets.find_where(inlet => inlet.link == flow.link)
+    else panic("a flow is addressed to its link's receiver")
   @inlets[at].inbox.accept(flow.step, flow.units)
 }
 
 // Drops the records that the receiver can never need again, and resends those that it lacks.
 pub fn Node.receive_report(edit self, report: Report) -> List<Message> {
-  proved require any outlet in @outlets { outlet.pump == report.pump }
+  proved require any outlet in @outlets { outlet.link == report.link }
   claim every board: Board {
     if node_agrees(board, old self) {
       node_agrees(board, self)
@@ -245,20 +245,20 @@ pub fn Node.receive_report(edit self, report: Report) -> List<Message> {
     and @outlets.size == old @outlets.size
   claim every at, outlet in @outlets {
     was = (old @outlets)[at]
-    outlet.pump == was.pump
+    outlet.link == was.link
       and (outlet.log.first == was.log.first
-        or (outlet.pump == report.pump and outlet.log.first <= report.saved))
+        or (outlet.link == report.link and outlet.log.first <= report.saved))
   }
 
   // All that the checkpoint covers is dropped, and the answer comes from what's left.
   claim any outlet in @outlets {
-    outlet.pump == report.pump
+    outlet.link == report.link
       and outlet.log.first >= min(report.saved, outlet.log.end())
       and is_answer(result, outlet, report.missing)
   }
 
-  at = @outlets.find_where(outlet => outlet.pump == report.pump)
-    else panic("a report is addressed to its pump's sender")
+  at = @outlets.find_where(outlet => outlet.link == report.link)
+    else panic("a report is addressed to its link's sender")
   @outlets[at].log.drop_covered(report.saved)
   resend(@outlets[at], report.missing)
 }
@@ -268,21 +268,21 @@ pub spec fn is_answer(messages: [Message], outlet: Outlet, missing: Int) -> Bool
   log = outlet.log
   messages.size == (if log.first <= missing < log.end() { min(log.end() - missing, 16) } else { 0 })
     and every at, message in messages {
-      message is :flow(flow) and flow.pump == outlet.pump and flow.step == missing + at
+      message is :flow(flow) and flow.link == outlet.link and flow.step == missing + at
     }
 }
 
 fn resend(outlet: Outlet, missing: Step) -> List<Message> {
   claim is_answer(result, outlet, missing)
   claim every message in result {
-    message is :flow(flow) and flow.pump == outlet.pump and outlet.log.get(flow.step) == flow.units
+    message is :flow(flow) and flow.link == outlet.link and outlet.log.get(flow.step) == flow.units
   }
 
   var messages = List<Message>()
   for step in missing..missing + resend_batch {
     // There's no record if the step is still to come, or if a later report has overtaken this.
     units = outlet.log.get(step) else break
-    messages.push(:flow(Flow { pump: outlet.pump, step, units }))
+    messages.push(:flow(Flow { link: outlet.link, step, units }))
   }
 
   messages

@@ -16,9 +16,9 @@ fn started(district: DistrictId, steps: Size = 0) -> Node {
   node
 }
 
-fn flow(step: Step, units: Units) -> Flow { Flow { pump: 0, step, units } }
+fn flow(step: Step, units: Units) -> Flow { Flow { link: 0, step, units } }
 
-fn report(missing: Step, saved: Step) -> Report { Report { pump: 0, missing, saved } }
+fn report(missing: Step, saved: Step) -> Report { Report { link: 0, missing, saved } }
 
 test "a step logs and sends what it pumps" {
   var hill = started(0)

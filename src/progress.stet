@@ -18,14 +18,14 @@ pub spec fn new_message(before: Cluster, after: Cluster, at: Int) -> Message? {
 }
 
 pub spec fn keeps_flows(before: Node, after: Node) -> Bool {
-  every pump: Int, step: Step {
-    if before.has_had(pump, step) { after.has_had(pump, step) }
+  every link: Int, step: Step {
+    if before.has_had(link, step) { after.has_had(link, step) }
   }
 }
 
 pub spec fn holds_the_same(before: Node, after: Node) -> Bool {
   after.inlets.size == before.inlets.size and every at, inlet in after.inlets {
-    inlet.pump == before.inlets[at].pump and identical(inlet.inbox, before.inlets[at].inbox)
+    inlet.link == before.inlets[at].link and identical(inlet.inbox, before.inlets[at].inbox)
   }
 }
 
@@ -48,18 +48,18 @@ pub spec fn loses_nothing(before: Cluster, after: Cluster, mover: Int?) -> Bool 
 pub spec fn flows_are_sent(before: Cluster, district: Int, after: Cluster) -> Bool {
   node_of(after, district) is some(node) and every at, outlet in node.outlets {
     new_message(before, after, at) is some(:flow(flow))
-      and flow.pump == outlet.pump
+      and flow.link == outlet.link
       and flow.step == node.water.step
   }
 }
 
-// A district that reports on a pump asks for the first flow that it lacks.
+// A district that reports on a link asks for the first flow that it lacks.
 pub spec fn report_is_sent(before: Cluster, district: Int, at: Int, after: Cluster) -> Bool {
   node_of(before, district) is some(node)
     and node.inlets.get(at) is some(inlet)
     and after.messages_sent == before.messages_sent + 1
     and new_message(before, after, 0) is some(:report(report))
-    and report == Report { pump: inlet.pump, missing: inlet.inbox.missing, saved: node.saved }
+    and report == Report { link: inlet.link, missing: inlet.inbox.missing, saved: node.saved }
 }
 
 // `reporter` is the district and the inlet that have just reported, if any have.
@@ -77,8 +77,8 @@ pub spec fn remembers_reports(before: Cluster, after: Cluster, reporter: (Int, I
 // A running district keeps a flow that reaches it, and answers a report.
 pub spec fn is_acted_on(before: Cluster, message: Message, after: Cluster) -> Bool {
   match message {
-    :flow(flow) => if node_of(after, receiver(after.board, flow.pump)) is some(node) {
-      node.has_had(flow.pump, flow.step)
+    :flow(flow) => if node_of(after, receiver(after.board, flow.link)) is some(node) {
+      node.has_had(flow.link, flow.step)
     }
     :report(report) => is_answered(before, report, after)
   }
@@ -86,11 +86,11 @@ pub spec fn is_acted_on(before: Cluster, message: Message, after: Cluster) -> Bo
 
 // The missing flow is sent if its sender has got that far, and its receiver could still need it.
 spec fn is_answered(before: Cluster, report: Report, after: Cluster) -> Bool {
-  node = node_of(before, sender(before.board, report.pump)) else return true
-  saved = saved_by_receiver(before.board, before.sites, report.pump)
+  node = node_of(before, sender(before.board, report.link)) else return true
+  saved = saved_by_receiver(before.board, before.sites, report.link)
   if max(saved, 1) <= report.missing <= node.water.step {
     new_message(before, after, 0) is some(:flow(flow))
-      and flow.pump == report.pump
+      and flow.link == report.link
       and flow.step == report.missing
   }
 }

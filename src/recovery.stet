@@ -121,8 +121,8 @@ fn step_on_from(edit cluster: Cluster, district: DistrictId, step: Step) {
 
 spec fn is_ready(cluster: Cluster, district: Int, at: Int) -> Bool {
   node_of(cluster, district) is some(node)
-    and inlets(cluster.board, district).get(at) is some(pump)
-    and node.has_had(pump, node.water.step)
+    and inlets(cluster.board, district).get(at) is some(link)
+    and node.has_had(link, node.water.step)
 }
 
 // One round trip brings the flow that an inlet lacks.
@@ -137,26 +137,26 @@ fn fetch(edit cluster: Cluster, district: DistrictId, step: Step, at: Size) {
   }
 
   if cluster.sites[district].running().inlets[at].inbox.is_ready() { return }
-  spec pump = cluster.sites[district].running().inlets[at].pump
-  prove receiver(cluster.board, pump) == district and step >= 1
-  prove step_at(cluster, sender(cluster.board, pump)) >= step
+  spec link = cluster.sites[district].running().inlets[at].link
+  prove receiver(cluster.board, link) == district and step >= 1
+  prove step_at(cluster, sender(cluster.board, link)) >= step
 
   question = cluster.messages_sent
   happen(edit cluster, :report(district, at))
   prove only_moves(old cluster, cluster, district, step)
   prove cluster.in_flight.get(question) is some(:report(report))
-    and report.pump == pump
+    and report.link == link
     and report.missing == step
 
   answer = cluster.messages_sent
   happen(edit cluster, :deliver(question))
   prove only_moves(old cluster, cluster, district, step)
   prove cluster.in_flight.get(answer) is some(:flow(flow))
-    and flow.pump == pump
+    and flow.link == link
     and flow.step == step
 
   happen(edit cluster, :deliver(answer))
-  prove node_of(cluster, district) is some(node) and node.has_had(pump, step)
+  prove node_of(cluster, district) is some(node) and node.has_had(link, step)
 }
 
 // An event that isn't allowed would panic, and claims say nothing about a call that does.

@@ -20,20 +20,20 @@ pub spec fn site_agrees(board: Board, district: Int, site: Site) -> Bool {
     }
 }
 
-// The step of the durable checkpoint of a pump's receiver.
-pub spec fn saved_by_receiver(board: Board, sites: [Site], pump: Int) -> Int {
-  if sites.get(receiver(board, pump)) is some(site) { site.durable.water.step } else { 0 }
+// The step of the durable checkpoint of a link's receiver.
+pub spec fn saved_by_receiver(board: Board, sites: [Site], link: Int) -> Int {
+  if sites.get(receiver(board, link)) is some(site) { site.durable.water.step } else { 0 }
 }
 
 // Every record that these logs have dropped is covered by its receiver's durable checkpoint.
 pub spec fn drops_are_covered(board: Board, sites: [Site], outlets: [Outlet]) -> Bool {
   every outlet in outlets {
-    is_covered_before(board, sites, outlet.pump, outlet.log.first)
+    is_covered_before(board, sites, outlet.link, outlet.log.first)
   }
 }
 
-spec fn is_covered_before(board: Board, sites: [Site], pump: Int, step: Int) -> Bool {
-  step <= max(saved_by_receiver(board, sites, pump), 1)
+spec fn is_covered_before(board: Board, sites: [Site], link: Int, step: Int) -> Bool {
+  step <= max(saved_by_receiver(board, sites, link), 1)
 }
 
 // That goes for the logs in a site's checkpoints too, as it may restart from them.
@@ -42,7 +42,7 @@ pub spec fn site_keeps_records(board: Board, sites: [Site], site: Site) -> Bool 
     and (if site.writing is some(writing) {
       every at, outlet in site.durable.outlets {
         writing.logs.get(at) is some(log)
-          and is_covered_before(board, sites, outlet.pump, log.first)
+          and is_covered_before(board, sites, outlet.link, log.first)
       }
     })
     and (if site.node is some(node) { drops_are_covered(board, sites, node.outlets) })
@@ -51,7 +51,7 @@ pub spec fn site_keeps_records(board: Board, sites: [Site], site: Site) -> Bool 
 pub spec fn is_truthful(board: Board, sites: [Site], message: Message) -> Bool {
   message_agrees(board, message)
     and if message is :report(report) {
-      report.saved <= saved_by_receiver(board, sites, report.pump)
+      report.saved <= saved_by_receiver(board, sites, report.link)
     }
 }
 
@@ -71,7 +71,7 @@ pub proof fn update_is_safe(board: Board, before: [Site], district: Int, after: 
     if is_truthful(board, before, message) { is_truthful(board, after, message) }
   }
 
-  prove every pump: Int {
-    saved_by_receiver(board, before, pump) <= saved_by_receiver(board, after, pump)
+  prove every link: Int {
+    saved_by_receiver(board, before, link) <= saved_by_receiver(board, after, link)
   }
 }

@@ -249,7 +249,7 @@ fn Simulation.report_if_due(edit self, district: DistrictId) {
     @has_asked(id) == (id == district or (old self).has_asked(id))
   }
 
-  // Between regular reports, it sends one only for a pump on which it has got 16 flows further.
+  // Between regular reports, it sends one only for a link on which it has got 16 flows further.
   spec inlets = (old @cluster).sites[district].running().inlets
   claim @cluster.messages_sent - old @cluster.messages_sent
     == inlets.count(inlet => old @timers[district].report <= @now or has_whole_answer(inlet))

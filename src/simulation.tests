@@ -233,7 +233,7 @@ test "if nothing is lost, each round trip brings a spare 16 of the flows that it
   takeover.play_until(at_tick + down_for)
   spare = takeover.cluster.sites[district].running()
   for at, inlet in spare.inlets {
-    last_missed = takeover.cluster.sites[pumps[inlet.pump].from].running().water.step
+    last_missed = takeover.cluster.sites[pumps[inlet.link].from].running().water.step
     round_trips = (last_missed + 1 - max(spare.saved, 1)).ceil_div(16)
     var later = copy takeover
     later.play_until(takeover.now + round_trips * 2 * scenario.network.max_delay)
@@ -270,7 +270,7 @@ test "a machine sends each regular report, and at most one extra for every 16 di
         crash => crash.district == district and crash.at_tick + crash.down_for == now
       )
       for inlet in node.inlets {
-        edit reporter = reporters[inlet.pump]
+        edit reporter = reporters[inlet.link]
         if is_new {
           reporter = Reporter { first_tick: now, first_flow: max(node.saved, 1) }
         }
@@ -278,7 +278,7 @@ test "a machine sends each regular report, and at most one extra for every 16 di
         reporter.reports += cluster.in_flight.count(
           (id, message) => id >= first_new
             and message is :report(report)
-            and report.pump == inlet.pump
+            and report.link == inlet.link
         )
         regular = (now - reporter.first_tick) / ticks_per_report + 1
         flows = inlet.inbox.next + inlet.inbox.flows.size - reporter.first_flow

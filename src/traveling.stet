@@ -24,7 +24,7 @@ pub spec fn held_from(outlet: Outlet, step: Int) -> Int {
 
 pub spec fn held_at(cluster: Cluster, site: Site) -> Int {
   logs_of(site).sum(
-    outlet => held_from(outlet, step_of(steps_of(cluster), receiver(cluster.board, outlet.pump)))
+    outlet => held_from(outlet, step_of(steps_of(cluster), receiver(cluster.board, outlet.link)))
   )
 }
 
@@ -92,16 +92,16 @@ proof fn site_holds_its_canals(cluster: Cluster, district: Int) {
   spec pumps = outlets(board, district)
   prove logs_of(cluster.sites[district]).size == pumps.size
   prove every at, outlet in logs_of(cluster.sites[district]) {
-    held_from(outlet, step_of(steps, receiver(board, outlet.pump)))
+    held_from(outlet, step_of(steps, receiver(board, outlet.link)))
       == in_canal(board, steps, pumps[at])
   } by {
-    prove outlet.pump == pumps[at] and sender(board, outlet.pump) == district
-    prove outlet.log.first <= max(step_of(steps, receiver(board, outlet.pump)), 1)
+    prove outlet.link == pumps[at] and sender(board, outlet.link) == district
+    prove outlet.log.first <= max(step_of(steps, receiver(board, outlet.link)), 1)
     log_holds_its_canal(
       board,
       outlet,
       step_of(steps, district),
-      step_of(steps, receiver(board, outlet.pump)),
+      step_of(steps, receiver(board, outlet.link)),
     )
   }
 }
@@ -113,7 +113,7 @@ proof fn log_holds_its_canal(board: Board, outlet: Outlet, from: Int, to: Int) {
     == if to > from {
       0
     } else {
-      total_flow(board, outlet.pump, from) - total_flow(board, outlet.pump, to - 1)
+      total_flow(board, outlet.link, from) - total_flow(board, outlet.link, to - 1)
     }
 
   if to <= from { log_holds_its_canal(board, outlet, from, to + 1) }

@@ -32,7 +32,7 @@ spec fn skips_no_step(before: Simulation, after: Simulation, district: Int) -> B
 
 spec fn has_whole_answer(inlet: Inlet) -> Bool { inlet.inbox.missing >= inlet.reported + 16 }
 
-// On every pump, the first flow that it lacks is one that its latest report can bring.
+// On every link, the first flow that it lacks is one that its latest report can bring.
 spec fn Simulation.has_asked(self, district: Int) -> Bool {
   if node_of(@cluster, district) is some(node) {
     every inlet in node.inlets { not has_whole_answer(inlet) }
