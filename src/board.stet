@@ -15,14 +15,20 @@ pub type LinkId = Size
 // Steps are numbered from 1. A district that is "at step 0" hasn't taken one yet.
 pub type Step = Size
 
-pub data District is Json {
+pub data District {
   name: Text,
   start: Units,
   limit: Units,            // Water that is still above this after pumping spills out.
   target: Units = 0,       // The pumps only lift water that is above this.
   sea_pump: Units = 0,     // The most that it pumps out to sea in a step.
   rain: List<Units> = [],  // The rain in steps 1, 2, 3 and so on. Later steps are dry.
+  pump_stop: PumpStop? = none,
 }
+
+District is Json { null_is_none = false }
+
+// The levels at which a district stops the pumps into it, and lets them run again.
+pub data PumpStop is Json { stop_at: Int, resume_at: Int }
 
 // What a pump lifts in one step travels by canal, and arrives in the next step.
 pub data Pump { from: DistrictId, to: DistrictId, rate: Units }
@@ -32,6 +38,12 @@ pub data Board { steps: Step, districts: List<District>, pumps: List<Pump> }
 
 pub fn District.rain_in(self, step: Step) -> Units {
   if 1 <= step <= @rain.size { @rain[step - 1] } else { 0 }
+}
+
+// Whether its stop is in force in the next step, given the level and the stop of the step before.
+pub fn District.stops_pumps(self, level: Units, was_in_force: Bool) -> Bool {
+  stop = @pump_stop else return false
+  level >= stop.stop_at or (was_in_force and level > stop.resume_at)
 }
 
 // The pumps that fill a district.

@@ -1,12 +1,13 @@
-// The spells in which one district spilled, for the flood report.
-import ./board { District, Step, Units }
+// The spells in which one district had a pump stop or spilled, for the flood report.
+import ./board { District, PumpStop, Step, Units }
 import ./water { Water }
 
-// An unbroken run of steps, and what spilled in them.
-pub data Spell { first: Step, last: Step, spilled: Units }
+// An unbroken run of steps. A spell of spilling also has the total that spilled.
+pub data Spell { first: Step, last: Step, spilled: Units = 0 }
 
 pub type FloodHistory {
   pub readonly latest: Water,  // The district after the latest step that was noted.
+  pub readonly stops: List<Spell> = [],
   pub readonly spills: List<Spell> = [],
 }
 
@@ -17,6 +18,7 @@ pub fn FloodHistory.new(district: District) -> FloodHistory {
 // Call this once for each step, in order, and so not for a replay.
 pub fn FloodHistory.note_step(edit self, water: Water) {
   spilled = water.spilled - @latest.spilled
+  if @latest.stops_pumps { add_step(edit @stops, water.step, spilled: 0) }
   if spilled > 0 { add_step(edit @spills, water.step, spilled) }
   @latest = water
 }
@@ -44,4 +46,18 @@ test "a step in which nothing spills ends a spell, even if the district stays fu
   history = history_of(District { name: "A", start: 8, limit: 9, rain: [1, 2, 3, 0, 4] })
   expect history.spills
     == [Spell { first: 2, last: 3, spilled: 5 }, Spell { first: 5, last: 5, spilled: 4 }]
+}
+
+test "a stop begins after the level reaches stop_at, and ends after it's down to resume_at" {
+  // From step 0 on, the levels are 7, 6, 5, 6, 7, 6, 5 and 7.
+  history = history_of(District {
+    name: "A",
+    start: 7,
+    limit: 9,
+    sea_pump: 1,
+    rain: [0, 0, 2, 2, 0, 0, 3],
+    pump_stop: PumpStop { stop_at: 7, resume_at: 5 },
+  })
+
+  expect history.stops == [Spell { first: 1, last: 2 }, Spell { first: 5, last: 6 }]
 }

@@ -15,7 +15,7 @@ data Options {
   seed: Int?,            // seed the network's faults with N, in place of the scenario's seed
   every: StepCount = 1,  // show only every Nth step, and the last
   calm: Bool,            // leave out the crashes, and use a perfect network
-  floods: Bool,          // end with a report of where and when water spilled
+  floods: Bool,          // end with a report of the spills and the pump stops
 }
 
 Options is cli.Cli { file as "FILE" }

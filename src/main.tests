@@ -211,6 +211,10 @@ fn expected_floods(given: Scenario) -> List<Text> {
   var spells = List<Text>()
   for first in 1..history.size {
     for id, district in given.board.districts {
+      if end_of_spell(history, first, water => water.stops[id]) is some(last) {
+        spells.push("{expected_steps(first, last)}: {district.name} had a pump stop")
+      }
+
       if end_of_spell(history, first, water => water.spills[id] > 0) is some(last) {
         total = history[first..last + 1].sum(water => water.spills[id])
         spells.push("{expected_steps(first, last)}: {district.name} spilled {total}")
@@ -639,4 +643,55 @@ test "--floods shows every spill, however few rows are shown" with scenarios {
 
     """
   expect_output("--floods --calm --every 6", storm, expected)
+}
+
+test "a stop that would begin after the last step isn't a spell" with scenarios {
+  input = `
+    {
+      "steps": 2,
+      "districts": [
+        {"name": "A", "start": 5, "limit": 10, "sea_pump": 1, "rain": [2, 5],
+         "pump_stop": {"stop_at": 10, "resume_at": 0}}
+      ]
+    }
+    `
+  expected = """
+    Water levels and log sizes (* marks a step that was replayed)
+    step   A   log  traveling  rain  outflow
+       0   5     0          0     0        0
+       1   6     0          0     2        1
+       2  10     0          0     7        2
+
+    No district crashed.
+
+    district  level  steps replayed  ticks waited  checkpoints  peak log  final log
+    A            10               0             0            1         0          0
+
+    Ticks: 23
+    Messages: 0 sent, 0 lost, 0 duplicated
+    Water: 10 stored + 0 traveling = 5 at the start + 7 rain - 2 outflow
+
+    No floods or pump stops.
+    Outflow: 2 to sea + 0 spilled
+
+    """
+  expect_output("--floods", input, expected)
+}
+
+test "a stop that would resume below the target is refused" with scenarios {
+  input = `
+    {
+      "steps": 2,
+      "districts": [
+        {"name": "Boezem", "start": 100, "limit": 120, "target": 100,
+         "pump_stop": {"stop_at": 110, "resume_at": 99}}
+      ]
+    }
+    `
+  with_tool(() => {
+    expect run_command("", input: input) == CommandResult {
+      exit_code: 1,
+      stderr: "districts: Boezem's pump stop needs target <= resume_at < stop_at <= limit\n",
+    }
+  })
 }

@@ -1,19 +1,35 @@
 // Generated boards, and a plain model of what their water does. The model moves one unit at a
 // time on a single machine, and calls none of the program's rules.
-import ./board { Board, District, Pump }
+import ./board { Board, District, Pump, PumpStop }
 
 pub type Few = Int where 0 <= it <= 9
 
 // Names a district, by its remainder if the board has fewer than six.
 pub type Place = Int where 0 <= it <= 5
 
-pub data DistrictSketch { start: Few, target: Few, room: Few, sea_pump: Few, rain: [Few; 6] }
+pub data DistrictSketch {
+  start: Few,
+  target: Few,
+  room: Few,
+  sea_pump: Few,
+  rain: [Few; 6],
+  stop: (Few, Few)?,
+}
+
 pub data PumpSketch { from: Place, to: Place, rate: Few }
 
 pub data BoardSketch {
   first: DistrictSketch,
   others: [DistrictSketch?; 5],
   pumps: [PumpSketch?; 10],
+}
+
+// The drawn numbers pick two levels from the target to the limit, by their remainders.
+fn DistrictSketch.pump_stop(self, limit: Int) -> PumpStop? {
+  (low, gap) = try @stop
+  if limit == @target { return none }
+  resume_at = @target + low % (limit - @target)
+  PumpStop { resume_at, stop_at: resume_at + 1 + gap % (limit - resume_at) }
 }
 
 // The rain repeats for as long as the run lasts, apart from the last two steps.
@@ -23,13 +39,15 @@ pub fn BoardSketch.board(self, steps: Size) -> Board {
   count = sketches.size
   districts = List.filled_by(count, id => {
     sketch = sketches[id]
+    limit = max(sketch.start, sketch.target) + sketch.room
     District {
       name: "D{id}",
       start: sketch.start,
-      limit: max(sketch.start, sketch.target) + sketch.room,
+      limit,
       target: sketch.target,
       sea_pump: sketch.sea_pump,
       rain: List.filled_by(max(steps - 2, 0), step => sketch.rain[step % 6]),
+      pump_stop: sketch.pump_stop(limit),
     }
   })
 
@@ -39,12 +57,13 @@ pub fn BoardSketch.board(self, steps: Size) -> Board {
   Board { steps, districts, pumps: pumps.filter(pump => pump.from != pump.to) }
 }
 
-// The whole board at the end of a step. `canals` has what each pump lifted in that step, and
-// `spills` what each district spilled in it.
+// The whole board at the end of a step. `canals` has what each pump lifted in that step,
+// `spills` what each district spilled in it, and `stops` whether its stop was in force in it.
 pub data Snapshot {
   levels: List<Int>,
   canals: List<Int>,
   spills: List<Int>,
+  stops: List<Bool>,
   rain: Int,
   to_sea: Int,
   outflow: Int,
@@ -56,6 +75,7 @@ pub fn undisturbed(board: Board) -> List<Snapshot> {
     levels: board.districts.map(district => district.start),
     canals: List.filled(board.pumps.size, 0),
     spills: List.filled(board.districts.size, 0),
+    stops: List.filled(board.districts.size, false),
     rain: 0,
     to_sea: 0,
     outflow: 0,
@@ -63,6 +83,12 @@ pub fn undisturbed(board: Board) -> List<Snapshot> {
 
   var history: List<Snapshot> = [now]
   for step in 0..board.steps {
+    for id, district in board.districts {
+      stop = district.pump_stop else continue
+      if now.levels[id] <= stop.resume_at { now.stops[id] = false }
+      if now.levels[id] >= stop.stop_at { now.stops[id] = true }
+    }
+
     for id, pump in board.pumps { now.levels[pump.to] += replace(edit now.canals[id], 0) }
     for id, district in board.districts {
       rain = district.rain.get(step) else 0

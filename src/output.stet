@@ -104,6 +104,7 @@ fn floods_section(board: Board, histories: [FloodHistory], balance: Balance) -> 
   var lines = List<(Spell, Text)>()
   for district, history in histories {
     name = board.districts[district].name
+    for spell in history.stops { lines.push((spell, "{name} had a pump stop")) }
     for spell in history.spills { lines.push((spell, "{name} spilled {spell.spilled}")) }
   }
 

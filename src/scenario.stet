@@ -68,6 +68,11 @@ fn number_districts(districts: [District]) -> Map<Text, DistrictId> {
       fail Invalid { reason: "{name} has a target above its limit" }
     }
 
+    if district.pump_stop is some(stop)
+        and not (district.target <= stop.resume_at < stop.stop_at <= district.limit) {
+      fail Invalid { reason: "{name}'s pump stop needs target <= resume_at < stop_at <= limit" }
+    }
+
     ids[key] = id
   }
 

@@ -41,6 +41,28 @@ test "districts that make no sense are refused" {
   expect refusal(with_districts("{twin}, {twin}")) == "two districts are named A"
 }
 
+fn with_stop(stop: Str) -> Text {
+  with_districts(`{"name": "A", "start": 0, "target": 2, "limit": 4, "pump_stop": ` + stop + "}")
+}
+
+test "a pump stop's levels have to lie in order, from the target to the limit" {
+  resume_at = each(-1..=5)
+  stop_at = each(-1..=5)
+  is_in_order = (resume_at, stop_at) is (2, 3) | (2, 4) | (3, 4)
+  expect refusal(with_stop("\{\"stop_at\": {stop_at}, \"resume_at\": {resume_at}}"))
+    == if is_in_order {
+      "accepted"
+    } else {
+      "A's pump stop needs target <= resume_at < stop_at <= limit"
+    }
+}
+
+test "a pump stop has both numbers, and nothing else" {
+  stop =
+    each(`{"stop_at": 4}`, `{"resume_at": 2}`, `{"stop_at": 4, "resume_at": 2, "x": 1}`, "null")
+  expect refusal(with_stop(stop)).contains("districts[0].pump_stop")
+}
+
 test "a name has to be printable" {
   name = each("", " ", `a\nb`, `\u001b[2J`)
   expect refusal(with_districts("\{\"name\": \"{name}\", \"start\": 0, \"limit\": 1}"))

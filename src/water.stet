@@ -8,11 +8,13 @@ pub data Water {
   level: Units,
   rain: Units,
   outflow: Units,
-  spilled: Units = 0,  // The part of the outflow that didn't go to sea.
+  spilled: Units = 0,         // The part of the outflow that didn't go to sea.
+  stops_pumps: Bool = false,  // The district's stop is in force in the next step.
 }
 
 pub fn Water.at_start(district: District) -> Water {
-  Water { step: 0, level: district.start, rain: 0, outflow: 0 }
+  stops_pumps = district.stops_pumps(district.start, was_in_force: false)
+  Water { step: 0, level: district.start, rain: 0, outflow: 0, stops_pumps }
 }
 
 // Takes the next step, in which `inflow` arrives by canal. Returns what each of the district's
@@ -28,12 +30,14 @@ pub fn Water.advance(edit self, district: District, inflow: Units, rates: [Units
   flows = share_out(surplus - to_sea, rates)
   remaining = gathered - to_sea - flows.sum()
   spilled = max(remaining - district.limit, 0)
+  level = remaining - spilled
   self = Water {
     step: @step + 1,
-    level: remaining - spilled,
+    level,
     rain: @rain + rain,
     outflow: @outflow + to_sea + spilled,
     spilled: @spilled + spilled,
+    stops_pumps: district.stops_pumps(level, @stops_pumps),
   }
 
   flows
