@@ -9,7 +9,7 @@ pub type DistrictId = Size
 pub type PumpId = Size
 
 // A link takes one record a step from one machine to another. Each pump's link has the pump's
-// number.
+// number. A pump that obeys a stop also has a twin, which is a link that takes orders upstream.
 pub type LinkId = Size
 
 // Steps are numbered from 1. A district that is "at step 0" hasn't taken one yet.
@@ -31,7 +31,7 @@ District is Json { null_is_none = false }
 pub data PumpStop is Json { stop_at: Int, resume_at: Int }
 
 // What a pump lifts in one step travels by canal, and arrives in the next step.
-pub data Pump { from: DistrictId, to: DistrictId, rate: Units }
+pub data Pump { from: DistrictId, to: DistrictId, rate: Units, exempt: Bool = false }
 
 pub data Board { steps: Step, districts: List<District>, pumps: List<Pump> }
   where every pump in pumps { pump.from < districts.size and pump.to < districts.size }
@@ -46,24 +46,42 @@ pub fn District.stops_pumps(self, level: Units, was_in_force: Bool) -> Bool {
   level >= stop.stop_at or (was_in_force and level > stop.resume_at)
 }
 
-// The pumps that fill a district.
-pub fn Board.inlets(self, district: DistrictId) -> List<PumpId> {
+pub fn Board.obeys(self, pump: PumpId) -> Bool {
+  not @pumps[pump].exempt and @districts[@pumps[pump].to].pump_stop is not none
+}
+
+pub fn Board.twin(self, pump: PumpId) -> LinkId { @pumps.size + pump }
+
+pub fn Board.is_twin(self, link: LinkId) -> Bool { link >= @pumps.size }
+
+pub fn Board.sender(self, link: LinkId) -> DistrictId {
+  if @is_twin(link) { @pumps[link - @pumps.size].to } else { @pumps[link].from }
+}
+
+pub fn Board.receiver(self, link: LinkId) -> DistrictId {
+  if @is_twin(link) { @pumps[link - @pumps.size].from } else { @pumps[link].to }
+}
+
+// The pumps that fill a district, and then the twins that bring it orders.
+pub fn Board.links_in(self, district: DistrictId) -> List<LinkId> {
   claim result == lockstep.inlets(self, district)
 
-  @pumps_where(pump => pump.to == district)
+  @links_where(link => @receiver(link) == district)
 }
 
-// The pumps that drain a district, in the order in which they get its water.
-pub fn Board.outlets(self, district: DistrictId) -> List<PumpId> {
+// The pumps that drain a district, in the order in which they get its water, and then the twins
+// that take its orders.
+pub fn Board.links_out(self, district: DistrictId) -> List<LinkId> {
   claim result == lockstep.outlets(self, district)
 
-  @pumps_where(pump => pump.from == district)
+  @links_where(link => @sender(link) == district)
 }
 
-fn Board.pumps_where(self, is_wanted: fn(Pump) -> Bool) -> List<PumpId> {
-  var found = List<PumpId>()
-  for id, pump in @pumps {
-    if is_wanted(pump) { found.push(id) }
+fn Board.links_where(self, is_wanted: fn(LinkId) -> Bool) -> List<LinkId> {
+  var found = List<LinkId>()
+  for link in 0..2 * @pumps.size {
+    exists = not @is_twin(link) or @obeys(link - @pumps.size)
+    if exists and is_wanted(link) { found.push(link) }
   }
 
   found
@@ -86,6 +104,22 @@ test "a district's pumps are listed in the board's order" {
     ],
   }
 
-  expect board.outlets(0) == [0, 2] and board.inlets(0).is_empty()
-  expect board.inlets(2) == [0, 1] and board.outlets(2).is_empty()
+  expect board.links_out(0) == [0, 2] and board.links_in(0).is_empty()
+  expect board.links_in(2) == [0, 1] and board.links_out(2).is_empty()
+}
+
+test "only a pump that obeys has a twin" {
+  plain = District { name: "A", start: 0, limit: 9 }
+  board = Board {
+    steps: 1,
+    districts: [plain, District { ..plain, pump_stop: PumpStop { stop_at: 5, resume_at: 2 } }],
+    pumps: [
+      Pump { from: 0, to: 1, rate: 1, exempt: true },
+      Pump { from: 0, to: 1, rate: 0 },
+      Pump { from: 1, to: 0, rate: 1 },
+    ],
+  }
+
+  expect board.links_out(0) == [0, 1] and board.links_in(1) == [0, 1]
+  expect board.links_out(1) == [2, board.twin(1)] and board.links_in(0) == [2, board.twin(1)]
 }

@@ -305,7 +305,7 @@ pub fn Cluster.balance(self) -> Balance {
     balance.outflow += node.water.outflow
     balance.spilled += node.water.spilled
     balance.stored += node.water.level
-    balance.traveling += node.last_sent()
+    balance.traveling += node.last_sent(@board)
   }
 
   balance

@@ -1,6 +1,7 @@
 import random
 import ./board { District, Pump }
 import ./model { BoardSketch, Snapshot, undisturbed }
+import ./node { order }
 import ./recovery
 
 // Two districts that pump into each other, so that each needs the other's log.
@@ -18,7 +19,7 @@ fn Cluster.try_to(edit self, event: Event) {
 }
 
 fn Cluster.report_all(edit self, district: DistrictId) {
-  for at in 0..@board.inlets(district).size { @apply(:report(district, at)) }
+  for at in 0..@board.links_in(district).size { @apply(:report(district, at)) }
 }
 
 fn Cluster.deliver_all(edit self) {
@@ -139,7 +140,7 @@ fn any_event(cluster: Cluster, edit rng: random.Rng) -> Event {
     1..=3 => :restart(district)
     4..=5 => :begin_save(district)
     6..=7 => :finish_save(district)
-    8..=10 => :report(district, rng.below(max(cluster.board.inlets(district).size, 1)))
+    8..=10 => :report(district, rng.below(max(cluster.board.links_in(district).size, 1)))
     11..=16 => :advance(district)
     17..=24 => :discard(message)
     else => :deliver(message)
@@ -151,9 +152,13 @@ fn expect_rules(cluster: Cluster, history: [Snapshot]) {
     node = site.node else continue
     expect node.water.level == history[node.water.step].levels[district]
     for outlet in node.outlets {
-      saved = cluster.sites[cluster.board.pumps[outlet.link].to].durable.water.step
+      saved = cluster.sites[cluster.board.receiver(outlet.link)].durable.water.step
       for step in max(saved, 1)..=node.water.step {
-        expect outlet.log.get(step) == history[step].canals[outlet.link]
+        if cluster.board.is_twin(outlet.link) {
+          expect outlet.log.get(step) == order(history[step + 1].stops[district])
+        } else {
+          expect outlet.log.get(step) == history[step].canals[outlet.link]
+        }
       }
     }
   }
@@ -164,7 +169,7 @@ test "events in any order keep the rules, and calm lets every district finish" (
   seed: u32,
 ) {
   board = sketch.board(8)
-  history = undisturbed(board)
+  history = undisturbed(Board { ..board, steps: 9 })  // The last orders are about step 9.
   var cluster = Cluster.new(board), rng = random.new(seed)
   for _ in 0..400 {
     event = any_event(cluster, edit rng)
@@ -192,7 +197,7 @@ test "events in any order keep the rules, and calm lets every district finish" (
     start: history[0].levels.sum(),
     rain,
     outflow,
-    spilled: history.sum(snapshot => snapshot.spills.sum()),
+    spilled: history[..9].sum(snapshot => snapshot.spills.sum()),
     stored: levels.sum(),
     traveling: canals.sum(),
   }

@@ -1,4 +1,4 @@
-// A sender's records of what one of its pumps has lifted, kept in case the receiver needs them
+// A sender's records of what it has sent on one link, kept in case the receiver needs them
 // again. There's a record for every step in `first..end()`, even one in which nothing was lifted.
 import ./board { Step, Units }
 

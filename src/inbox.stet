@@ -1,4 +1,4 @@
-// The flows that have reached a district from one pump. They may arrive in any order and any number
+// The flows that have reached a district from one link. They may arrive in any order and any number
 // of times, but they're taken in order, and each is taken once.
 import ./board { Step, Units }
 
@@ -11,11 +11,11 @@ pub type Inbox {
   claim every step in @next..@missing { @flows.has(step) }
   claim @missing >= 1  // No log has a record for step 0, so it would be no use to ask for one.
 
-// The inbox of a district that starts, or restarts, at `step`.
-pub fn Inbox.new(step: Step) -> Inbox {
-  // The canals start empty, so the first step needn't wait for anyone.
+// The inbox of a district that starts, or restarts, at `step`. The first step needn't wait for
+// anyone, since it takes `at_start` in place of a flow.
+pub fn Inbox.new(step: Step, at_start: Units = 0) -> Inbox {
   if step == 0 {
-    return Inbox { next: 0, missing: 1, flows: Map.of_pairs([(0, 0)]) }
+    return Inbox { next: 0, missing: 1, flows: Map.of_pairs([(0, at_start)]) }
   }
 
   Inbox { next: step, missing: step, flows: Map() }
@@ -46,6 +46,13 @@ pub fn Inbox.accept(edit self, step: Step, units: Units) {
 
     @missing += 1
   }
+}
+
+// The flow that's taken next.
+pub fn Inbox.peek(self) -> Units {
+  require @is_ready()
+
+  @flows[@next]
 }
 
 pub fn Inbox.take_next(edit self) -> Units {

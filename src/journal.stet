@@ -51,13 +51,17 @@ pub fn Journal.new(board: Board, steps_per_row: StepCount, notes_floods: Bool) -
 }
 
 // Call this just after the node has taken a step.
-pub fn Journal.note_step(edit self, node: Node, now: Tick) {
+pub fn Journal.note_step(edit self, board: Board, node: Node, now: Tick) {
   edit tally = @tallies[node.district]
   tally.peak_log_size = max(tally.peak_log_size, node.log_size())
-  if node.water.step > tally.furthest { @note_new_step(node) } else { @note_replay(node, now) }
+  if node.water.step > tally.furthest {
+    @note_new_step(board, node)
+  } else {
+    @note_replay(node, now)
+  }
 }
 
-fn Journal.note_new_step(edit self, node: Node) {
+fn Journal.note_new_step(edit self, board: Board, node: Node) {
   step = node.water.step
   @tallies[node.district].furthest = step
   if edit @floods is some(histories) { histories[node.district].note_step(node.water) }
@@ -66,7 +70,7 @@ fn Journal.note_new_step(edit self, node: Node) {
   district_count = @tallies.size
   edit row = @rows.get_or_insert_by(step, () => Row { cells: List.filled(district_count, Cell {}) })
   row.cells[node.district] = Cell { level: node.water.level, log_size: node.log_size() }
-  row.traveling += node.last_sent()
+  row.traveling += node.last_sent(board)
   row.rain += node.water.rain
   row.outflow += node.water.outflow
 }

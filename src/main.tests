@@ -121,7 +121,7 @@ test "a run may last until the last tick that can be counted, and no longer" wit
 // Generated districts are named D0, D1 and so on.
 fn scenario_file(given: Scenario) -> Text {
   pumps = given.board.pumps.map(pump => """
-    \{"from": "D{pump.from}", "to": "D{pump.to}", "rate": {pump.rate}}
+    \{"from": "D{pump.from}", "to": "D{pump.to}", "rate": {pump.rate}, "exempt": {pump.exempt}}
     """)
   crashes = given.crashes.map(crash => """
     \{"district": "D{crash.district}", "at_tick": {crash.at_tick}, "down_for": {crash.down_for}}
@@ -694,4 +694,61 @@ test "a stop that would resume below the target is refused" with scenarios {
       stderr: "districts: Boezem's pump stop needs target <= resume_at < stop_at <= limit\n",
     }
   })
+}
+
+const stopped_polder = `
+  {
+    "steps": 12,
+    "districts": [
+      {"name": "Polder", "start": 40, "limit": 60, "target": 30, "rain": [10, 10, 10, 10, 15, 15, 4]},
+      {"name": "Boezem", "start": 100, "limit": 112, "target": 90, "sea_pump": 5,
+       "pump_stop": {"stop_at": 110, "resume_at": 102}}
+    ],
+    "pumps": [{"from": "Polder", "to": "Boezem", "rate": 10}],
+    "timing": {"steps_per_checkpoint": 3},
+    "network": {"duplicate_percent": 100, "min_delay": 2, "max_delay": 2},
+    "crashes": [
+      {"district": "Polder", "at_tick": 62, "down_for": 25},
+      {"district": "Boezem", "at_tick": 75, "down_for": 30}
+    ]
+  }
+  `
+
+test "a polder stops pumping into a full boezem, even with --calm" with scenarios {
+  expected = """
+    Water levels and log sizes (* marks a step that was replayed)
+    step  Polder   log  Boezem   log  traveling  rain  outflow
+       0      40     0     100     0          0     0        0
+       1      40     1      95     1         10    10        5
+       2      40     2     100     2         10    20       10
+       3      40     3     105     3         10    30       15
+       4      40     2     110     2         10    40       20
+       5      55     3     112     3          0    55       28
+       6      60     4     107     4          0    70       43
+       7      60     2     102     2          0    74       52
+       8      50     3      97     3         10    74       57
+       9      40     4     102     4         10    74       62
+      10      30     2     107     2         10    74       67
+      11      30     3     112     3          0    74       72
+      12      30     4     107     4          0    74       77
+
+    No district crashed.
+
+    district  level  steps replayed  ticks waited  checkpoints  peak log  final log
+    Polder       30               0             0            4         4          1
+    Boezem      107               0             0            4         4          1
+
+    Ticks: 127
+    Messages: 76 sent, 0 lost, 0 duplicated
+    Water: 137 stored + 0 traveling = 140 at the start + 74 rain - 77 outflow
+
+    Floods and pump stops
+    steps 5 to 7: Boezem had a pump stop
+    step 5: Boezem spilled 3
+    steps 6 to 7: Polder spilled 14
+    step 12: Boezem had a pump stop
+    Outflow: 60 to sea + 17 spilled
+
+    """
+  expect_output("--floods --calm", stopped_polder, expected)
 }

@@ -16,7 +16,7 @@ pub data DistrictSketch {
   stop: (Few, Few)?,
 }
 
-pub data PumpSketch { from: Place, to: Place, rate: Few }
+pub data PumpSketch { from: Place, to: Place, rate: Few, exempt: Bool }
 
 pub data BoardSketch {
   first: DistrictSketch,
@@ -51,10 +51,21 @@ pub fn BoardSketch.board(self, steps: Size) -> Board {
     }
   })
 
-  pumps = @pumps
-    .filter_map(pump => pump)
-    .map(pump => Pump { from: pump.from % count, to: pump.to % count, rate: pump.rate })
+  pumps = @pumps.filter_map(pump => pump).map(pump => Pump {
+    from: pump.from % count,
+    to: pump.to % count,
+    rate: pump.rate,
+    exempt: pump.exempt,
+  })
+
   Board { steps, districts, pumps: pumps.filter(pump => pump.from != pump.to) }
+}
+
+// The pumps, and then a twin that points upstream for each one that obeys a stop.
+pub fn pumps_and_twins(board: Board) -> List<Pump> {
+  obeying =
+    board.pumps.filter(pump => board.districts[pump.to].pump_stop is not none and not pump.exempt)
+  board.pumps + obeying.map(pump => Pump { from: pump.to, to: pump.from, rate: 0 })
 }
 
 // The whole board at the end of a step. `canals` has what each pump lifted in that step,
@@ -100,6 +111,7 @@ pub fn undisturbed(board: Board) -> List<Snapshot> {
     }
 
     for id, pump in board.pumps {
+      if now.stops[pump.to] and not pump.exempt { continue }
       now.canals[id] =
         lift(edit now.levels[pump.from], board.districts[pump.from].target, pump.rate)
     }

@@ -3,6 +3,8 @@
 //
 // Recovery needs no rules of its own. A node that restarts from a checkpoint reports which flows it
 // lacks, as it would after a lost message, and its neighbors resend them from their logs.
+//
+// Nor do orders. Each is a flow on its pump's twin, so the rules for flows cover it.
 import ./agreement { changes_agree, checkpoint_agrees, inlet_agrees, inlets_agree, message_agrees }
 import ./agreement { node_agrees, outlet_agrees, outlets_agree, save_agrees, shares_agree }
 import ./agreement { water_agrees }
@@ -18,10 +20,11 @@ const resend_batch = 16
 // Both kinds stay true however late they arrive, so they needn't say which machine sent them.
 pub type Message = flow(Flow) | report(Report)
 
-// Goes downstream: what a pump lifted in a step.
+// What a pump lifted in a step or, on its twin, the `order` for the step after.
 pub data Flow { link: LinkId, step: Step, units: Units }
 
-// Goes upstream: the first flow that the receiver lacks, and the step of its durable checkpoint.
+// Goes to a link's sender: the first flow that the receiver lacks, and the step of its durable
+// checkpoint.
 pub data Report { link: LinkId, missing: Step, saved: Step }
 
 // `reported` is the step that this machine's latest report on the link named as missing.
@@ -45,10 +48,15 @@ pub type Node {
   pub readonly saved: Step,  // The step of the latest checkpoint that it knows to be durable.
 }
 
+// What a twin carries in place of water.
+pub fn order(is_stop: Bool) -> Units {
+  if is_stop { 1 } else { 0 }
+}
+
 pub fn Message.addressee(self, board: Board) -> DistrictId {
   match self {
-    :flow(flow) => board.pumps[flow.link].to
-    :report(report) => board.pumps[report.link].from
+    :flow(flow) => board.receiver(flow.link)
+    :report(report) => board.sender(report.link)
   }
 }
 
@@ -58,7 +66,7 @@ pub fn Checkpoint.at_start(board: Board, district: DistrictId) -> Checkpoint {
 
   Checkpoint {
     water: Water.at_start(board.districts[district]),
-    outlets: board.outlets(district).map(link => Outlet { link, log: FlowLog.new() }),
+    outlets: board.links_out(district).map(link => Outlet { link, log: FlowLog.new() }),
   }
 }
 
@@ -98,14 +106,21 @@ pub fn Node.restore(board: Board, district: DistrictId, checkpoint: Checkpoint) 
   claim node_agrees(board, result)
 
   step = checkpoint.water.step
-  inbox = Inbox.new(step)
   Node {
     district,
     water: checkpoint.water,
-    inlets: board.inlets(district).map(link => Inlet { link, inbox, reported: inbox.missing }),
+    inlets: board.links_in(district).map(link => Inlet.new(board, link, step)),
     outlets: checkpoint.outlets,
     saved: step,
   }
+}
+
+// The canals start empty, and every machine can tell from the board which stops start in force.
+fn Inlet.new(board: Board, link: LinkId, step: Step) -> Inlet {
+  sender = board.districts[board.sender(link)]
+  at_start = if board.is_twin(link) { order(Water.at_start(sender).stops_pumps) } else { 0 }
+  inbox = Inbox.new(step, at_start)
+  Inlet { link, inbox, reported: inbox.missing }
 }
 
 // This flow has reached the node, or is part of the checkpoint that it started from.
@@ -113,7 +128,7 @@ pub spec fn Node.has_had(self, link: Int, step: Step) -> Bool {
   any inlet in @inlets { inlet.link == link and inlet.inbox.has_had(step) }
 }
 
-// A node waits for nothing but the flows that arrive in its next step.
+// A node waits for nothing but the flows and orders for its next step.
 pub fn Node.can_advance(self, board: Board) -> Bool {
   claim if node_agrees(board, self) {
     result
@@ -124,7 +139,8 @@ pub fn Node.can_advance(self, board: Board) -> Bool {
   @water.step < board.steps and @inlets.all(inlet => inlet.inbox.is_ready())
 }
 
-// Takes the next step, whether for the first time or as a replay, and logs and sends its flows.
+// Takes the next step, whether for the first time or as a replay, and logs and sends its flows and
+// orders.
 pub fn Node.advance(edit self, board: Board) -> List<Message> {
   // allow(slow-guard): The step itself goes through the inlets anyway.
   require @can_advance(board)
@@ -143,16 +159,41 @@ pub fn Node.advance(edit self, board: Board) -> List<Message> {
 
   claim every link: Int, step: Step { @has_had(link, step) == (old self).has_had(link, step) }
 
-  inflow = take_inflow(edit @inlets)
-  rates = @outlets.map(outlet => board.pumps[outlet.link].rate)
+  rates = @outlets.map(outlet => next_rate(board, @inlets, outlet.link))
+  inflow = take_inflow(board, edit @inlets)
   prove @water.level + board.districts[@district].rain_in(@water.step + 1) + inflow
     == lockstep.gathered(board, @district, @water.step + 1)
   flows = @water.advance(board.districts[@district], inflow, rates)
   proof shares_agree(board, @district, @water.step, rates, flows)
-  log_and_send(edit @outlets, @water.step, flows)
+  log_and_send(edit @outlets, @water.step, with_orders(board, @outlets, flows, @water.stops_pumps))
 }
 
-fn take_inflow(edit inlets: List<Inlet>) -> Units {
+// The most that an outlet may lift in the next step, by the orders in these inlets.
+fn next_rate(board: Board, inlets: [Inlet], link: LinkId) -> Units {
+  if board.is_twin(link) { return 0 }
+  if not board.obeys(link) { return board.pumps[link].rate }
+
+  twin = inlets.first_where(inlet => inlet.link == board.twin(link))
+    else panic("a pump's twin leads to its sender")
+  if twin.inbox.peek() == order(is_stop: true) { 0 } else { board.pumps[link].rate }
+}
+
+// A twin lifts nothing, and its place among the flows goes to the order.
+fn with_orders(
+  board: Board,
+  outlets: [Outlet],
+  take flows: List<Units>,
+  is_stop: Bool,
+) -> List<Units> {
+  for at, outlet in outlets {
+    if board.is_twin(outlet.link) { flows[at] = order(is_stop) }
+  }
+
+  flows
+}
+
+// Takes the next flow from each inlet, and adds up those that are water.
+fn take_inflow(board: Board, edit inlets: List<Inlet>) -> Units {
   claim inlets.size == old inlets.size
   claim result == (old inlets).sum(inlet => inlet.inbox.flows.get(inlet.inbox.next) else 0)
   claim every at, inlet in inlets {
@@ -171,7 +212,11 @@ fn take_inflow(edit inlets: List<Inlet>) -> Units {
   }
 
   var inflow = 0
-  for edit inlet in inlets { inflow += inlet.inbox.take_next() }
+  for edit inlet in inlets {
+    units = inlet.inbox.take_next()
+    if not board.is_twin(inlet.link) { inflow += units }
+  }
+
   inflow
 }
 
@@ -305,11 +350,12 @@ pub fn Node.log_size(self) -> Int { @outlets.sum(outlet => outlet.log.size()) }
 
 // What it pumped to its neighbors in its latest step. Ask only while none of them can have saved a
 // later step, as the records may then be gone.
-pub fn Node.last_sent(self) -> Int {
-  claim every board: Board {
-    if node_agrees(board, self) { result == lockstep.sent_by(board, @district, @water.step) }
-  }
+pub fn Node.last_sent(self, board: Board) -> Int {
+  claim if node_agrees(board, self) { result == lockstep.sent_by(board, @district, @water.step) }
 
   if @water.step == 0 { return 0 }
-  @outlets.sum(outlet => outlet.log.get(@water.step) else panic("no checkpoint covers this flow"))
+  @outlets.sum(outlet => {
+    if board.is_twin(outlet.link) { return 0 }
+    outlet.log.get(@water.step) else panic("no checkpoint covers this flow")
+  })
 }

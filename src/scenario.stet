@@ -35,7 +35,7 @@ data ScenarioFile is Json {
   crashes: List<CrashEntry> = [],
 }
 
-data PumpEntry is Json { from: Text, to: Text, rate: Units }
+data PumpEntry is Json { from: Text, to: Text, rate: Units, exempt: Bool = false }
 data CrashEntry is Json { district: Text, at_tick: Ticks, down_for: Ticks }
 
 pub fn parse(source: [u8]) -> Scenario {
@@ -112,7 +112,7 @@ fn resolve_pump(entry: PumpEntry, ids: Map<Text, DistrictId>) -> Pump {
     fail Invalid { reason: "a pump leads from {entry.from} to itself" }
   }
 
-  Pump { from, to, rate: entry.rate }
+  Pump { from, to, rate: entry.rate, exempt: entry.exempt }
 }
 
 fn resolve_crashes(entries: [CrashEntry], ids: Map<Text, DistrictId>) -> List<Crash> {

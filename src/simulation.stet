@@ -209,7 +209,7 @@ fn Simulation.advance_if_due(edit self, district: DistrictId) {
   if not @cluster.allows(:advance(district)) { return @journal.note_wait(district, 1) }
 
   @apply(:advance(district))
-  @journal.note_step(@cluster.sites[district].running(), @now)
+  @journal.note_step(@cluster.board, @cluster.sites[district].running(), @now)
 }
 
 // It's running, and its next step is due.

@@ -1,6 +1,6 @@
-import ./board { Board, District, Pump }
+import ./board { Board, District, LinkId, Pump }
 import ./journal { Recovery }
-import ./model { BoardSketch, Few, undisturbed }
+import ./model { BoardSketch, Few, pumps_and_twins, undisturbed }
 import ./timeline
 import ./trouble { Trouble, heavy_loss }
 
@@ -111,7 +111,7 @@ fn expect_full_recovery(scenario: Scenario, outcome: Outcome) {
   }
 
   expect cluster.sites.sum(site => site.running().log_size())
-    == min(steps, 1) * scenario.board.pumps.size
+    == min(steps, 1) * pumps_and_twins(scenario.board).size
 }
 
 fn expect_timeline(scenario: Scenario, outcome: Outcome) {
@@ -218,7 +218,7 @@ test "if nothing is lost, each round trip brings a spare 16 of the flows that it
 ) {
   set_time_limit(120s)
   var scenario = Trouble { ..trouble, loss_percent: 0 }.scenario(sketch)
-  pumps = scenario.board.pumps
+  pumps = pumps_and_twins(scenario.board)
   if pumps.is_empty() { return }
 
   // The long outage comes after the drawn ones, and no machine gets to its second regular report.
@@ -233,7 +233,7 @@ test "if nothing is lost, each round trip brings a spare 16 of the flows that it
   takeover.play_until(at_tick + down_for)
   spare = takeover.cluster.sites[district].running()
   for at, inlet in spare.inlets {
-    last_missed = takeover.cluster.sites[pumps[inlet.link].from].running().water.step
+    last_missed = takeover.cluster.sites[scenario.board.sender(inlet.link)].running().water.step
     round_trips = (last_missed + 1 - max(spare.saved, 1)).ceil_div(16)
     var later = copy takeover
     later.play_until(takeover.now + round_trips * 2 * scenario.network.max_delay)
@@ -258,7 +258,7 @@ test "a machine sends each regular report, and at most one extra for every 16 di
   scenario.timing.ticks_per_report = ticks_per_report
 
   var simulation = Simulation.new(scenario, 1)
-  var reporters = scenario.board.pumps.map(_ => Reporter { first_tick: 1, first_flow: 1 })
+  var reporters = Map<LinkId, Reporter>()
   while not simulation.is_over() {
     first_new = simulation.cluster.messages_sent
     simulation.skip_quiet_ticks()
@@ -270,7 +270,8 @@ test "a machine sends each regular report, and at most one extra for every 16 di
         crash => crash.district == district and crash.at_tick + crash.down_for == now
       )
       for inlet in node.inlets {
-        edit reporter = reporters[inlet.link]
+        edit reporter =
+          reporters.get_or_insert(inlet.link, Reporter { first_tick: 1, first_flow: 1 })
         if is_new {
           reporter = Reporter { first_tick: now, first_flow: max(node.saved, 1) }
         }
@@ -288,11 +289,11 @@ test "a machine sends each regular report, and at most one extra for every 16 di
   }
 }
 
-// The districts that crash, and all that their water can reach.
-fn downstream_of_crashes(scenario: Scenario) -> Set<DistrictId> {
+// The districts that crash, and all that their water and their orders can reach.
+fn reached_by_crashes(scenario: Scenario) -> Set<DistrictId> {
   var reached = Set.of(scenario.crashes.map(crash => crash.district))
   for _ in scenario.board.districts {
-    for pump in scenario.board.pumps {
+    for pump in pumps_and_twins(scenario.board) {
       if reached.has(pump.from) { reached.add(pump.to) }
     }
   }
@@ -300,13 +301,13 @@ fn downstream_of_crashes(scenario: Scenario) -> Set<DistrictId> {
   reached
 }
 
-test "if flows arrive in time, a crash holds up only the districts downstream of it" (
+test "if flows arrive in time, a crash holds up only those that its flows or orders reach" (
   sketch: BoardSketch,
   trouble: Trouble,
 ) {
   var scenario = Trouble { ..trouble, loss_percent: 0 }.scenario(sketch)
   scenario.timing.ticks_per_step = max(scenario.timing.ticks_per_step, scenario.network.max_delay)
-  affected = downstream_of_crashes(scenario)
+  affected = reached_by_crashes(scenario)
   var simulation = Simulation.new(scenario, 1)
   while not simulation.is_over() {
     simulation.tick()

@@ -2,6 +2,7 @@
 // step numbers, and calls none of the program's rules. It draws its faults as the real network
 // does, so that a seed gives both the same ones.
 import random
+import ./model { pumps_and_twins }
 import ./scenario { Crash, Scenario }
 
 type Note = flow(pump: Int, step: Int) | report(pump: Int, lacks: Int, saved: Int)
@@ -50,7 +51,9 @@ pub data Timeline {
   now: Int = 0,
 }
 
-pub fn play(scenario: Scenario) -> Timeline {
+// Orders follow every rule for flows, so here a twin is just one more pump.
+pub fn play(take scenario: Scenario) -> Timeline {
+  scenario.board.pumps = pumps_and_twins(scenario.board)
   var timeline = Timeline {
     scenario,
     machines: scenario.board.districts.map(_ => Machine {}),
