@@ -1,4 +1,4 @@
-import ./board { District, Pump }
+import ./board { District, Pump, PumpStop }
 
 // The hill pumps 4, 4, 1 and then nothing into the polder.
 const valley = Board {
@@ -83,4 +83,42 @@ test "a node saves every few steps, and after its last" {
   expect hill.is_due_to_save(valley, 5)
   hill.note_saved(40)
   expect not hill.is_due_to_save(valley, 5)
+}
+
+// The polder starts with its stop in force, and is down to resume_at after step 2.
+const full_valley = Board {
+  ..valley,
+  districts: [
+    valley.districts[0],
+    District {
+      name: "Polder",
+      start: 5,
+      limit: 9,
+      sea_pump: 1,
+      pump_stop: PumpStop { stop_at: 5, resume_at: 3 },
+    },
+  ],
+}
+
+fn order_of(step: Step, is_stop: Bool) -> Flow {
+  Flow { link: full_valley.twin(0), step, units: order(is_stop) }
+}
+
+test "an order is logged and sent, but isn't water" {
+  var polder = Node.restore(full_valley, 1, Checkpoint.at_start(full_valley, 1))
+  expect polder.advance(full_valley) == [:flow(order_of(1, is_stop: true))]
+  expect polder.log_size() == 1 and polder.last_sent(full_valley) == 0 and polder.water.level == 4
+}
+
+test "a pump obeys the order of the step before, and not the latest to arrive" {
+  var hill = Node.restore(full_valley, 0, Checkpoint.at_start(full_valley, 0))
+  expect hill.advance(full_valley) == [:flow(flow(1, 0))]
+
+  hill.receive_flow(order_of(2, is_stop: false))
+  expect not hill.can_advance(full_valley)
+  hill.receive_flow(order_of(1, is_stop: true))
+  expect hill.advance(full_valley) == [:flow(flow(2, 0))]
+
+  hill.receive_flow(order_of(1, is_stop: true))
+  expect hill.advance(full_valley) == [:flow(flow(3, 4))] and hill.water.level == 5
 }

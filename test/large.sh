@@ -35,3 +35,12 @@ awk -v count="${DISTRICTS:-50}" -v steps="${STEPS:-8760}" '
 test "$(grep -c 'it caught up' troubled)" = 400
 test "$(grep '^Water: ' troubled)" = "$(grep '^Water: ' calm)"
 test "$(awk '/^D[0-9]/ { print $2 }' troubled)" = "$(awk '/^D[0-9]/ { print $2 }' calm)"
+
+# So does the flood report, if every district has a pump stop.
+sed 's/"limit": 200,/& "pump_stop": {"stop_at": 120, "resume_at": 60},/g' large.json > stops.json
+"$PROGRAM" stops.json --floods > troubled
+"$PROGRAM" stops.json --floods --calm --every 1000 > calm
+test "$(grep -c 'it caught up' troubled)" = 400
+grep -q 'had a pump stop' calm
+grep -q ': D[0-9]* spilled' calm
+test "$(sed -n '/^Water: /,$p' troubled)" = "$(sed -n '/^Water: /,$p' calm)"
