@@ -1,8 +1,10 @@
 // What it means for a node, a checkpoint or a message to agree with the undisturbed run.
 import ./board { Board }
 import ./flow_log { LogChanges }
-import ./lockstep { earlier_outlets, flow, gathered, inlets, level, outlets, rate, to_sea }
-import ./lockstep { total_outflow, total_rain }
+import ./links { carried, earlier_outlets, is_link, links_in, links_out, pumps_come_first }
+import ./links { twins_add_nothing }
+import ./lockstep { flow, gathered, inlets, is_stopped, level, rate, sent_by, to_sea }
+import ./lockstep { total_outflow, total_rain, total_spilled }
 import ./node { Checkpoint, Inlet, Message, Node, Outlet, Save }
 import ./water { Water }
 
@@ -37,13 +39,13 @@ pub spec fn changes_agree(
 ) -> Bool {
   start = max(changes.first, saved + 1)
   start + changes.added.size == step + 1
-    and every at, units in changes.added { units == flow(board, link, start + at) }
+    and every at, units in changes.added { units == carried(board, link, start + at) }
 }
 
 pub spec fn message_agrees(board: Board, message: Message) -> Bool {
   match message {
-    :flow(sent) => sent.link < board.pumps.size and sent.units == flow(board, sent.link, sent.step)
-    :report(report) => report.link < board.pumps.size
+    :flow(sent) => is_link(board, sent.link) and sent.units == carried(board, sent.link, sent.step)
+    :report(report) => is_link(board, report.link)
   }
 }
 
@@ -51,37 +53,58 @@ pub spec fn water_agrees(board: Board, district: Int, water: Water) -> Bool {
   water.level == level(board, district, water.step)
     and water.rain == total_rain(board, district, water.step)
     and water.outflow == total_outflow(board, district, water.step)
+    and water.spilled == total_spilled(board, district, water.step)
+    and water.stops_pumps == is_stopped(board, district, water.step + 1)
 }
 
 pub spec fn inlets_agree(board: Board, district: Int, held: [Inlet], step: Int) -> Bool {
-  pumps = inlets(board, district)
-  held.size == pumps.size
-    and every at, inlet in held { inlet.link == pumps[at] and inlet_agrees(board, inlet, step) }
+  links = links_in(board, district)
+  held.size == links.size
+    and every at, inlet in held { inlet.link == links[at] and inlet_agrees(board, inlet, step) }
 }
 
 pub spec fn outlets_agree(board: Board, district: Int, held: [Outlet], step: Int) -> Bool {
-  pumps = outlets(board, district)
-  held.size == pumps.size and every at, outlet in held {
-    outlet.link == pumps[at] and outlet_agrees(board, outlet, step)
+  links = links_out(board, district)
+  held.size == links.size and every at, outlet in held {
+    outlet.link == links[at] and outlet_agrees(board, outlet, step)
   }
 }
 
 // It has given up the flows before `step`, and those that it holds are right.
 pub spec fn inlet_agrees(board: Board, inlet: Inlet, step: Int) -> Bool {
   inlet.inbox.next == step
-    and every sent_in, units in inlet.inbox.flows { units == flow(board, inlet.link, sent_in) }
+    and every sent_in, units in inlet.inbox.flows { units == carried(board, inlet.link, sent_in) }
 }
 
 // Its log reaches up to `step`, and every record in it is right.
 pub spec fn outlet_agrees(board: Board, outlet: Outlet, step: Int) -> Bool {
   log = outlet.log
-  log.first + log.records.size == step + 1
-    and every at, units in log.records.items() { units == flow(board, outlet.link, log.first + at) }
+  log.first + log.records.size == step + 1 and every at, units in log.records.items() {
+    units == carried(board, outlet.link, log.first + at)
+  }
+}
+
+// The water that an inlet gives up next.
+pub spec fn next_inflow(board: Board, inlet: Inlet) -> Int {
+  if inlet.link < board.pumps.size { inlet.inbox.flows.get(inlet.inbox.next) else 0 } else { 0 }
+}
+
+// Inlets that are all ready give up the water that arrives in the undisturbed run.
+pub proof fn inflow_agrees(board: Board, district: Int, held: [Inlet], step: Int) {
+  require inlets_agree(board, district, held, step)
+  require every inlet in held { inlet.inbox.flows.has(inlet.inbox.next) }
+  claim held.sum(inlet => next_inflow(board, inlet))
+    == inlets(board, district).sum(pump => flow(board, pump, step))
+
+  spec links = links_in(board, district)
+  prove every at, inlet in held { next_inflow(board, inlet) == flow(board, links[at], step) }
+  prove held.sum(inlet => next_inflow(board, inlet)) == links.sum(link => flow(board, link, step))
+  twins_add_nothing(board, district, link => flow(board, link, step))
 }
 
 // Sharing out the surplus in order gives the flows of the undisturbed run.
 pub proof fn shares_agree(board: Board, district: Int, step: Int, rates: [Int], flows: [Int]) {
-  spec pumps = outlets(board, district)
+  spec links = links_out(board, district)
 
   require 0 <= district < board.districts.size
 
@@ -89,16 +112,20 @@ pub proof fn shares_agree(board: Board, district: Int, step: Int, rates: [Int], 
   spec surplus =
     max(gathered(board, district, step) - here.target, 0) - to_sea(board, district, step)
 
-  require rates.size == pumps.size and flows.size == pumps.size
-  require every at, pump in pumps { rates[at] == rate(board, pump) }
+  require rates.size == links.size and flows.size == links.size
+  require every at, link in links { rates[at] == rate(board, link, step) }
   require every at, units in flows { units == max(min(surplus - rates[..at].sum(), rates[at]), 0) }
 
-  claim every at, pump in pumps { flows[at] == flow(board, pump, step) }
-  claim flows.sum() == pumps.sum(pump => flow(board, pump, step))
+  claim every at, link in links { flows[at] == flow(board, link, step) }
+  claim flows.sum() == sent_by(board, district, step)
 
-  prove every at in 0..pumps.size { flows[at] == flow(board, pumps[at], step) } by {
-    earlier_outlets(board, district, board.pumps.size, at)
-    prove rates[..at].sum() == pumps[..at].sum(pump => rate(board, pump))
+  prove every at in 0..links.size { flows[at] == flow(board, links[at], step) } by {
+    earlier_outlets(board, district, 2 * board.pumps.size, at)
+    if links[at] < board.pumps.size { pumps_come_first(board, district, links[at]) }
+    prove rates[..at].sum() == links[..at].sum(link => rate(board, link, step))
     prove rates[..at].sum() >= 0
   }
+
+  twins_add_nothing(board, district, link => flow(board, link, step))
+  prove flows.sum() == links.sum(link => flow(board, link, step))
 }

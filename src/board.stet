@@ -2,7 +2,7 @@
 // every machine has it, including the spares.
 
 import json { Json }
-import ./lockstep
+import ./links
 
 pub type Units = Int where it >= 0
 pub type DistrictId = Size
@@ -64,7 +64,7 @@ pub fn Board.receiver(self, link: LinkId) -> DistrictId {
 
 // The pumps that fill a district, and then the twins that bring it orders.
 pub fn Board.links_in(self, district: DistrictId) -> List<LinkId> {
-  claim result == lockstep.inlets(self, district)
+  claim result == links.links_in(self, district)
 
   @links_where(link => @receiver(link) == district)
 }
@@ -72,7 +72,7 @@ pub fn Board.links_in(self, district: DistrictId) -> List<LinkId> {
 // The pumps that drain a district, in the order in which they get its water, and then the twins
 // that take its orders.
 pub fn Board.links_out(self, district: DistrictId) -> List<LinkId> {
-  claim result == lockstep.outlets(self, district)
+  claim result == links.links_out(self, district)
 
   @links_where(link => @sender(link) == district)
 }

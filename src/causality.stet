@@ -4,11 +4,11 @@ import ./board { Board, Step }
 import ./cluster { Site }
 import ./conservation { step_of }
 import ./guarantees { water_of }
-import ./lockstep { sender }
+import ./links { is_link, link_receiver, link_sender }
 import ./node { Message }
 
 pub spec fn was_pumped(board: Board, furthest: [Int], link: Int, step: Int) -> Bool {
-  step <= step_of(furthest, sender(board, link))
+  step <= step_of(furthest, link_sender(board, link))
 }
 
 pub spec fn message_was_pumped(board: Board, furthest: [Int], message: Message) -> Bool {
@@ -24,9 +24,13 @@ pub spec fn site_is_within(board: Board, furthest: [Int], district: Int, site: S
     }
 }
 
-// A step needs the flows of the step before, so no district gets two steps past a sender.
+// A step needs the flows and orders of the step before, so no district gets two steps past a
+// sender.
 pub spec fn nobody_runs_ahead(board: Board, furthest: [Int]) -> Bool {
-  every pump in board.pumps {
-    step_of(furthest, pump.to) <= step_of(furthest, pump.from) + 1
+  every link: Int {
+    if is_link(board, link) {
+      step_of(furthest, link_receiver(board, link))
+        <= step_of(furthest, link_sender(board, link)) + 1
+    }
   }
 }

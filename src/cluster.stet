@@ -6,7 +6,8 @@ import ./causality { message_was_pumped, nobody_runs_ahead, site_is_within }
 import ./conservation { holds_at_one_step }
 import ./guarantees { water_of }
 import ./inbox { Inbox }
-import ./lockstep { is_listed_at_both_ends, level, sent_by, total_outflow, total_rain }
+import ./links { is_listed_at_both_ends }
+import ./lockstep { level, sent_by, total_outflow, total_rain, total_spilled }
 import ./node { Checkpoint, Message, Node, Save }
 import ./progress { flows_are_sent, holds_the_same, is_acted_on, keeps_flows, loses_nothing }
 import ./progress { remembers_reports, report_is_sent }
@@ -43,7 +44,8 @@ pub type Cluster {
   // Every level is that of an undisturbed run, so no flow is lost, or taken in twice.
   claim every district, site in @sites { site_agrees(@board, district, site) }
 
-  // A flow record is dropped only when its receiver's durable checkpoint covers it.
+  // A record of a flow or an order is dropped only when its receiver's durable checkpoint covers
+  // it.
   claim every site in @sites { site_keeps_records(@board, @sites, site) }
 
   // No message can mislead a node, however late it arrives.
@@ -285,6 +287,7 @@ pub fn Cluster.balance(self) -> Balance {
   claim result.start == districts.sum(district => level(@board, district, 0))
   claim result.rain == districts.sum(district => total_rain(@board, district, last))
   claim result.outflow == districts.sum(district => total_outflow(@board, district, last))
+  claim result.spilled == districts.sum(district => total_spilled(@board, district, last))
   claim result.stored == districts.sum(district => level(@board, district, last))
   claim result.traveling == districts.sum(district => sent_by(@board, district, last))
 
@@ -296,6 +299,7 @@ pub fn Cluster.balance(self) -> Balance {
     invariant balance.start == done.sum(each_one => level(@board, each_one, 0))
     invariant balance.rain == done.sum(each_one => total_rain(@board, each_one, last))
     invariant balance.outflow == done.sum(each_one => total_outflow(@board, each_one, last))
+    invariant balance.spilled == done.sum(each_one => total_spilled(@board, each_one, last))
     invariant balance.stored == done.sum(each_one => level(@board, each_one, last))
     invariant balance.traveling == done.sum(each_one => sent_by(@board, each_one, last))
 

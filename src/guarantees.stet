@@ -1,7 +1,8 @@
 // What the cluster's claims mean for the water board, at every moment of every run.
 import ./cluster { Cluster, Site }
 import ./conservation { holds_at_any_steps, sent, step_of, taken }
-import ./lockstep { flow, is_listed_at_both_ends, level, total_outflow, total_rain }
+import ./links { carried, is_link, is_listed_at_both_ends, link_receiver, link_sender }
+import ./lockstep { level, total_outflow, total_rain }
 import ./water { Water }
 
 // A district that's down counts as being at its durable checkpoint.
@@ -40,22 +41,23 @@ pub proof fn water_is_conserved(cluster: Cluster) {
     == districts.sum(id => total_outflow(board, id, step_of(steps, id)))
 }
 
-// A district that crashed now would not be stranded. Each flow that it would take in after its
-// checkpoint is in its sender's log, unless the sender has yet to reach that step.
-pub proof fn replay_finds_its_records(cluster: Cluster, pump: Int, step: Int) {
-  require 0 <= pump < cluster.board.pumps.size
+// A district that crashed now would not be stranded. Each flow or order that it would need after
+// its checkpoint is in its sender's log, unless the sender has yet to reach that step.
+pub proof fn replay_finds_its_records(cluster: Cluster, link: Int, step: Int) {
+  require is_link(cluster.board, link)
 
-  spec ends = cluster.board.pumps[pump]
+  spec from = link_sender(cluster.board, link)
+  spec to = link_receiver(cluster.board, link)
 
-  require step >= 1 and step >= cluster.sites[ends.to].durable.water.step
+  require step >= 1 and step >= cluster.sites[to].durable.water.step
 
-  claim if cluster.sites[ends.from].node is some(node) and step <= node.water.step {
+  claim if cluster.sites[from].node is some(node) and step <= node.water.step {
     any outlet in node.outlets {
-      outlet.link == pump
+      outlet.link == link
         and outlet.log.get(step) is some(units)
-        and units == flow(cluster.board, pump, step)
+        and units == carried(cluster.board, link, step)
     }
   }
 
-  is_listed_at_both_ends(cluster.board, pump)
+  is_listed_at_both_ends(cluster.board, link)
 }

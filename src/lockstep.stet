@@ -23,8 +23,30 @@ pub spec fn receiver(board: Board, pump: Int) -> Int {
   if board.pumps.get(pump) is some(found) { found.to } else { -1 }
 }
 
-pub spec fn rate(board: Board, pump: Int) -> Int {
-  if board.pumps.get(pump) is some(found) { found.rate } else { 0 }
+pub spec fn obeys(board: Board, pump: Int) -> Bool {
+  board.pumps.get(pump) is some(found)
+    and not found.exempt
+    and board.districts.get(found.to) is some(there)
+    and there.pump_stop is not none
+}
+
+// A district's stop is in force in this step.
+pub spec fn is_stopped(board: Board, district: Int, step: Int) -> Bool {
+  decreases (step, 0)
+
+  if step <= 0 { return false }
+  here = board.districts.get(district) else return false
+  stop = here.pump_stop else return false
+  before = level(board, district, step - 1)
+  before >= stop.stop_at or (is_stopped(board, district, step - 1) and before > stop.resume_at)
+}
+
+// The most that a pump may lift in a step.
+pub spec fn rate(board: Board, pump: Int, step: Int) -> Int {
+  decreases (step, 1)
+
+  found = board.pumps.get(pump) else return 0
+  if is_stopped(board, found.to, step) and not found.exempt { 0 } else { found.rate }
 }
 
 pub spec fn rain(board: Board, district: Int, step: Int) -> Int {
@@ -51,32 +73,37 @@ pub spec fn to_sea(board: Board, district: Int, step: Int) -> Int {
 
 // What a pump lifts in a step: the water that the district's earlier pumps can't, up to its rate.
 pub spec fn flow(board: Board, pump: Int, step: Int) -> Int {
-  decreases (step, 1)
+  decreases (step, 2)
 
   district = sender(board, pump)
   here = board.districts.get(district) else return 0
-  ahead = here.sea_pump + outlets_before(board, district, pump).sum(other => rate(board, other))
-  max(min(gathered(board, district, step) - here.target - ahead, rate(board, pump)), 0)
+  ahead =
+    here.sea_pump + outlets_before(board, district, pump).sum(other => rate(board, other, step))
+  max(min(gathered(board, district, step) - here.target - ahead, rate(board, pump, step)), 0)
 }
 
 pub spec fn sent_by(board: Board, district: Int, step: Int) -> Int {
-  decreases (step, 2)
+  decreases (step, 3)
 
   outlets(board, district).sum(pump => flow(board, pump, step))
 }
 
 pub spec fn after_pumping(board: Board, district: Int, step: Int) -> Int {
-  decreases (step, 3)
+  decreases (step, 4)
 
   gathered(board, district, step) - to_sea(board, district, step) - sent_by(board, district, step)
 }
 
 // What a district stores at the end of a step.
 pub spec fn level(board: Board, district: Int, step: Int) -> Int {
-  decreases (step, 4)
+  decreases (step, 5)
 
   here = board.districts.get(district) else return 0
   if step <= 0 { here.start } else { min(after_pumping(board, district, step), here.limit) }
+}
+
+pub spec fn spilled(board: Board, district: Int, step: Int) -> Int {
+  after_pumping(board, district, step) - level(board, district, step)
 }
 
 pub spec fn total_rain(board: Board, district: Int, step: Int) -> Int {
@@ -90,38 +117,17 @@ pub spec fn total_rain(board: Board, district: Int, step: Int) -> Int {
 // All that a district has pumped out to sea or spilled, up to the end of a step.
 pub spec fn total_outflow(board: Board, district: Int, step: Int) -> Int {
   if step <= 0 { return 0 }
-  spilled = after_pumping(board, district, step) - level(board, district, step)
-  total_outflow(board, district, step - 1) + to_sea(board, district, step) + spilled
+  total_outflow(board, district, step - 1)
+    + to_sea(board, district, step)
+    + spilled(board, district, step)
+}
+
+pub spec fn total_spilled(board: Board, district: Int, step: Int) -> Int {
+  if step <= 0 { return 0 }
+  total_spilled(board, district, step - 1) + spilled(board, district, step)
 }
 
 // All that a pump has lifted, up to the end of a step.
 pub spec fn total_flow(board: Board, pump: Int, step: Int) -> Int {
   if step <= 0 { 0 } else { total_flow(board, pump, step - 1) + flow(board, pump, step) }
-}
-
-// The pumps that are served before one of a district's outlets are those listed before it.
-pub proof fn earlier_outlets(board: Board, district: Int, end: Int, at: Int) {
-  spec listed = outlets_before(board, district, end)
-
-  require 0 <= at < listed.size
-
-  claim sender(board, listed[at]) == district
-  claim outlets_before(board, district, listed[at]) == listed[..at]
-
-  if at < outlets_before(board, district, end - 1).size {
-    earlier_outlets(board, district, end - 1, at)
-  }
-}
-
-pub proof fn is_listed_at_both_ends(board: Board, pump: Int) {
-  require 0 <= pump < board.pumps.size
-  claim outlets(board, sender(board, pump)).has(pump)
-  claim inlets(board, receiver(board, pump)).has(pump)
-
-  prove range_list(0, board.pumps.size)[pump] == pump
-}
-
-pub proof fn inlets_are_distinct(board: Board, district: Int) {
-  spec pumps = inlets(board, district)
-  claim every a in 0..pumps.size, b in 0..pumps.size { a == b or pumps[a] != pumps[b] }
 }

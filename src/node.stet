@@ -7,10 +7,11 @@
 // Nor do orders. Each is a flow on its pump's twin, so the rules for flows cover it.
 import ./agreement { changes_agree, checkpoint_agrees, inlet_agrees, inlets_agree, message_agrees }
 import ./agreement { node_agrees, outlet_agrees, outlets_agree, save_agrees, shares_agree }
-import ./agreement { water_agrees }
+import ./agreement { inflow_agrees, next_inflow, water_agrees }
 import ./board { Board, DistrictId, LinkId, Step, Units }
 import ./flow_log { FlowLog, LogChanges }
 import ./inbox { Inbox }
+import ./links { is_link, is_listed_at_both_ends, link_sender, links_out, twins_add_nothing }
 import ./lockstep
 import ./water { Water }
 
@@ -117,6 +118,9 @@ pub fn Node.restore(board: Board, district: DistrictId, checkpoint: Checkpoint) 
 
 // The canals start empty, and every machine can tell from the board which stops start in force.
 fn Inlet.new(board: Board, link: LinkId, step: Step) -> Inlet {
+  claim result.link == link
+  claim if is_link(board, link) { inlet_agrees(board, result, step) }
+
   sender = board.districts[board.sender(link)]
   at_start = if board.is_twin(link) { order(Water.at_start(sender).stops_pumps) } else { 0 }
   inbox = Inbox.new(step, at_start)
@@ -159,8 +163,9 @@ pub fn Node.advance(edit self, board: Board) -> List<Message> {
 
   claim every link: Int, step: Step { @has_had(link, step) == (old self).has_had(link, step) }
 
-  rates = @outlets.map(outlet => next_rate(board, @inlets, outlet.link))
+  rates = @outlets.map(outlet => @next_rate(board, outlet.link))
   inflow = take_inflow(board, edit @inlets)
+  proof inflow_agrees(board, @district, old @inlets, @water.step)
   prove @water.level + board.districts[@district].rain_in(@water.step + 1) + inflow
     == lockstep.gathered(board, @district, @water.step + 1)
   flows = @water.advance(board.districts[@district], inflow, rates)
@@ -168,12 +173,18 @@ pub fn Node.advance(edit self, board: Board) -> List<Message> {
   log_and_send(edit @outlets, @water.step, with_orders(board, @outlets, flows, @water.stops_pumps))
 }
 
-// The most that an outlet may lift in the next step, by the orders in these inlets.
-fn next_rate(board: Board, inlets: [Inlet], link: LinkId) -> Units {
+// The most that an outlet may lift in the next step.
+fn Node.next_rate(self, board: Board, link: LinkId) -> Units {
+  proved require node_agrees(board, self) and link_sender(board, link) == @district
+  proved require every inlet in @inlets { inlet.inbox.is_ready() }
+  claim never panics
+  claim result == lockstep.rate(board, link, @water.step + 1)
+
   if board.is_twin(link) { return 0 }
   if not board.obeys(link) { return board.pumps[link].rate }
 
-  twin = inlets.first_where(inlet => inlet.link == board.twin(link))
+  proof is_listed_at_both_ends(board, board.twin(link))
+  twin = @inlets.first_where(inlet => inlet.link == board.twin(link))
     else panic("a pump's twin leads to its sender")
   if twin.inbox.peek() == order(is_stop: true) { 0 } else { board.pumps[link].rate }
 }
@@ -185,6 +196,12 @@ fn with_orders(
   take flows: List<Units>,
   is_stop: Bool,
 ) -> List<Units> {
+  proved require flows.size == outlets.size
+  claim result.size == outlets.size
+  claim every at, outlet in outlets {
+    result[at] == if board.is_twin(outlet.link) { order(is_stop) } else { (old flows)[at] }
+  }
+
   for at, outlet in outlets {
     if board.is_twin(outlet.link) { flows[at] = order(is_stop) }
   }
@@ -195,7 +212,7 @@ fn with_orders(
 // Takes the next flow from each inlet, and adds up those that are water.
 fn take_inflow(board: Board, edit inlets: List<Inlet>) -> Units {
   claim inlets.size == old inlets.size
-  claim result == (old inlets).sum(inlet => inlet.inbox.flows.get(inlet.inbox.next) else 0)
+  claim result == (old inlets).sum(inlet => next_inflow(board, inlet))
   claim every at, inlet in inlets {
     was = (old inlets)[at]
     inlet.link == was.link
@@ -354,8 +371,16 @@ pub fn Node.last_sent(self, board: Board) -> Int {
   claim if node_agrees(board, self) { result == lockstep.sent_by(board, @district, @water.step) }
 
   if @water.step == 0 { return 0 }
-  @outlets.sum(outlet => {
-    if board.is_twin(outlet.link) { return 0 }
-    outlet.log.get(@water.step) else panic("no checkpoint covers this flow")
-  })
+  var sent = 0
+  for at, outlet in @outlets {
+    invariant if node_agrees(board, self) {
+      sent == links_out(board, @district)[..at].sum(link => lockstep.flow(board, link, @water.step))
+    }
+
+    if board.is_twin(outlet.link) { continue }
+    sent += outlet.log.get(@water.step) else panic("no checkpoint covers this flow")
+  }
+
+  proof twins_add_nothing(board, @district, link => lockstep.flow(board, link, @water.step))
+  sent
 }

@@ -2,7 +2,7 @@
 // but not these.
 import ./board { Step }
 import ./cluster { Cluster, Event, Site }
-import ./lockstep { receiver, sender }
+import ./links { link_receiver, link_sender }
 import ./node { Message, Node, Report }
 import ./safety { saved_by_receiver }
 
@@ -77,7 +77,7 @@ pub spec fn remembers_reports(before: Cluster, after: Cluster, reporter: (Int, I
 // A running district keeps a flow that reaches it, and answers a report.
 pub spec fn is_acted_on(before: Cluster, message: Message, after: Cluster) -> Bool {
   match message {
-    :flow(flow) => if node_of(after, receiver(after.board, flow.link)) is some(node) {
+    :flow(flow) => if node_of(after, link_receiver(after.board, flow.link)) is some(node) {
       node.has_had(flow.link, flow.step)
     }
     :report(report) => is_answered(before, report, after)
@@ -86,7 +86,7 @@ pub spec fn is_acted_on(before: Cluster, message: Message, after: Cluster) -> Bo
 
 // The missing flow is sent if its sender has got that far, and its receiver could still need it.
 spec fn is_answered(before: Cluster, report: Report, after: Cluster) -> Bool {
-  node = node_of(before, sender(before.board, report.link)) else return true
+  node = node_of(before, link_sender(before.board, report.link)) else return true
   saved = saved_by_receiver(before.board, before.sites, report.link)
   if max(saved, 1) <= report.missing <= node.water.step {
     new_message(before, after, 0) is some(:flow(flow))

@@ -5,7 +5,7 @@
 // the cluster only by `Cluster.apply`.
 import ./board { DistrictId, Step }
 import ./cluster { Cluster, Event }
-import ./lockstep { inlets, inlets_are_distinct, receiver, sender }
+import ./links { inlets_are_distinct, link_receiver, link_sender, links_in }
 import ./progress { node_of }
 
 // This is -1 while the district is down.
@@ -13,9 +13,12 @@ pub spec fn step_at(cluster: Cluster, district: Int) -> Int {
   if node_of(cluster, district) is some(node) { node.water.step } else { -1 }
 }
 
+// A district's senders are those that send it flows or orders.
 pub spec fn senders_have_reached(cluster: Cluster, district: Int, step: Int) -> Bool {
-  every pump in cluster.board.pumps {
-    if pump.to == district { step_at(cluster, pump.from) >= step }
+  every link: Int {
+    if link_receiver(cluster.board, link) == district {
+      step_at(cluster, link_sender(cluster.board, link)) >= step
+    }
   }
 }
 
@@ -36,8 +39,10 @@ pub spec fn is_healthy(cluster: Cluster, district: Int) -> Bool {
 pub fn rebuild(edit cluster: Cluster, district: DistrictId, furthest: Step) {
   proved require district < cluster.sites.size and cluster.sites[district].node is none
   proved require furthest == cluster.furthest[district]
-  proved require every pump in cluster.board.pumps {
-    if pump.to == district { is_healthy(cluster, pump.from) }
+  proved require every link: Int {
+    if link_receiver(cluster.board, link) == district {
+      is_healthy(cluster, link_sender(cluster.board, link))
+    }
   }
 
   claim terminates
@@ -121,7 +126,7 @@ fn step_on_from(edit cluster: Cluster, district: DistrictId, step: Step) {
 
 spec fn is_ready(cluster: Cluster, district: Int, at: Int) -> Bool {
   node_of(cluster, district) is some(node)
-    and inlets(cluster.board, district).get(at) is some(link)
+    and links_in(cluster.board, district).get(at) is some(link)
     and node.has_had(link, node.water.step)
 }
 
@@ -138,8 +143,8 @@ fn fetch(edit cluster: Cluster, district: DistrictId, step: Step, at: Size) {
 
   if cluster.sites[district].running().inlets[at].inbox.is_ready() { return }
   spec link = cluster.sites[district].running().inlets[at].link
-  prove receiver(cluster.board, link) == district and step >= 1
-  prove step_at(cluster, sender(cluster.board, link)) >= step
+  prove link_receiver(cluster.board, link) == district and step >= 1
+  prove step_at(cluster, link_sender(cluster.board, link)) >= step
 
   question = cluster.messages_sent
   happen(edit cluster, :report(district, at))

@@ -2,7 +2,7 @@
 import ./agreement { checkpoint_agrees, message_agrees, node_agrees, save_agrees }
 import ./board { Board }
 import ./cluster { Site }
-import ./lockstep { receiver }
+import ./links { link_receiver }
 import ./node { Message, Outlet }
 
 // The node and both of its checkpoints agree with the undisturbed run, and the checkpoints are in
@@ -22,7 +22,7 @@ pub spec fn site_agrees(board: Board, district: Int, site: Site) -> Bool {
 
 // The step of the durable checkpoint of a link's receiver.
 pub spec fn saved_by_receiver(board: Board, sites: [Site], link: Int) -> Int {
-  if sites.get(receiver(board, link)) is some(site) { site.durable.water.step } else { 0 }
+  if sites.get(link_receiver(board, link)) is some(site) { site.durable.water.step } else { 0 }
 }
 
 // Every record that these logs have dropped is covered by its receiver's durable checkpoint.

@@ -4,6 +4,7 @@ import ./board { Board }
 import ./cluster { Cluster, Site }
 import ./conservation { sent, step_of, sum_by_sender, taken }
 import ./guarantees { water_is_conserved, water_of }
+import ./links { link_sender, links_out, twins_add_nothing }
 import ./lockstep { flow, outlets, receiver, sender, total_flow }
 import ./node { Outlet }
 
@@ -22,10 +23,14 @@ pub spec fn held_from(outlet: Outlet, step: Int) -> Int {
   records[min(max(step - outlet.log.first, 0), records.size)..].sum()
 }
 
+// A twin's log holds orders, and no water.
+spec fn held_in(cluster: Cluster, outlet: Outlet) -> Int {
+  if outlet.link >= cluster.board.pumps.size { return 0 }
+  held_from(outlet, step_of(steps_of(cluster), receiver(cluster.board, outlet.link)))
+}
+
 pub spec fn held_at(cluster: Cluster, site: Site) -> Int {
-  logs_of(site).sum(
-    outlet => held_from(outlet, step_of(steps_of(cluster), receiver(cluster.board, outlet.link)))
-  )
+  logs_of(site).sum(outlet => held_in(cluster, outlet))
 }
 
 // The flows that a pump's receiver has taken in, and that a crash has put back in its sender. Until
@@ -89,24 +94,26 @@ proof fn site_holds_its_canals(cluster: Cluster, district: Int) {
   claim held_at(cluster, cluster.sites[district])
     == outlets(board, district).sum(pump => in_canal(board, steps, pump))
 
-  spec pumps = outlets(board, district)
-  prove logs_of(cluster.sites[district]).size == pumps.size
+  spec links = links_out(board, district)
+  prove every link in board.pumps.size..2 * board.pumps.size { in_canal(board, steps, link) == 0 }
+  twins_add_nothing(board, district, link => in_canal(board, steps, link))
+  prove logs_of(cluster.sites[district]).size == links.size
   prove every at, outlet in logs_of(cluster.sites[district]) {
-    held_from(outlet, step_of(steps, receiver(board, outlet.link)))
-      == in_canal(board, steps, pumps[at])
+    held_in(cluster, outlet) == in_canal(board, steps, links[at])
   } by {
-    prove outlet.link == pumps[at] and sender(board, outlet.link) == district
-    prove outlet.log.first <= max(step_of(steps, receiver(board, outlet.link)), 1)
-    log_holds_its_canal(
-      board,
-      outlet,
-      step_of(steps, district),
-      step_of(steps, receiver(board, outlet.link)),
-    )
+    prove outlet.link == links[at] and link_sender(board, outlet.link) == district
+    if outlet.link < board.pumps.size {
+      spec to = step_of(steps, receiver(board, outlet.link))
+      prove outlet.log.first <= max(to, 1)
+      log_holds_its_canal(board, outlet, step_of(steps, district), to)
+    }
   }
+
+  prove held_at(cluster, cluster.sites[district]) == links.sum(link => in_canal(board, steps, link))
 }
 
 proof fn log_holds_its_canal(board: Board, outlet: Outlet, from: Int, to: Int) {
+  require outlet.link < board.pumps.size
   require outlet_agrees(board, outlet, from) and outlet.log.first <= max(to, 1)
   decreases max(from + 1 - to, 0)
   claim held_from(outlet, to)

@@ -1,0 +1,93 @@
+// Which links there are, and what each carries in an undisturbed run. Like lockstep.stet, which
+// knows nothing of messages, this is only for claims.
+import ./board { Board }
+import ./lockstep { flow, inlets, is_stopped, obeys, outlets, outlets_before, receiver, sender }
+
+pub spec fn is_link(board: Board, link: Int) -> Bool {
+  0 <= link < board.pumps.size or obeys(board, link - board.pumps.size)
+}
+
+// A twin points the other way from its pump. A number that isn't a link's joins no districts.
+pub spec fn link_sender(board: Board, link: Int) -> Int {
+  pump = link - board.pumps.size
+  if obeys(board, pump) { receiver(board, pump) } else { sender(board, link) }
+}
+
+pub spec fn link_receiver(board: Board, link: Int) -> Int {
+  pump = link - board.pumps.size
+  if obeys(board, pump) { sender(board, pump) } else { receiver(board, link) }
+}
+
+pub spec fn links_in(board: Board, district: Int) -> [Int] {
+  range_list(0, 2 * board.pumps.size).filter(link => link_receiver(board, link) == district)
+}
+
+pub spec fn links_out(board: Board, district: Int) -> [Int] {
+  links_out_before(board, district, 2 * board.pumps.size)
+}
+
+pub spec fn links_out_before(board: Board, district: Int, end: Int) -> [Int] {
+  range_list(0, end).filter(link => link_sender(board, link) == district)
+}
+
+// A pump's link carries its flow. Its twin carries 1 if the stop is in force in the next step.
+pub spec fn carried(board: Board, link: Int, step: Int) -> Int {
+  if link < board.pumps.size { return flow(board, link, step) }
+  if is_stopped(board, link_sender(board, link), step + 1) { 1 } else { 0 }
+}
+
+// The links that are served before one of a district's are those listed before it.
+pub proof fn earlier_outlets(board: Board, district: Int, end: Int, at: Int) {
+  spec listed = links_out_before(board, district, end)
+
+  require 0 <= at < listed.size
+
+  claim link_sender(board, listed[at]) == district
+  claim links_out_before(board, district, listed[at]) == listed[..at]
+
+  if at < links_out_before(board, district, end - 1).size {
+    earlier_outlets(board, district, end - 1, at)
+  }
+}
+
+pub proof fn is_listed_at_both_ends(board: Board, link: Int) {
+  require is_link(board, link)
+  claim links_out(board, link_sender(board, link)).has(link)
+  claim links_in(board, link_receiver(board, link)).has(link)
+
+  prove range_list(0, 2 * board.pumps.size)[link] == link
+}
+
+pub proof fn inlets_are_distinct(board: Board, district: Int) {
+  spec links = links_in(board, district)
+  claim every a in 0..links.size, b in 0..links.size { a == b or links[a] != links[b] }
+}
+
+pub proof fn pumps_come_first(board: Board, district: Int, end: Int) {
+  require end <= board.pumps.size
+  claim links_out_before(board, district, end) == outlets_before(board, district, end)
+
+  if end > 0 { pumps_come_first(board, district, end - 1) }
+}
+
+// An amount that's 0 for every twin can be added up over a district's links or over its pumps.
+pub proof fn twins_add_nothing(board: Board, district: Int, amount: fn(Int) -> Int) {
+  require every link in board.pumps.size..2 * board.pumps.size { amount(link) == 0 }
+  claim links_out(board, district).sum(amount) == outlets(board, district).sum(amount)
+  claim links_in(board, district).sum(amount) == inlets(board, district).sum(amount)
+
+  first_twins_add_nothing(board, district, 2 * board.pumps.size, amount)
+}
+
+proof fn first_twins_add_nothing(board: Board, district: Int, end: Int, amount: fn(Int) -> Int) {
+  require every link in board.pumps.size..end { amount(link) == 0 }
+
+  spec links = range_list(0, end)
+  spec pumps = range_list(0, min(end, board.pumps.size))
+  claim links.filter(link => link_sender(board, link) == district).sum(amount)
+    == pumps.filter(pump => sender(board, pump) == district).sum(amount)
+  claim links.filter(link => link_receiver(board, link) == district).sum(amount)
+    == pumps.filter(pump => receiver(board, pump) == district).sum(amount)
+
+  if end > 0 { first_twins_add_nothing(board, district, end - 1, amount) }
+}
