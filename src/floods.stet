@@ -1,5 +1,7 @@
 // The spells in which one district had a pump stop or spilled, for the flood report.
-import ./board { District, PumpStop, Step, Units }
+import ./agreement { water_agrees }
+import ./board { Board, District, PumpStop, Step, Units }
+import ./spells { are_apart, covers, history_agrees }
 import ./water { Water }
 
 // An unbroken run of steps. A spell of spilling also has the total that spilled.
@@ -17,6 +19,13 @@ pub fn FloodHistory.new(district: District) -> FloodHistory {
 
 // Call this once for each step, in order, and so not for a replay.
 pub fn FloodHistory.note_step(edit self, water: Water) {
+  claim every board: Board, district: Int {
+    if history_agrees(board, district, old self, water.step - 1)
+        and water_agrees(board, district, water) {
+      history_agrees(board, district, self, water.step)
+    }
+  }
+
   spilled = water.spilled - @latest.spilled
   if @latest.stops_pumps { add_step(edit @stops, water.step, spilled: 0) }
   if spilled > 0 { add_step(edit @spills, water.step, spilled) }
@@ -24,6 +33,12 @@ pub fn FloodHistory.note_step(edit self, water: Water) {
 }
 
 fn add_step(edit spells: List<Spell>, step: Step, spilled: Units) {
+  claim if step >= 1 and are_apart(old spells, step - 1) {
+    are_apart(spells, step) and every other: Int {
+      covers(spells, other) == (other == step or covers(old spells, other))
+    }
+  }
+
   if edit spells.last() is some(spell) and spell.last == step - 1 {
     spell.last = step
     spell.spilled += spilled

@@ -1,9 +1,11 @@
 // What an observer writes down during a run. It outlives every crash, and no node reads it.
+import ./agreement { node_agrees }
 import ./board { Board, DistrictId, Step, Units }
 import ./floods { FloodHistory }
 import ./network { Tick }
 import ./node { Node }
 import ./scenario { Crash, StepCount }
+import ./spells { history_agrees }
 
 // A district as it was when it first finished a step.
 pub data Cell { level: Units = 0, log_size: Int = 0, was_replayed: Bool = false }
@@ -39,7 +41,21 @@ pub type Journal {
   pub readonly floods: List<FloodHistory>?,
 }
 
+// It has noted each district's steps up to `furthest`, and its floods are an undisturbed run's.
+pub spec fn Journal.is_up_to_date(self, board: Board, furthest: [Int]) -> Bool {
+  @tallies.size == furthest.size
+    and (every district, tally in @tallies { tally.furthest == furthest[district] })
+    and if @floods is some(histories) {
+      histories.size == furthest.size and every district, history in histories {
+        history_agrees(board, district, history, furthest[district])
+      }
+    }
+}
+
 pub fn Journal.new(board: Board, steps_per_row: StepCount, notes_floods: Bool) -> Journal {
+  claim (result.floods is not none) == notes_floods
+  claim result.is_up_to_date(board, board.districts.map(_ => 0))
+
   start = Row { cells: board.districts.map(district => Cell { level: district.start }) }
   Journal {
     steps_per_row,
@@ -52,6 +68,16 @@ pub fn Journal.new(board: Board, steps_per_row: StepCount, notes_floods: Bool) -
 
 // Call this just after the node has taken a step.
 pub fn Journal.note_step(edit self, board: Board, node: Node, now: Tick) {
+  claim (@floods is none) == (old @floods is none)
+  claim every furthest: List<Int> {
+    if (old self).is_up_to_date(board, furthest)
+        and node_agrees(board, node)
+        and furthest.get(node.district) is some(was)
+        and node.water.step <= was + 1 {
+      @is_up_to_date(board, furthest.with_item_at(node.district, max(was, node.water.step)))
+    }
+  }
+
   edit tally = @tallies[node.district]
   tally.peak_log_size = max(tally.peak_log_size, node.log_size())
   if node.water.step > tally.furthest {

@@ -11,6 +11,7 @@ import ./node { Inlet, Node }
 import ./progress { node_of }
 import ./safety { saved_by_receiver }
 import ./scenario { Crash, Scenario, StepCount, Timing }
+import ./spells { history_agrees }
 
 pub data Outcome { cluster: Cluster, journal: Journal, traffic: Traffic, last_tick: Tick }
 
@@ -31,6 +32,7 @@ type Simulation {
   now: Tick = 0,
 }
   claim @timers.size == @cluster.sites.size
+  claim @journal.is_up_to_date(@cluster.board, @cluster.furthest)
 
 pub fn run(
   scenario: Scenario,
@@ -47,6 +49,13 @@ pub fn run(
     every site in result.cluster.sites {
       site.node is some(node)
         and every outlet in node.outlets { outlet.log.size() == min(scenario.board.steps, 1) }
+    }
+  }
+
+  // Whatever crashes and whatever the network does, the spells are those of an undisturbed run.
+  claim if succeeds and result.journal.floods is some(histories) {
+    histories.size == scenario.board.districts.size and every district, history in histories {
+      history_agrees(scenario.board, district, history, scenario.board.steps)
     }
   }
 
@@ -171,10 +180,15 @@ fn Simulation.take_turns(edit self) {
   }
 }
 
-// Applies an event, and hands the messages that it sends to the network.
+// Applies an event, notes any step in the journal, and hands the messages that it sends to the
+// network.
 fn Simulation.apply(edit self, event: Event) {
   first_new = @cluster.messages_sent
   @cluster.apply(event)
+  if event is :advance(district) {
+    @journal.note_step(@cluster.board, @cluster.sites[district].running(), @now)
+  }
+
   for id in first_new..@cluster.messages_sent { @network.send(id, @now) }
 }
 
@@ -209,7 +223,6 @@ fn Simulation.advance_if_due(edit self, district: DistrictId) {
   if not @cluster.allows(:advance(district)) { return @journal.note_wait(district, 1) }
 
   @apply(:advance(district))
-  @journal.note_step(@cluster.board, @cluster.sites[district].running(), @now)
 }
 
 // It's running, and its next step is due.
