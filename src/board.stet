@@ -2,7 +2,7 @@
 // every machine has it, including the spares.
 
 import json { Json }
-import ./links
+import ./links { link_receiver, link_sender }
 
 pub type Units = Int where it >= 0
 pub type DistrictId = Size
@@ -66,7 +66,19 @@ pub fn Board.receiver(self, link: LinkId) -> DistrictId {
 pub fn Board.links_in(self, district: DistrictId) -> List<LinkId> {
   claim result == links.links_in(self, district)
 
-  @links_where(link => @receiver(link) == district)
+  var pumps = List<LinkId>(), twins = List<LinkId>()
+  for id, pump in @pumps {
+    invariant pumps == range_list(0, id).filter(link => link_receiver(self, link) == district)
+    invariant twins == range_list(@pumps.size, @pumps.size + id)
+      .filter(link => link_receiver(self, link) == district)
+
+    if pump.to == district { pumps.push(id) }
+    if pump.from == district and @obeys(id) { twins.push(@twin(id)) }
+  }
+
+  prove range_list(0, 2 * @pumps.size)
+    == range_list(0, @pumps.size) + range_list(@pumps.size, 2 * @pumps.size)
+  pumps + twins
 }
 
 // The pumps that drain a district, in the order in which they get its water, and then the twins
@@ -74,17 +86,19 @@ pub fn Board.links_in(self, district: DistrictId) -> List<LinkId> {
 pub fn Board.links_out(self, district: DistrictId) -> List<LinkId> {
   claim result == links.links_out(self, district)
 
-  @links_where(link => @sender(link) == district)
-}
+  var pumps = List<LinkId>(), twins = List<LinkId>()
+  for id, pump in @pumps {
+    invariant pumps == range_list(0, id).filter(link => link_sender(self, link) == district)
+    invariant twins == range_list(@pumps.size, @pumps.size + id)
+      .filter(link => link_sender(self, link) == district)
 
-fn Board.links_where(self, is_wanted: fn(LinkId) -> Bool) -> List<LinkId> {
-  var found = List<LinkId>()
-  for link in 0..2 * @pumps.size {
-    exists = not @is_twin(link) or @obeys(link - @pumps.size)
-    if exists and is_wanted(link) { found.push(link) }
+    if pump.from == district { pumps.push(id) }
+    if pump.to == district and @obeys(id) { twins.push(@twin(id)) }
   }
 
-  found
+  prove range_list(0, 2 * @pumps.size)
+    == range_list(0, @pumps.size) + range_list(@pumps.size, 2 * @pumps.size)
+  pumps + twins
 }
 
 test "steps after the end of the rainfall are dry" {
