@@ -41,6 +41,8 @@ pub type Journal {
   pub readonly floods: List<FloodHistory>?,
 }
 
+pub spec fn Journal.notes_floods(self) -> Bool { @floods is not none }
+
 // It has noted each district's steps up to `furthest`, and its floods are an undisturbed run's.
 pub spec fn Journal.is_up_to_date(self, board: Board, furthest: [Int]) -> Bool {
   @tallies.size == furthest.size
@@ -53,7 +55,7 @@ pub spec fn Journal.is_up_to_date(self, board: Board, furthest: [Int]) -> Bool {
 }
 
 pub fn Journal.new(board: Board, steps_per_row: StepCount, notes_floods: Bool) -> Journal {
-  claim (result.floods is not none) == notes_floods
+  claim result.notes_floods() == notes_floods
   claim result.is_up_to_date(board, board.districts.map(_ => 0))
 
   start = Row { cells: board.districts.map(district => Cell { level: district.start }) }
@@ -68,7 +70,7 @@ pub fn Journal.new(board: Board, steps_per_row: StepCount, notes_floods: Bool) -
 
 // Call this just after the node has taken a step.
 pub fn Journal.note_step(edit self, board: Board, node: Node, now: Tick) {
-  claim (@floods is none) == (old @floods is none)
+  claim @notes_floods() == old @notes_floods()
   claim every furthest: List<Int> {
     if (old self).is_up_to_date(board, furthest)
         and node_agrees(board, node)

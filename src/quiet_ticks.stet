@@ -4,6 +4,7 @@ part of simulation
 // Moves the clock on to just before the next tick in which something can happen.
 fn Simulation.skip_quiet_ticks(edit self) {
   claim identical(self, Simulation { ..old self, now: @now, journal: @journal })
+  claim @journal.notes_floods() == old @journal.notes_floods()
   claim every district: Int { skips_no_step(old self, self, district) }
 
   busy = Tick.of(@next_busy_tick()) else fail OutOfTicks {}

@@ -53,6 +53,7 @@ pub fn run(
   }
 
   // Whatever crashes and whatever the network does, the spells are those of an undisturbed run.
+  claim if succeeds { result.journal.notes_floods() == notes_floods }
   claim if succeeds and result.journal.floods is some(histories) {
     histories.size == scenario.board.districts.size and every district, history in histories {
       history_agrees(scenario.board, district, history, scenario.board.steps)
@@ -62,6 +63,7 @@ pub fn run(
   var simulation = Simulation.new(scenario, steps_per_row, notes_floods)
   while not simulation.is_over() {
     invariant identical(simulation.cluster.board, scenario.board)
+    invariant simulation.journal.notes_floods() == notes_floods
 
     simulation.skip_quiet_ticks()
     simulation.tick()
@@ -103,6 +105,7 @@ fn is_settled(site: Site, last_step: Int) -> Bool {
 
 fn Simulation.tick(edit self) {
   claim @now == old @now + 1 and @timing == old @timing
+  claim @journal.notes_floods() == old @journal.notes_floods()
   claim identical(@cluster.board, old @cluster.board)
   claim every district: Int { waits_only_as_needed(old self, self, district) }
   claim every district: Int { @has_asked(district) }

@@ -82,6 +82,7 @@ spec fn Simulation.is_due_to_crash(self, district: Int, now: Int) -> Bool {
 spec fn is_same_tick(before: Simulation, after: Simulation) -> Bool {
   after.now == before.now
     and after.timing == before.timing
+    and after.journal.notes_floods() == before.journal.notes_floods()
     and identical(after.cluster.board, before.cluster.board)
 }
 
