@@ -9,6 +9,7 @@ from the flows that its neighbors have logged, over an unreliable network. No ne
     tmp/main examples/storm.json --seed 7    # other faults, and the same water
     tmp/main examples/storm.json --calm      # no faults, to compare with
     tmp/main examples/ring.json --every 5    # overlapping crashes, showing every fifth step
+    tmp/main examples/stop.json --floods     # a pump stop, and where it floods
 
 It prints each step's levels and log sizes with the replayed steps marked, the story of each crash,
 each district's totals, and the water balance. With no file it reads standard input. It exits with
@@ -41,6 +42,28 @@ messages: a year of hourly steps for 50 districts and 100 pumps, with 400 crashe
 second. Ticks in which nothing happens cost nothing, but every report is simulated, so raise
 `ticks_per_report` along with the other times.
 
+## Pump stops and floods
+
+A district may have `"pump_stop": {"stop_at": 110, "resume_at": 100}`, where `target` ≤ `resume_at` <
+`stop_at` ≤ `limit`. Its stop comes into force in the step after its level reaches `stop_at`, or in
+step 1 if it starts that high. It's lifted in the step after the level is down to `resume_at`.
+
+Every pump into the district obeys, unless the pump has `"exempt": true`. During the stop, an obeying
+pump acts as if its rate were 0, so its sender's later pumps may lift that water. Water that's
+already traveling still arrives.
+
+An obeying pump's sender needs an order from the receiver for each step after the first. So with a
+pump stop, a crash holds up districts upstream too.
+
+`--floods` ends the output with each unbroken spell of a stop or of spilling, whatever `--every` is,
+and splits the outflow. `--calm` keeps the stops.
+
+    Floods and pump stops
+    steps 6 to 10: Boezem had a pump stop
+    step 6: Boezem spilled 1
+    step 7: Polder spilled 4
+    Outflow: 108 to sea + 5 spilled
+
 ## The rules that a node follows
 
 These are in src/node.stet.
@@ -54,6 +77,11 @@ These are in src/node.stet.
 - On either kind of report, it drops the records which that checkpoint covers, and resends up to 16
   flows from its log.
 
+With each step, a district that has a pump stop also sends an order for each obeying pump, saying
+whether the stop is in force in the next step. An order is a flow on the pump's *twin*, which points
+upstream and carries no water. So it follows all the rules above, and counts in log sizes and
+messages. The code calls pumps and twins *links*.
+
 A spare starts from the durable checkpoint, and follows the same rules.
 
 If a report or a flow is lost, or a report finds its sender down, the next regular report is what
@@ -63,7 +91,8 @@ behind.
 ## What's proved, and what's tested
 
 These are proved for every board, and for any order of steps, saves, crashes, restarts, and lost,
-repeated or late messages.
+repeated or late messages. Under Recovery and Waiting, flows include orders, pumps include their
+twins, and a district's senders include those that send it orders.
 
 **The water** (src/cluster.stet, src/guarantees.stet and src/traveling.stet)
 
@@ -73,7 +102,19 @@ repeated or late messages.
 - A crash can undo flows that a receiver has already taken in. That water is then at both ends, so
   the balance subtracts it once. There's none unless the sender has steps left to replay.
 - No water is delivered twice or lost: each district's level is always the one that an undisturbed
-  run (src/lockstep.stet) has at that step. No flow arrives before it has been pumped.
+  run (src/lockstep.stet) has at that step. No flow arrives before it has been pumped, and no order
+  before it has been given.
+
+**Pump stops and floods** (src/obedience.stet, src/simulation.stet and src/spells.stet)
+
+- An obeying pump lifts nothing in a step in which its receiver's stop is in force.
+- If a district spills, each of its pumps to a neighbor lifts its whole rate in that step, unless it
+  obeys a receiver that was above `resume_at` after the step before. This supposes that the levels
+  are in the order that a scenario needs.
+- A district gets orders, and can wait for them, only for its own pumps that obey.
+- The spells that a run gathers for `--floods`, their totals, and the spilled part of the outflow are
+  those of an undisturbed run. No spell is missed or split, or goes past the last step. Sorting and
+  printing them is only tested.
 
 **Recovery** (src/cluster.stet, src/node.stet and src/recovery.stet)
 
@@ -85,8 +126,8 @@ repeated or late messages.
   after it, up to 16 in all.
 - If a crashed district's senders are up and have nothing to replay, its spare can catch up while no
   other district moves.
-- No state is a dead end. Whoever is down and whatever was lost, there are restarts, reports,
-  deliveries and steps that bring every district to the last step.
+- No state is a dead end, even if districts stop each other. Whoever is down and whatever was lost,
+  there are restarts, reports, deliveries and steps that bring every district to the last step.
 
 **Waiting** (src/simulation.stet, src/quiet_ticks.stet and src/waiting.stet)
 
@@ -99,7 +140,7 @@ repeated or late messages.
 - If a run gives a result, every district has taken the last step, and each log holds only that
   step's record.
 
-These are only tested:
+These are only tested, for orders as for flows:
 
 - That a run does end, and how soon a spare catches up. The proofs show that both are always
   possible, but not that the timers and the random network bring them about.
@@ -113,7 +154,8 @@ These are only tested:
   checkpoints and ticks of catching up. Every word of a generated run's output is compared with
   plain models of the water (src/model.tests) and the timing (src/timeline.tests). Those runs have up
   to 6 districts, 10 pumps, 6 crashes and 60 steps, or 10 steps if over 80% of messages are lost.
-- If flows arrive in time, a crash holds up only the districts downstream of it.
+- If flows arrive in time, a crash holds up only the districts that it can reach by pumps and twins.
+  With no pump stops, those are the ones downstream of it.
 - That the program doesn't panic. The rules above are proved for calls that return. An allowed event
   is proved not to panic, apart from five functions whose numbers can overflow, which
   `Cluster.apply` lists. Overflow is checked at run time, and a scenario whose water doesn't fit in a

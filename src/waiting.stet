@@ -1,4 +1,5 @@
-// What a tick has to do for each district. These are the terms of the simulation's claims.
+// What a tick has to do for each district. These are the terms of the simulation's claims. Here an
+// order counts as a flow.
 part of simulation
 
 // A running district whose next step is due takes it, unless a flow is still missing at the end of
