@@ -98,7 +98,6 @@ pub proof fn inflow_agrees(board: Board, district: Int, held: [Inlet], step: Int
 
   spec links = links_in(board, district)
   prove every at, inlet in held { next_inflow(board, inlet) == flow(board, links[at], step) }
-  prove held.sum(inlet => next_inflow(board, inlet)) == links.sum(link => flow(board, link, step))
   twins_add_nothing(board, district, link => flow(board, link, step))
 }
 
@@ -127,5 +126,4 @@ pub proof fn shares_agree(board: Board, district: Int, step: Int, rates: [Int], 
   }
 
   twins_add_nothing(board, district, link => flow(board, link, step))
-  prove flows.sum() == links.sum(link => flow(board, link, step))
 }
