@@ -1,7 +1,11 @@
 # Notes
 
 ## Open questions
-None.
+- Should a district at or below its target go on without an order even if the next step's rain or
+  inflow gives that pump water to lift? The ticket "Don't make a dry polder wait for orders" says
+  so, but a late order would then change levels and floods, which rule 2 forbids. For example, a
+  polder at its target that gets 5 units of rain would keep them if its boezem was down, and pump
+  them if it was up. So in just that case, the district waits for the order.
 
 ## Rules that must always hold
 1. No water appears or vanishes: stored plus traveling water is exactly the starting amount plus
@@ -11,8 +15,8 @@ None.
 3. A healthy district never repeats a step.
 4. The record of a flow or an order is dropped only when its receiver's durable checkpoint covers it.
 5. A district waits for a neighbor only while it lacks a flow or an order that its next step needs.
-6. A crashed district catches up, and the run ends. Districts that stop each other never wait on
-   each other for ever.
+6. A crashed district catches up, and the run ends, however far ahead a polder gets. Districts that
+   stop each other never wait on each other for ever.
 7. While its senders are up with the records in their logs, and the network loses nothing, a spare
    never has to wait for its second regular report to get the flows and orders that it missed.
 8. A machine sends at most one extra report on a pump for every 16 different flows that reach it
@@ -20,6 +24,7 @@ None.
 9. An obeying pump lifts nothing in a step in which its receiver's stop is in force.
 
 An order's sender is the district that has the stop, and its receiver is the one that has the pump.
+An order counts as having reached a machine that has taken a step without it.
 
 ## Other rules
 - Water above a storage limit spills out of the model, and counts as outflow. Being full doesn't by
@@ -34,6 +39,10 @@ An order's sender is the district that has the stop, and its receiver is the one
   machine crashes is lost, and the one before it stands.
 - A log has no limit. A pump's sender waits for its receiver only to get an order.
 - A pump obeys, and has orders, even if its rate is 0.
+- Step n + 1 needs every flow of step n. It needs an order of step n too, unless the district is at
+  or below its target after step n, and that pump would lift nothing even if it were let run. That's
+  so if its rate is 0, or if the sea pump and the earlier pumps leave nothing above the target.
+- A district that waits for one order goes on asking for all that it lacks, needed or not.
 - A pump that lifts nothing still sends a flow, so that its receiver knows not to wait.
 - One report is answered with at most 16 flows. A message to a district that's down is dropped, and
   isn't counted among those that the network lost.
@@ -45,8 +54,8 @@ An order's sender is the district that has the stop, and its receiver is the one
 - Regular reports begin in a machine's first tick, and extra ones don't move them. If both kinds
   fall on one pump in one tick, one report is sent.
 - "Ticks waited" counts the ticks in which a running district's next step was due, but a flow or an
-  order was missing. A spare has "caught up" when it reaches the furthest step that its district
-  ever took.
+  order that it needs was missing. A spare has "caught up" when it reaches the furthest step that
+  its district ever took.
 - A row of the table shows each district as it first finished that step, whenever that was. Its rain
   and outflow are totals since the start.
 - The run lasts until every crash has happened, even one that's set for after the last step.
