@@ -21,7 +21,7 @@ pub fn Inbox.new(step: Step, at_start: Units = 0) -> Inbox {
   Inbox { next: step, missing: step, flows: Map() }
 }
 
-// This step's flow is here, or has been taken.
+// This step's flow is here, or has been taken or skipped.
 pub spec fn Inbox.has_had(self, step: Step) -> Bool { step < @next or @flows.has(step) }
 
 pub fn Inbox.is_ready(self) -> Bool {
@@ -67,6 +67,12 @@ pub fn Inbox.take_next(edit self) -> Units {
   units
 }
 
+// Moves on whether or not the next flow has arrived. From now on, it counts as having been taken.
+pub fn Inbox.skip_next(edit self) {
+  @accept(@next, 0)
+  _ = @take_next()
+}
+
 test "flows that overtake each other are taken in order" {
   var inbox = Inbox.new(4)
   inbox.accept(5, 50)
@@ -83,6 +89,15 @@ test "a flow that comes again is ignored, before or after it's taken" {
   expect inbox.take_next() == 40
   inbox.accept(4, 40)
   expect not inbox.is_ready() and inbox.flows.is_empty()
+}
+
+test "a flow that's skipped is no longer missing, and is ignored if it comes" {
+  var inbox = Inbox.new(4)
+  inbox.accept(5, 50)
+  inbox.skip_next()
+  expect inbox.missing == 6
+  inbox.accept(4, 40)
+  expect inbox.take_next() == 50 and inbox.flows.is_empty()
 }
 
 test "nothing flows in during the first step" {

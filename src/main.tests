@@ -781,11 +781,11 @@ test "crashes at both ends of a stopped pump don't change the flood report" with
       tick 115: it caught up, having replayed step 7
 
     district  level  steps replayed  ticks waited  checkpoints  peak log  final log
-    Polder       30               3            30            4         7          1
+    Polder       30               3            28            4         7          1
     Boezem      107               1            14            4         6          1
 
-    Ticks: 134
-    Messages: 112 sent, 0 lost, 112 duplicated
+    Ticks: 132
+    Messages: 110 sent, 0 lost, 110 duplicated
     Water: 137 stored + 0 traveling = 140 at the start + 74 rain - 77 outflow
 
     Floods and pump stops

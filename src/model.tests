@@ -61,18 +61,23 @@ pub fn BoardSketch.board(self, steps: Size) -> Board {
   Board { steps, districts, pumps: pumps.filter(pump => pump.from != pump.to) }
 }
 
+pub fn obeys(board: Board, pump: Pump) -> Bool {
+  board.districts[pump.to].pump_stop is not none and not pump.exempt
+}
+
 // The pumps, and then a twin that points upstream for each one that obeys a stop.
 pub fn pumps_and_twins(board: Board) -> List<Pump> {
-  obeying =
-    board.pumps.filter(pump => board.districts[pump.to].pump_stop is not none and not pump.exempt)
+  obeying = board.pumps.filter(pump => obeys(board, pump))
   board.pumps + obeying.map(pump => Pump { from: pump.to, to: pump.from, rate: 0 })
 }
 
-// The whole board at the end of a step. `canals` has what each pump lifted in that step,
-// `spills` what each district spilled in it, and `stops` whether its stop was in force in it.
+// The whole board at the end of a step. `canals` has what each pump lifted in that step, and
+// `could_lift` whether it would have lifted anything if it were let run. `spills` has what each
+// district spilled in it, and `stops` whether its stop was in force in it.
 pub data Snapshot {
   levels: List<Int>,
   canals: List<Int>,
+  could_lift: List<Bool>,
   spills: List<Int>,
   stops: List<Bool>,
   rain: Int,
@@ -85,6 +90,7 @@ pub fn undisturbed(board: Board) -> List<Snapshot> {
   var now = Snapshot {
     levels: board.districts.map(district => district.start),
     canals: List.filled(board.pumps.size, 0),
+    could_lift: List.filled(board.pumps.size, false),
     spills: List.filled(board.districts.size, 0),
     stops: List.filled(board.districts.size, false),
     rain: 0,
@@ -111,9 +117,10 @@ pub fn undisturbed(board: Board) -> List<Snapshot> {
     }
 
     for id, pump in board.pumps {
+      target = board.districts[pump.from].target
+      now.could_lift[id] = now.levels[pump.from] > target and pump.rate > 0
       if now.stops[pump.to] and not pump.exempt { continue }
-      now.canals[id] =
-        lift(edit now.levels[pump.from], board.districts[pump.from].target, pump.rate)
+      now.canals[id] = lift(edit now.levels[pump.from], target, pump.rate)
     }
 
     for id, district in board.districts {

@@ -4,11 +4,12 @@
 // Recovery needs no rules of its own. A node that restarts from a checkpoint reports which flows it
 // lacks, as it would after a lost message, and its neighbors resend them from their logs.
 //
-// Nor do orders. Each is a flow on its pump's twin, so the rules for flows cover it.
+// Nor do orders. Each is a flow on its pump's twin, so the rules for flows cover it. The one
+// difference is that a dry district can take a step without it.
 import ./agreement { changes_agree, checkpoint_agrees, inlet_agrees, inlets_agree, message_agrees }
 import ./agreement { node_agrees, outlet_agrees, outlets_agree, save_agrees, shares_agree }
 import ./agreement { inflow_agrees, next_inflow, water_agrees }
-import ./board { Board, DistrictId, LinkId, Step, Units }
+import ./board { Board, DistrictId, LinkId, PumpId, Step, Units }
 import ./flow_log { FlowLog, LogChanges }
 import ./inbox { Inbox }
 import ./links { is_link, is_listed_at_both_ends, link_sender, links_out, twins_add_nothing }
@@ -132,7 +133,7 @@ pub spec fn Node.has_had(self, link: Int, step: Step) -> Bool {
   any inlet in @inlets { inlet.link == link and inlet.inbox.has_had(step) }
 }
 
-// A node waits for nothing but the flows and orders for its next step.
+// A node waits for nothing but the flows and orders that its next step needs.
 pub fn Node.can_advance(self, board: Board) -> Bool {
   claim if node_agrees(board, self) {
     result
@@ -140,7 +141,47 @@ pub fn Node.can_advance(self, board: Board) -> Bool {
         and every inlet in @inlets { inlet.inbox.flows.has(@water.step) })
   }
 
-  @water.step < board.steps and @inlets.all(inlet => inlet.inbox.is_ready())
+  @water.step < board.steps
+    and (@inlets.all(inlet => inlet.inbox.is_ready()) or @can_skip_orders(board))
+}
+
+// Being at or below the target isn't enough. If the next step's rain or inflow reaches a pump,
+// going on without its order would make the levels depend on how late that order is.
+fn Node.can_skip_orders(self, board: Board) -> Bool {
+  if @water.level > board.districts[@district].target { return false }
+  if not @inlets.all(inlet => inlet.inbox.is_ready() or board.is_twin(inlet.link)) { return false }
+
+  var left = @next_surplus(board)
+  for outlet in @outlets {
+    if left <= 0 { break }
+    if @lacks_order(board, outlet.link) and board.pumps[outlet.link].rate > 0 { return false }
+    left -= @next_rate(board, outlet.link)
+  }
+
+  true
+}
+
+// How far above its target the next step would leave it, with only the sea pump running, at its
+// full rate. This is an i128 so that asking whether a node can advance never overflows.
+fn Node.next_surplus(self, board: Board) -> i128 {
+  district = board.districts[@district]
+  var gathered = i128(@water.level) + district.rain_in(@water.step + 1)
+  for inlet in @inlets {
+    if not board.is_twin(inlet.link) { gathered += inlet.inbox.peek() }
+  }
+
+  gathered - district.target - district.sea_pump
+}
+
+fn Node.lacks_order(self, board: Board, link: LinkId) -> Bool {
+  not board.is_twin(link) and board.obeys(link) and not @orders_for(board, link).is_ready()
+}
+
+fn Node.orders_for(self, board: Board, pump: PumpId) -> read Inbox {
+  proof is_listed_at_both_ends(board, board.twin(pump))
+  twin = @inlets.first_where(inlet => inlet.link == board.twin(pump))
+    else panic("a pump's twin leads to its sender")
+  twin.inbox
 }
 
 // Takes the next step, whether for the first time or as a replay, and logs and sends its flows and
@@ -173,20 +214,21 @@ pub fn Node.advance(edit self, board: Board) -> List<Message> {
   log_and_send(edit @outlets, @water.step, with_orders(board, @outlets, flows, @water.stops_pumps))
 }
 
-// The most that an outlet may lift in the next step.
+// The most that an outlet may lift in the next step. That's nothing if its order is missing.
 fn Node.next_rate(self, board: Board, link: LinkId) -> Units {
   proved require node_agrees(board, self) and link_sender(board, link) == @district
-  proved require every inlet in @inlets { inlet.inbox.is_ready() }
   claim never panics
   claim result == lockstep.rate(board, link, @water.step + 1)
 
   if board.is_twin(link) { return 0 }
   if not board.obeys(link) { return board.pumps[link].rate }
 
-  proof is_listed_at_both_ends(board, board.twin(link))
-  twin = @inlets.first_where(inlet => inlet.link == board.twin(link))
-    else panic("a pump's twin leads to its sender")
-  if twin.inbox.peek() == order(is_stop: true) { 0 } else { board.pumps[link].rate }
+  orders = @orders_for(board, link)
+  if orders.is_ready() and orders.peek() == order(is_stop: false) {
+    board.pumps[link].rate
+  } else {
+    0
+  }
 }
 
 // A twin lifts nothing, and its place among the flows goes to the order.
@@ -209,7 +251,7 @@ fn with_orders(
   flows
 }
 
-// Takes the next flow from each inlet, and adds up those that are water.
+// Moves each inlet on by a step, even if its order is missing, and adds up the water.
 fn take_inflow(board: Board, edit inlets: List<Inlet>) -> Units {
   claim inlets.size == old inlets.size
   claim result == (old inlets).sum(inlet => next_inflow(board, inlet))
@@ -230,8 +272,11 @@ fn take_inflow(board: Board, edit inlets: List<Inlet>) -> Units {
 
   var inflow = 0
   for edit inlet in inlets {
-    units = inlet.inbox.take_next()
-    if not board.is_twin(inlet.link) { inflow += units }
+    if board.is_twin(inlet.link) {
+      inlet.inbox.skip_next()
+    } else {
+      inflow += inlet.inbox.take_next()
+    }
   }
 
   inflow

@@ -1,8 +1,9 @@
 // A plain model of when things happen in a run, written from README.md and NOTES.md. It keeps only
-// step numbers, and calls none of the program's rules. It draws its faults as the real network
-// does, so that a seed gives both the same ones.
+// step numbers, takes the water from model.tests, and calls none of the program's rules. It draws
+// its faults as the real network does, so that a seed gives both the same ones.
 import random
-import ./model { pumps_and_twins }
+import ./board { Board }
+import ./model { obeys, pumps_and_twins, undisturbed }
 import ./scenario { Crash, Scenario }
 
 type Note = flow(pump: Int, step: Int) | report(pump: Int, lacks: Int, saved: Int)
@@ -44,6 +45,7 @@ pub data Timeline {
   scenario: Scenario,
   machines: List<Machine>,
   canals: List<Canal>,
+  needless_orders: Set<(Int, Int)>,
   rng: random.Rng,
   arriving_at: Map<Int, List<Note>> = Map(),
   stories: List<Story> = [],
@@ -51,13 +53,32 @@ pub data Timeline {
   now: Int = 0,
 }
 
-// Orders follow every rule for flows, so here a twin is just one more pump.
+// The twin and the step of each order that nobody waits for.
+fn find_needless_orders(board: Board) -> Set<(Int, Int)> {
+  history = undisturbed(board)
+  var orders = Set<(Int, Int)>(), twin: Int = board.pumps.size
+  for id, pump in board.pumps {
+    if not obeys(board, pump) { continue }
+    for step in 1..board.steps {
+      is_dry = history[step].levels[pump.from] <= board.districts[pump.from].target
+      if is_dry and not history[step + 1].could_lift[id] { orders.add((twin, step)) }
+    }
+
+    twin += 1
+  }
+
+  orders
+}
+
+// Orders follow every other rule for flows, so here a twin is just one more pump.
 pub fn play(take scenario: Scenario) -> Timeline {
+  needless_orders = find_needless_orders(scenario.board)
   scenario.board.pumps = pumps_and_twins(scenario.board)
   var timeline = Timeline {
     scenario,
     machines: scenario.board.districts.map(_ => Machine {}),
     canals: scenario.board.pumps.map(_ => Canal {}),
+    needless_orders,
     rng: random.new(scenario.network.seed),
   }
 
@@ -126,11 +147,13 @@ fn Timeline.restart(edit self, district: Int) {
 fn Timeline.step_or_wait(edit self, district: Int) {
   step = @machines[district].step + 1
   if step > @scenario.board.steps or @now < step * @scenario.timing.ticks_per_step { return }
-  if step > 1 and @pumps_to(district).any(pump => not @canals[pump].arrived.has(step - 1)) {
+  late = @pumps_to(district).filter(pump => step > 1 and not @canals[pump].arrived.has(step - 1))
+  if late.any(pump => not @needless_orders.has((pump, step - 1))) {
     @machines[district].ticks_waited += 1
     return
   }
 
+  for pump in late { @canals[pump].arrived.add(step - 1) }
   @machines[district].step = step
   for pump in @pumps_from(district) {
     @canals[pump].log.push(step)
