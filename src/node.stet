@@ -177,11 +177,10 @@ fn Node.lacks_order(self, board: Board, link: LinkId) -> Bool {
   not board.is_twin(link) and board.obeys(link) and not @orders_for(board, link).is_ready()
 }
 
+// The inlets are in the order of their links.
 fn Node.orders_for(self, board: Board, pump: PumpId) -> read Inbox {
   proof is_listed_at_both_ends(board, board.twin(pump))
-  twin = @inlets.first_where(inlet => inlet.link == board.twin(pump))
-    else panic("a pump's twin leads to its sender")
-  twin.inbox
+  @inlets[@inlets.partition_point(inlet => inlet.link < board.twin(pump))].inbox
 }
 
 // Takes the next step, whether for the first time or as a replay, and logs and sends its flows and
