@@ -1,4 +1,4 @@
-import ./board { Board, District, LinkId, Pump }
+import ./board { Board, District, LinkId, Pump, PumpStop }
 import ./journal { Recovery }
 import ./model { BoardSketch, Few, pumps_and_twins, undisturbed }
 import ./timeline
@@ -140,6 +140,57 @@ test "whatever the trouble, the run ends, with the water and the timing of the p
 ) {
   set_time_limit(120s)
   scenario = trouble.scenario(sketch)
+  outcome = run(scenario)
+  expect_full_recovery(scenario, outcome)
+  expect_timeline(scenario, outcome)
+}
+
+test "a dry polder runs ahead until the rain comes, and then waits so that it doesn't flood" {
+  pump_stop = PumpStop { stop_at: 50, resume_at: 40 }
+  scenario = Scenario {
+    board: Board {
+      steps: 8,
+      districts: [
+        District { name: "Polder", start: 30, limit: 32, target: 30, rain: [0, 0, 0, 0, 0, 5] },
+        District { name: "Boezem", start: 0, limit: 60, pump_stop },
+      ],
+      pumps: [Pump { from: 0, to: 1, rate: 8 }],
+    },
+    crashes: [Crash { district: 1, at_tick: 25, down_for: 60 }],
+  }
+
+  outcome = run(scenario)
+  expect_full_recovery(scenario, outcome)
+  expect outcome.cluster.balance().spilled == 0
+
+  // Step 6 is due at tick 60, and needs the order that the boezem's spare sends at 90.
+  expect tick_of_step(scenario, 0, 5) == 50 and outcome.journal.tallies[0].ticks_waited == 31
+}
+
+type StepsPerShower = Int where 1 <= it <= 60
+
+// On the drawn boards it rains so often that a district seldom gets far ahead of its orders.
+test "a run with long dry spells and long outages ends, and matches the plain models" (
+  sketch: BoardSketch,
+  trouble: Trouble,
+  steps_per_shower: StepsPerShower,
+  ticks_per_report: TicksPerReport,
+  loss_percent: Few,
+) {
+  set_time_limit(120s)
+  var scenario = Trouble { ..trouble, steps: 60, loss_percent }.scenario(sketch)
+  scenario.timing.ticks_per_report = ticks_per_report
+  for edit district in scenario.board.districts {
+    for at, edit rain in district.rain {
+      if at % steps_per_shower != 0 { rain = 0 }
+    }
+  }
+
+  for edit crash in scenario.crashes {
+    crash.at_tick *= 5
+    crash.down_for *= 5
+  }
+
   outcome = run(scenario)
   expect_full_recovery(scenario, outcome)
   expect_timeline(scenario, outcome)

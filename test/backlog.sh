@@ -43,3 +43,24 @@ play '"ticks_per_report": 1000' '"min_delay": 400000, "max_delay": 400000' ''
 
 # Checkpoints are slow to become durable.
 play '"ticks_per_save": 900000' '' ''
+
+# A dry polder gets 900,000 steps ahead of its boezem's orders, and crashes on the way.
+cat > dry.json <<END
+{
+  "steps": 1000000,
+  "districts": [
+    {"name": "A", "start": 0, "limit": 9},
+    {"name": "B", "start": 9, "limit": 9, "pump_stop": {"stop_at": 5, "resume_at": 2}}
+  ],
+  "pumps": [{"from": "A", "to": "B", "rate": 1}],
+  "timing": {"ticks_per_step": 1},
+  "crashes": [
+    {"district": "B", "at_tick": 5, "down_for": 900000},
+    {"district": "A", "at_tick": 800000, "down_for": 10}
+  ]
+}
+END
+timeout 60 "$PROGRAM" dry.json --every 100000 > out
+ticks_waited=$(awk '$1 == "A" { print $4 }' out)
+test "$ticks_waited" = 0
+test "$(grep -c 'it caught up' out)" = 2
