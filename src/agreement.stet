@@ -2,7 +2,7 @@
 import ./board { Board }
 import ./flow_log { LogChanges }
 import ./links { carried, earlier_outlets, is_link, links_in, links_out, pumps_come_first }
-import ./links { twins_add_nothing }
+import ./links { is_needless, rates_ahead, twins_add_nothing }
 import ./lockstep { flow, gathered, inlets, is_stopped, level, rate, sent_by, to_sea }
 import ./lockstep { total_outflow, total_rain, total_spilled }
 import ./node { Checkpoint, Inlet, Message, Node, Outlet, Save }
@@ -89,10 +89,13 @@ pub spec fn next_inflow(board: Board, inlet: Inlet) -> Int {
   if inlet.link < board.pumps.size { inlet.inbox.flows.get(inlet.inbox.next) else 0 } else { 0 }
 }
 
-// Inlets that are all ready give up the water that arrives in the undisturbed run.
+// Once every flow is in, the inlets give up the water that arrives in the undisturbed run.
 pub proof fn inflow_agrees(board: Board, district: Int, held: [Inlet], step: Int) {
   require inlets_agree(board, district, held, step)
-  require every inlet in held { inlet.inbox.flows.has(inlet.inbox.next) }
+  require every inlet in held {
+    inlet.inbox.flows.has(inlet.inbox.next) or inlet.link >= board.pumps.size
+  }
+
   claim held.sum(inlet => next_inflow(board, inlet))
     == inlets(board, district).sum(pump => flow(board, pump, step))
 
@@ -101,7 +104,8 @@ pub proof fn inflow_agrees(board: Board, district: Int, held: [Inlet], step: Int
   twins_add_nothing(board, district, link => flow(board, link, step))
 }
 
-// Sharing out the surplus in order gives the flows of the undisturbed run.
+// Sharing out the surplus in order gives the flows of the undisturbed run, even if pumps whose
+// orders are needless are held back.
 pub proof fn shares_agree(board: Board, district: Int, step: Int, rates: [Int], flows: [Int]) {
   spec links = links_out(board, district)
 
@@ -112,18 +116,41 @@ pub proof fn shares_agree(board: Board, district: Int, step: Int, rates: [Int], 
     max(gathered(board, district, step) - here.target, 0) - to_sea(board, district, step)
 
   require rates.size == links.size and flows.size == links.size
-  require every at, link in links { rates[at] == rate(board, link, step) }
+  require every at, link in links {
+    rates[at] == rate(board, link, step)
+      or (rates[at] == 0 and is_needless(board, board.pumps.size + link, step - 1))
+  }
+
   require every at, units in flows { units == max(min(surplus - rates[..at].sum(), rates[at]), 0) }
 
   claim every at, link in links { flows[at] == flow(board, link, step) }
   claim flows.sum() == sent_by(board, district, step)
 
+  spec ordered = links.map(link => rate(board, link, step))
+  prove every at in 0..links.size {
+    rates[at] == ordered[at] or surplus <= ordered[..at].sum()
+  } by {
+    rates_ahead(board, district, step, at)
+    prove ordered[..at].sum() == links[..at].sum(link => rate(board, link, step))
+    prove ordered[..at].sum() >= 0
+  }
+
   prove every at in 0..links.size { flows[at] == flow(board, links[at], step) } by {
-    earlier_outlets(board, district, 2 * board.pumps.size, at)
-    if links[at] < board.pumps.size { pumps_come_first(board, district, links[at]) }
-    prove rates[..at].sum() == links[..at].sum(link => rate(board, link, step))
-    prove rates[..at].sum() >= 0
+    rates_ahead(board, district, step, at)
+    idle_pumps_change_nothing(surplus, rates, ordered, at)
+    prove ordered[..at].sum() == links[..at].sum(link => rate(board, link, step))
+    prove ordered[..at].sum() >= 0
   }
 
   twins_add_nothing(board, district, link => flow(board, link, step))
+}
+
+// The rates of pumps that no water reaches make no difference to what's left for the others.
+proof fn idle_pumps_change_nothing(surplus: Int, rates: [Int], ordered: [Int], end: Int) {
+  require 0 <= end <= rates.size == ordered.size
+  require every at in 0..rates.size { rates[at] >= 0 and ordered[at] >= 0 }
+  require every at in 0..rates.size { rates[at] == ordered[at] or surplus <= ordered[..at].sum() }
+  claim min(rates[..end].sum(), surplus) == min(ordered[..end].sum(), surplus)
+
+  if end > 0 { idle_pumps_change_nothing(surplus, rates, ordered, end - 1) }
 }

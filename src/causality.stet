@@ -4,7 +4,7 @@ import ./board { Board, Step }
 import ./cluster { Site }
 import ./conservation { step_of }
 import ./guarantees { water_of }
-import ./links { is_link, link_receiver, link_sender }
+import ./links { is_link, is_needless, link_receiver, link_sender }
 import ./node { Message }
 
 pub spec fn was_pumped(board: Board, furthest: [Int], link: Int, step: Int) -> Bool {
@@ -19,18 +19,20 @@ pub spec fn site_is_within(board: Board, furthest: [Int], district: Int, site: S
   water_of(site).step <= step_of(furthest, district) <= board.steps
     and if site.node is some(node) {
       every link: Int, step: Step {
-        if node.has_had(link, step) { was_pumped(board, furthest, link, step) }
+        if node.has_had(link, step) {
+          was_pumped(board, furthest, link, step)
+            or (step < node.water.step and is_needless(board, link, step))
+        }
       }
     }
 }
 
-// A step needs the flows and orders of the step before, so no district gets two steps past a
-// sender.
+// A step needs the flows of the step before, so no district gets two steps past a sender, unless
+// all that it goes without are needless orders.
 pub spec fn nobody_runs_ahead(board: Board, furthest: [Int]) -> Bool {
-  every link: Int {
-    if is_link(board, link) {
-      step_of(furthest, link_receiver(board, link))
-        <= step_of(furthest, link_sender(board, link)) + 1
+  every link: Int, step: Int {
+    if is_link(board, link) and step < step_of(furthest, link_receiver(board, link)) {
+      was_pumped(board, furthest, link, step) or is_needless(board, link, step)
     }
   }
 }

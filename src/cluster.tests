@@ -1,5 +1,5 @@
 import random
-import ./board { District, Pump }
+import ./board { District, Pump, PumpStop }
 import ./model { BoardSketch, Snapshot, undisturbed }
 import ./node { order }
 import ./recovery
@@ -70,6 +70,40 @@ test "a spare is rebuilt from its healthy sender's log" {
   cluster.apply(:crash(1))
   recovery.rebuild(edit cluster, 1, 5)
   expect cluster.steps() == [5, 5] and cluster.levels() == undisturbed(pair)[5].levels
+}
+
+test "a dry polder's spare is rebuilt, however far it was ahead of its orders" {
+  board = Board {
+    steps: 40,
+    districts: [
+      District { name: "Polder", start: 8, limit: 9 },
+      District {
+        name: "Boezem",
+        start: 0,
+        limit: 9,
+        pump_stop: PumpStop { stop_at: 8, resume_at: 2 },
+      },
+    ],
+    pumps: [Pump { from: 0, to: 1, rate: 4 }],
+  }
+
+  var cluster = Cluster.new(board)
+  cluster.calm_rounds(2)
+  checkpoint = each(0, 20)
+  for step in 3..=39 {
+    cluster.apply(:advance(0))
+    if step == checkpoint { cluster.save(0) }
+  }
+
+  cluster.report_all(0)
+  cluster.deliver_all()
+  cluster.apply(:crash(0))
+  recovery.rebuild(edit cluster, 0, 39)
+  expect cluster.steps() == [39, 2]
+
+  cluster.apply(:crash(1))
+  recovery.finish(edit cluster)
+  expect cluster.levels() == [0, 8]
 }
 
 test "a checkpoint that a crash cuts short frees no records" {

@@ -69,6 +69,12 @@ pub fn Inbox.take_next(edit self) -> Units {
 
 // Moves on whether or not the next flow has arrived. From now on, it counts as having been taken.
 pub fn Inbox.skip_next(edit self) {
+  claim @next == old @next + 1
+  claim every step, units in @flows { (old @flows).get(step) == units }
+  claim every step: Step {
+    @has_had(step) == (step == old @next or (old self).has_had(step))
+  }
+
   @accept(@next, 0)
   _ = @take_next()
 }

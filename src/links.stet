@@ -1,7 +1,8 @@
 // Which links there are, and what each carries in an undisturbed run. Like lockstep.stet, which
 // knows nothing of messages, this is only for claims.
 import ./board { Board }
-import ./lockstep { flow, inlets, is_stopped, obeys, outlets, outlets_before, receiver, sender }
+import ./lockstep { flow, gathered, inlets, is_stopped, level, obeys, outlets, outlets_before }
+import ./lockstep { rate, receiver, sender }
 
 pub spec fn is_link(board: Board, link: Int) -> Bool {
   0 <= link < board.pumps.size or obeys(board, link - board.pumps.size)
@@ -36,6 +37,23 @@ pub spec fn carried(board: Board, link: Int, step: Int) -> Int {
   if is_stopped(board, link_sender(board, link), step + 1) { 1 } else { 0 }
 }
 
+// The water above a district's target in a step, less all that its sea pump can lift.
+pub spec fn surplus(board: Board, district: Int, step: Int) -> Int {
+  here = board.districts.get(district) else return 0
+  gathered(board, district, step) - here.target - here.sea_pump
+}
+
+// This is a twin, and nobody needs its order of `step`. The pump's district is then at or below its
+// target, and the pump would lift nothing in the next step even if it were let run.
+pub spec fn is_needless(board: Board, link: Int, step: Int) -> Bool {
+  id = link - board.pumps.size
+  pump = board.pumps.get(id) else return false
+  here = board.districts.get(pump.from) else return false
+  ahead = outlets_before(board, pump.from, id).sum(other => rate(board, other, step + 1))
+  level(board, pump.from, step) <= here.target
+    and (pump.rate == 0 or surplus(board, pump.from, step + 1) <= ahead)
+}
+
 // The links that are served before one of a district's are those listed before it.
 pub proof fn earlier_outlets(board: Board, district: Int, end: Int, at: Int) {
   spec listed = links_out_before(board, district, end)
@@ -58,9 +76,9 @@ pub proof fn is_listed_at_both_ends(board: Board, link: Int) {
   prove range_list(0, 2 * board.pumps.size)[link] == link
 }
 
-pub proof fn inlets_are_distinct(board: Board, district: Int) {
+pub proof fn inlets_are_in_order(board: Board, district: Int) {
   spec links = links_in(board, district)
-  claim every a in 0..links.size, b in 0..links.size { a == b or links[a] != links[b] }
+  claim every a in 0..links.size, b in 0..links.size { (a < b) == (links[a] < links[b]) }
 }
 
 pub proof fn pumps_come_first(board: Board, district: Int, end: Int) {
@@ -68,6 +86,21 @@ pub proof fn pumps_come_first(board: Board, district: Int, end: Int) {
   claim links_out_before(board, district, end) == outlets_before(board, district, end)
 
   if end > 0 { pumps_come_first(board, district, end - 1) }
+}
+
+// The pumps that get water before one of a district's are those listed before it.
+pub proof fn rates_ahead(board: Board, district: Int, step: Int, at: Int) {
+  spec links = links_out(board, district)
+
+  require 0 <= at < links.size
+
+  claim if links[at] < board.pumps.size {
+    outlets_before(board, district, links[at]).sum(pump => rate(board, pump, step))
+      == links[..at].sum(link => rate(board, link, step))
+  }
+
+  earlier_outlets(board, district, 2 * board.pumps.size, at)
+  if links[at] < board.pumps.size { pumps_come_first(board, district, links[at]) }
 }
 
 // An amount that's 0 for every twin can be added up over a district's links or over its pumps.

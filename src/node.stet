@@ -12,7 +12,8 @@ import ./agreement { inflow_agrees, next_inflow, water_agrees }
 import ./board { Board, DistrictId, LinkId, PumpId, Step, Units }
 import ./flow_log { FlowLog, LogChanges }
 import ./inbox { Inbox }
-import ./links { is_link, is_listed_at_both_ends, link_sender, links_out, twins_add_nothing }
+import ./links { inlets_are_in_order, is_link, is_listed_at_both_ends, is_needless, link_sender }
+import ./links { links_out, rates_ahead, surplus, twins_add_nothing }
 import ./lockstep
 import ./water { Water }
 
@@ -128,18 +129,22 @@ fn Inlet.new(board: Board, link: LinkId, step: Step) -> Inlet {
   Inlet { link, inbox, reported: inbox.missing }
 }
 
-// This flow has reached the node, or is part of the checkpoint that it started from.
+// This flow has reached the node, was skipped, or is part of the checkpoint that it started from.
 pub spec fn Node.has_had(self, link: Int, step: Step) -> Bool {
   any inlet in @inlets { inlet.link == link and inlet.inbox.has_had(step) }
 }
 
+spec fn Node.has_all_it_needs(self, board: Board) -> Bool {
+  every inlet in @inlets {
+    inlet.inbox.flows.has(@water.step) or is_needless(board, inlet.link, @water.step)
+  }
+}
+
 // A node waits for nothing but the flows and orders that its next step needs.
 pub fn Node.can_advance(self, board: Board) -> Bool {
-  claim if node_agrees(board, self) {
-    result
-      == (@water.step < board.steps
-        and every inlet in @inlets { inlet.inbox.flows.has(@water.step) })
-  }
+  proved require node_agrees(board, self)
+  claim never panics
+  claim result == (@water.step < board.steps and @has_all_it_needs(board))
 
   @water.step < board.steps
     and (@inlets.all(inlet => inlet.inbox.is_ready()) or @can_skip_orders(board))
@@ -148,37 +153,91 @@ pub fn Node.can_advance(self, board: Board) -> Bool {
 // Being at or below the target isn't enough. If the next step's rain or inflow reaches a pump,
 // going on without its order would make the levels depend on how late that order is.
 fn Node.can_skip_orders(self, board: Board) -> Bool {
+  proved require node_agrees(board, self) and @water.step < board.steps
+  proved require any inlet in @inlets { not inlet.inbox.is_ready() }
+  claim never panics
+  claim result == @has_all_it_needs(board)
+
   if @water.level > board.districts[@district].target { return false }
   if not @inlets.all(inlet => inlet.inbox.is_ready() or board.is_twin(inlet.link)) { return false }
 
   var left = @next_surplus(board)
-  for outlet in @outlets {
-    if left <= 0 { break }
+  spec links = links_out(board, @district)
+  spec next = @water.step + 1
+  for at, outlet in @outlets {
+    spec ahead = links[..at].sum(link => lockstep.rate(board, link, next))
+
+    invariant max(left, 0) == max(surplus(board, @district, next) - ahead, 0)
+    invariant every done in 0..at { @has_order_if_needed(board, links[done]) }
+
+    proof rates_ahead(board, @district, next, at)
+    if left <= 0 { continue }
     if @lacks_order(board, outlet.link) and board.pumps[outlet.link].rate > 0 { return false }
     left -= @next_rate(board, outlet.link)
+  }
+
+  prove every inlet in @inlets {
+    inlet.inbox.flows.has(@water.step) or is_needless(board, inlet.link, @water.step)
+  } by {
+    if inlet.link >= board.pumps.size {
+      is_listed_at_both_ends(board, inlet.link - board.pumps.size)
+    }
   }
 
   true
 }
 
+spec fn Node.has_order_if_needed(self, board: Board, pump: Int) -> Bool {
+  every inlet in @inlets {
+    if inlet.link == board.pumps.size + pump {
+      inlet.inbox.flows.has(@water.step) or is_needless(board, inlet.link, @water.step)
+    }
+  }
+}
+
 // How far above its target the next step would leave it, with only the sea pump running, at its
 // full rate. This is an i128 so that asking whether a node can advance never overflows.
 fn Node.next_surplus(self, board: Board) -> i128 {
+  proved require node_agrees(board, self) and @water.step < board.steps
+  proved require every inlet in @inlets { inlet.inbox.is_ready() or board.is_twin(inlet.link) }
+  claim never panics
+  claim result == surplus(board, @district, @water.step + 1)
+
   district = board.districts[@district]
   var gathered = i128(@water.level) + district.rain_in(@water.step + 1)
-  for inlet in @inlets {
+  spec before = gathered
+  for at, inlet in @inlets {
+    invariant gathered == before + @inlets[..at].sum(done => next_inflow(board, done))
+    invariant 0 <= gathered <= (at + 2) * Int.max_value()
+
     if not board.is_twin(inlet.link) { gathered += inlet.inbox.peek() }
   }
 
+  proof inflow_agrees(board, @district, @inlets, @water.step)
   gathered - district.target - district.sea_pump
 }
 
 fn Node.lacks_order(self, board: Board, link: LinkId) -> Bool {
+  proved require node_agrees(board, self) and link_sender(board, link) == @district
+  claim never panics
+  claim result == any inlet in @inlets {
+    inlet.link == board.pumps.size + link and not inlet.inbox.flows.has(@water.step)
+  }
+
   not board.is_twin(link) and board.obeys(link) and not @orders_for(board, link).is_ready()
 }
 
 // The inlets are in the order of their links.
 fn Node.orders_for(self, board: Board, pump: PumpId) -> read Inbox {
+  proved require node_agrees(board, self)
+  proved require lockstep.obeys(board, pump) and lockstep.sender(board, pump) == @district
+  claim never panics
+  claim any inlet in @inlets { inlet.link == board.twin(pump) }
+  claim every inlet in @inlets {
+    if inlet.link == board.twin(pump) { identical(inlet.inbox, result) }
+  }
+
+  proof inlets_are_in_order(board, @district)
   proof is_listed_at_both_ends(board, board.twin(pump))
   @inlets[@inlets.partition_point(inlet => inlet.link < board.twin(pump))].inbox
 }
@@ -186,9 +245,8 @@ fn Node.orders_for(self, board: Board, pump: PumpId) -> read Inbox {
 // Takes the next step, whether for the first time or as a replay, and logs and sends its flows and
 // orders.
 pub fn Node.advance(edit self, board: Board) -> List<Message> {
-  // allow(slow-guard): The step itself goes through the inlets anyway.
-  require @can_advance(board)
   proved require node_agrees(board, self)
+  proved require @can_advance(board)
   claim node_agrees(board, self)
   claim every message in result { message is :flow(_) and message_agrees(board, message) }
   claim @water.step == old @water.step + 1 and @district == old @district and @saved == old @saved
@@ -201,7 +259,12 @@ pub fn Node.advance(edit self, board: Board) -> List<Message> {
     result[at] is :flow(flow) and flow.link == outlet.link and flow.step == @water.step
   }
 
-  claim every link: Int, step: Step { @has_had(link, step) == (old self).has_had(link, step) }
+  // An order that it went without counts as having reached it.
+  claim every link: Int, step: Step {
+    @has_had(link, step)
+      == ((old self).has_had(link, step)
+        or (step == old @water.step and any inlet in @inlets { inlet.link == link }))
+  }
 
   rates = @outlets.map(outlet => @next_rate(board, outlet.link))
   inflow = take_inflow(board, edit @inlets)
@@ -217,7 +280,8 @@ pub fn Node.advance(edit self, board: Board) -> List<Message> {
 fn Node.next_rate(self, board: Board, link: LinkId) -> Units {
   proved require node_agrees(board, self) and link_sender(board, link) == @district
   claim never panics
-  claim result == lockstep.rate(board, link, @water.step + 1)
+  claim result
+    == if @lacks_order(board, link) { 0 } else { lockstep.rate(board, link, @water.step + 1) }
 
   if board.is_twin(link) { return 0 }
   if not board.obeys(link) { return board.pumps[link].rate }
@@ -259,13 +323,14 @@ fn take_inflow(board: Board, edit inlets: List<Inlet>) -> Units {
     inlet.link == was.link
       and inlet.reported == was.reported
       and inlet.inbox.next == was.inbox.next + 1
-      and was.inbox.flows.has(was.inbox.next)
+      and (was.inbox.flows.has(was.inbox.next) or board.is_twin(was.link))
       and every step, units in inlet.inbox.flows { was.inbox.flows.get(step) == units }
   }
 
   claim every at, inlet in inlets {
     every step: Step {
-      inlet.inbox.has_had(step) == (old inlets)[at].inbox.has_had(step)
+      was = (old inlets)[at].inbox
+      inlet.inbox.has_had(step) == (was.has_had(step) or step == was.next)
     }
   }
 

@@ -5,7 +5,7 @@
 // the cluster only by `Cluster.apply`.
 import ./board { DistrictId, Step }
 import ./cluster { Cluster, Event }
-import ./links { inlets_are_distinct, link_receiver, link_sender, links_in }
+import ./links { inlets_are_in_order, is_needless, link_receiver, link_sender, links_in }
 import ./progress { node_of }
 
 // This is -1 while the district is down.
@@ -13,11 +13,12 @@ pub spec fn step_at(cluster: Cluster, district: Int) -> Int {
   if node_of(cluster, district) is some(node) { node.water.step } else { -1 }
 }
 
-// A district's senders are those that send it flows or orders.
-pub spec fn senders_have_reached(cluster: Cluster, district: Int, step: Int) -> Bool {
-  every link: Int {
-    if link_receiver(cluster.board, link) == district {
-      step_at(cluster, link_sender(cluster.board, link)) >= step
+// A district's senders are up, and have sent it the flows and orders that it needs, up to `step`.
+pub spec fn senders_can_supply(cluster: Cluster, district: Int, step: Int) -> Bool {
+  every link: Int, sent_in: Int {
+    if link_receiver(cluster.board, link) == district and sent_in <= step {
+      reached = step_at(cluster, link_sender(cluster.board, link))
+      reached >= 0 and (reached >= sent_in or is_needless(cluster.board, link, sent_in))
     }
   }
 }
@@ -65,10 +66,10 @@ pub fn finish(edit cluster: Cluster) {
   }
 }
 
-// A district can get one step past its slowest sender, while no other district moves at all.
+// A district can get as far as its senders' records take it, while no other district moves at all.
 pub fn catch_up(edit cluster: Cluster, district: DistrictId, step: Step) {
   proved require step_at(cluster, district) >= 0 and step <= cluster.board.steps
-  proved require senders_have_reached(cluster, district, step - 1)
+  proved require senders_can_supply(cluster, district, step - 1)
   claim terminates
   claim only_moves(old cluster, cluster, district, max(step_at(old cluster, district), step))
 
@@ -108,7 +109,7 @@ fn bring_all_to(edit cluster: Cluster, step: Step) {
 
 fn step_on_from(edit cluster: Cluster, district: DistrictId, step: Step) {
   proved require step_at(cluster, district) == step < cluster.board.steps
-  proved require senders_have_reached(cluster, district, step)
+  proved require senders_can_supply(cluster, district, step)
   claim only_moves(old cluster, cluster, district, step + 1)
 
   for at in 0..cluster.sites[district].running().inlets.size {
@@ -118,23 +119,24 @@ fn step_on_from(edit cluster: Cluster, district: DistrictId, step: Step) {
     fetch(edit cluster, district, step, at)
   }
 
-  proof inlets_are_distinct(cluster.board, district)
-  prove node_of(cluster, district) is some(node)
-    and every inlet in node.inlets { inlet.inbox.has_had(step) }
+  proof inlets_are_in_order(cluster.board, district)
+  prove node_of(cluster, district) is some(node) and every inlet in node.inlets {
+    inlet.inbox.has_had(step) or is_needless(cluster.board, inlet.link, step)
+  }
+
   happen(edit cluster, :advance(district))
 }
 
 spec fn is_ready(cluster: Cluster, district: Int, at: Int) -> Bool {
   node_of(cluster, district) is some(node)
     and links_in(cluster.board, district).get(at) is some(link)
-    and node.has_had(link, node.water.step)
+    and (node.has_had(link, node.water.step) or is_needless(cluster.board, link, node.water.step))
 }
 
-// One round trip brings the flow that an inlet lacks.
+// One round trip brings the flow that an inlet lacks, unless it's an order that's yet to be given.
 fn fetch(edit cluster: Cluster, district: DistrictId, step: Step, at: Size) {
   proved require node_of(cluster, district) is some(node) and at < node.inlets.size
-  proved require step_at(cluster, district) == step
-    and senders_have_reached(cluster, district, step)
+  proved require step_at(cluster, district) == step and senders_can_supply(cluster, district, step)
   claim only_moves(old cluster, cluster, district, step)
   claim is_ready(cluster, district, at)
   claim every other: Int {
@@ -142,8 +144,9 @@ fn fetch(edit cluster: Cluster, district: DistrictId, step: Step, at: Size) {
   }
 
   if cluster.sites[district].running().inlets[at].inbox.is_ready() { return }
-  spec link = cluster.sites[district].running().inlets[at].link
+  link = cluster.sites[district].running().inlets[at].link
   prove link_receiver(cluster.board, link) == district and step >= 1
+  if cluster.sites[cluster.board.sender(link)].running().water.step < step { return }
   prove step_at(cluster, link_sender(cluster.board, link)) >= step
 
   question = cluster.messages_sent

@@ -6,6 +6,7 @@ import ./board { DistrictId }
 import ./cluster { Cluster, Event, Site }
 import ./guarantees { water_of }
 import ./journal { Journal }
+import ./links { is_needless }
 import ./network { Network, Tick, Traffic }
 import ./node { Inlet, Node }
 import ./progress { node_of }

@@ -1,6 +1,7 @@
 // Proves that the traveling water is the water that the real logs hold for their receivers.
 import ./agreement { outlet_agrees }
 import ./board { Board }
+import ./causality { was_pumped }
 import ./cluster { Cluster, Site }
 import ./conservation { sent, step_of, sum_by_sender, taken }
 import ./guarantees { water_is_conserved, water_of }
@@ -79,6 +80,9 @@ pub proof fn only_a_crash_undoes_flows(cluster: Cluster, pump: Int) {
   require water_of(cluster.sites[from]).step == cluster.furthest[from]
 
   claim undone(cluster.board, steps_of(cluster), pump) == 0
+
+  spec to = cluster.board.pumps[pump].to
+  prove was_pumped(cluster.board, cluster.furthest, pump, cluster.furthest[to] - 1)
 }
 
 // What an undisturbed run has in a canal, if its two ends are at these steps.

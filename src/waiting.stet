@@ -1,5 +1,5 @@
 // What a tick has to do for each district. These are the terms of the simulation's claims. Here an
-// order counts as a flow.
+// order counts as a flow, unless it's needless.
 part of simulation
 
 // A running district whose next step is due takes it, unless a flow is still missing at the end of
@@ -63,8 +63,10 @@ spec fn Simulation.rests_until(self, district: Int, tick: Int) -> Bool {
 spec fn Simulation.is_up(self, district: Int) -> Bool { node_of(@cluster, district) is not none }
 
 spec fn Simulation.lacks_a_flow(self, district: Int) -> Bool {
-  node_of(@cluster, district) is some(node)
-    and any inlet in node.inlets { not inlet.inbox.has_had(node.water.step) }
+  node_of(@cluster, district) is some(node) and any inlet in node.inlets {
+    not inlet.inbox.has_had(node.water.step)
+      and not is_needless(@cluster.board, inlet.link, node.water.step)
+  }
 }
 
 // A district that's down counts as being at its durable checkpoint.
