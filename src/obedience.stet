@@ -1,7 +1,7 @@
 // What the cluster's claims mean for the pump stops, at every moment of every run.
-import ./board { Board }
+import ./board { Board, DistrictId }
 import ./cluster { Cluster, Site }
-import ./links { carried }
+import ./links { carried, is_needless }
 import ./lockstep { flow, gathered, is_stopped, level, obeys, outlets_before, rate, receiver }
 import ./lockstep { sender, spilled }
 import ./progress { node_of }
@@ -118,5 +118,43 @@ pub proof fn only_obeying_pumps_have_orders(cluster: Cluster, district: Int) {
       receiver(board, inlet.link) == district
         or (obeys(board, pump) and sender(board, pump) == district)
     }
+  }
+}
+
+// No district goes on without a flow. It goes on without an order only if it's at or below its
+// target, and that pump lifts nothing in the same step of an undisturbed run.
+pub proof fn going_on_holds_no_water_back(cluster: Cluster, district: DistrictId) {
+  require district < cluster.sites.size and cluster.allows(:advance(district))
+
+  spec board = cluster.board
+  claim node_of(cluster, district) is some(node) and every inlet in node.inlets {
+    pump = inlet.link - board.pumps.size
+    inlet.inbox.has_had(node.water.step)
+      or (obeys(board, pump)
+        and node.water.level <= board.districts[district].target
+        and flow(board, pump, node.water.step + 1) == 0)
+  }
+}
+
+// If a district is at or below its target, and its sea pump can keep it there, it needs only flows.
+pub proof fn a_dry_district_needs_no_orders(cluster: Cluster, district: DistrictId) {
+  require node_of(cluster, district) is not none
+
+  spec board = cluster.board
+  spec here = board.districts[district]
+  spec node = cluster.sites[district].running()
+  spec step = node.water.step
+
+  require step < board.steps and node.water.level <= here.target
+  require gathered(board, district, step + 1) <= here.target + here.sea_pump
+  require every inlet in node.inlets { board.is_twin(inlet.link) or inlet.inbox.has_had(step) }
+
+  claim cluster.allows(:advance(district))
+
+  prove every inlet in node.inlets {
+    inlet.inbox.has_had(step) or is_needless(board, inlet.link, step)
+  } by {
+    spec earlier = outlets_before(board, district, inlet.link - board.pumps.size)
+    prove earlier.sum(pump => rate(board, pump, step + 1)) >= 0
   }
 }
