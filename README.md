@@ -52,8 +52,15 @@ Every pump into the district obeys, unless the pump has `"exempt": true`. During
 pump acts as if its rate were 0, so its sender's later pumps may lift that water. Water that's
 already traveling still arrives.
 
-An obeying pump's sender needs an order from the receiver for each step after the first. So with a
-pump stop, a crash holds up districts upstream too.
+An obeying pump's sender gets an order from the receiver for each step after the first. A district
+that's at or below its target, with nothing for that pump to lift, goes on without the order, and may
+get any number of steps ahead. A crash still holds up a district upstream that lacks an order, if:
+
+- it's above its target, or
+- its next step's rain and inflow would give that pump water to lift, after the sea pump and the
+  earlier pumps have had theirs. Going on could keep water that an undisturbed run pumps away.
+
+Every district waits for flows, so one that's held up also holds up those that it pumps into.
 
 `--floods` ends the output with each unbroken spell of a stop or of spilling, whatever `--every` is,
 and splits the outflow. `--calm` keeps the stops.
@@ -68,8 +75,9 @@ and splits the outflow. `--calm` keeps the stops.
 
 These are in src/node.stet.
 
-- It takes a step once it has the previous step's flow from each pump that fills it. It logs and
-  sends what its own pumps lift, and ignores any flow that it has had before.
+- It takes a step once it has the previous step's flow from each pump that fills it, and any orders
+  that it needs. It logs and sends what its own pumps lift, and ignores any flow that it has had
+  before.
 - Every few steps it writes a checkpoint of its water and its logs.
 - Every few ticks it reports upstream which flow it lacks, and the step of its durable checkpoint.
 - It sends an extra report on a pump as soon as the first flow that it lacks is 16 or more steps past
@@ -81,6 +89,10 @@ With each step, a district that has a pump stop also sends an order for each obe
 whether the stop is in force in the next step. An order is a flow on the pump's *twin*, which points
 upstream and carries no water. So it follows all the rules above, and counts in log sizes and
 messages. The code calls pumps and twins *links*.
+
+Once a machine has taken a step without an order, that order counts as having reached it. So its
+reports no longer ask for it, it counts toward an extra report, and it's ignored if it comes. Its
+sender still logs and sends it.
 
 A spare starts from the durable checkpoint, and follows the same rules.
 
@@ -112,6 +124,8 @@ twins, and a district's senders include those that send it orders.
   obeys a receiver that was above `resume_at` after the step before. This supposes that the levels
   are in the order that a scenario needs.
 - A district gets orders, and can wait for them, only for its own pumps that obey.
+- A district can take a step without an order just when it's at or below its target, and that pump
+  would lift nothing even if it were let run. It never takes one without a pump's flow.
 - The spells that a run gathers for `--floods`, their totals, and the spilled part of the outflow are
   those of an undisturbed run. No spell is missed or split, or goes past the last step. Sorting and
   printing them is only tested.
@@ -125,14 +139,14 @@ twins, and a district's senders include those that send it orders.
   ask for the first flow that it lacks. A node whose log has that record answers with it and those
   after it, up to 16 in all.
 - If a crashed district's senders are up and have nothing to replay, its spare can catch up while no
-  other district moves.
+  other district moves, however far it had got ahead of its orders.
 - No state is a dead end, even if districts stop each other. Whoever is down and whatever was lost,
   there are restarts, reports, deliveries and steps that bring every district to the last step.
 
 **Waiting** (src/simulation.stet, src/quiet_ticks.stet and src/waiting.stet)
 
 - In every tick, a running district whose next step is due takes it, unless it still lacks a flow
-  for it. Those ticks, and no others, are counted as waited. No step is taken early.
+  that the step needs. Those ticks, and no others, are counted as waited. No step is taken early.
 - Once a machine has reported on a pump, no tick ends with the first flow that it lacks there 16 or
   more steps past the one that its latest report named. Between regular reports, a district's turn
   sends one report for each pump on which it has got that far, and no more.
