@@ -1,12 +1,12 @@
 // All the machines, their checkpoint storage and the messages between them. The cluster says what
 // each event does, and leaves it to its caller to choose which event happens next.
 import ./agreement { message_agrees }
-import ./board { Board, DistrictId }
+import ./board { Board, DistrictId, Step }
 import ./causality { message_was_pumped, nobody_runs_ahead, site_is_within }
 import ./conservation { holds_at_one_step }
 import ./guarantees { water_of }
 import ./inbox { Inbox }
-import ./links { is_listed_at_both_ends }
+import ./links { is_link, is_listed_at_both_ends }
 import ./lockstep { level, sent_by, total_outflow, total_rain, total_spilled }
 import ./node { Checkpoint, Message, Node, Save }
 import ./progress { flows_are_sent, holds_the_same, is_acted_on, keeps_flows, loses_nothing }
@@ -245,6 +245,14 @@ fn Cluster.restart(edit self, district: DistrictId) {
   require @sites[district].node is none
 
   @sites[district].node = Node.restore(@board, district, @sites[district].durable)
+
+  // A spare has had only what its checkpoint covers, and what every machine starts with.
+  spec spare = @sites[district].running()
+  prove every link: Int, step: Step {
+    if spare.has_had(link, step) { is_link(@board, link) and step < max(spare.water.step, 1) }
+  }
+
+  prove site_is_within(@board, @furthest, district, @sites[district])
   proof update_is_safe(@board, old @sites, district, @sites)
 }
 
