@@ -103,32 +103,38 @@ behind.
 ## What's proved, and what's tested
 
 These are proved for every board, and for any order of steps, saves, crashes, restarts, and lost,
-repeated or late messages. Under Recovery and Waiting, flows include orders, pumps include their
-twins, and a district's senders include those that send it orders.
+repeated or late messages. An *undisturbed run* is one with no faults, in which all districts take
+each step together (src/lockstep.stet).
+
+The proofs are about what the simulated machines hold and do, so long as the program doesn't panic.
+Reading the scenario, filling in the output's tables and printing are only tested.
+
+Under Recovery and Waiting, flows include orders, pumps include their twins, and a district's senders
+include those that send it orders.
 
 **The water** (src/cluster.stet, src/guarantees.stet and src/traveling.stet)
 
 - Stored plus traveling water is exactly the starting amount plus rain minus outflow, in the final
-  balance and after every event. Traveling water is what the senders' real logs hold and their
+  balance and after every event. Traveling water is what the senders' logs hold and their
   receivers have yet to take in. A district that's down counts as its checkpoint.
 - A crash can undo flows that a receiver has already taken in. That water is then at both ends, so
-  the balance subtracts it once. There's none unless the sender has steps left to replay.
+  the balance subtracts it once. This lasts only while the sender has steps left to replay.
 - No water is delivered twice or lost: each district's level is always the one that an undisturbed
-  run (src/lockstep.stet) has at that step. No flow arrives before it has been pumped, and no order
-  before it has been given.
+  run has at that step. No flow arrives before it has been pumped, and no order before it has been
+  given.
 
 **Pump stops and floods** (src/obedience.stet, src/simulation.stet and src/spells.stet)
 
 - An obeying pump lifts nothing in a step in which its receiver's stop is in force.
 - If a district spills, each of its pumps to a neighbor lifts its whole rate in that step, unless it
-  obeys a receiver that was above `resume_at` after the step before. This supposes that the levels
-  are in the order that a scenario needs.
+  obeys a receiver that was above `resume_at` after the step before. This needs `target` ≤ `limit`
+  and `resume_at` < `stop_at`, which are checked when the scenario is read.
 - A district gets orders, and can wait for them, only for its own pumps that obey.
-- A district can take a step without an order just when it's at or below its target, and that pump
-  would lift nothing even if it were let run. It never takes one without a pump's flow.
+- A district can take a step without an order if, and only if, it's at or below its target and that
+  pump would lift nothing even if it were let run. It always waits for the pumps that fill it.
 - The spells that a run gathers for `--floods`, their totals, and the spilled part of the outflow are
-  those of an undisturbed run. No spell is missed or split, or goes past the last step. Sorting and
-  printing them is only tested.
+  those of an undisturbed run. No spell is missed or split, or goes past the last step. The order in
+  which they're printed is only tested.
 
 **Recovery** (src/cluster.stet, src/node.stet and src/recovery.stet)
 
@@ -138,8 +144,9 @@ twins, and a district's senders include those that send it orders.
 - A running district keeps each flow that reaches it, until it takes it in or crashes. Its reports
   ask for the first flow that it lacks. A node whose log has that record answers with it and those
   after it, up to 16 in all.
-- If a crashed district's senders are up and have nothing to replay, its spare can catch up while no
-  other district moves, however far it had got ahead of its orders.
+- If a crashed district's senders are up and have nothing to replay, its spare can get back to the
+  furthest step that the district ever took, while no other district moves. That holds however far
+  it had got ahead of its orders. The output calls this "caught up", even if later steps are overdue.
 - No state is a dead end, even if districts stop each other. Whoever is down and whatever was lost,
   there are restarts, reports, deliveries and steps that bring every district to the last step.
 
@@ -147,30 +154,30 @@ twins, and a district's senders include those that send it orders.
 
 - In every tick, a running district whose next step is due takes it, unless it still lacks a flow
   that the step needs. Those ticks, and no others, are counted as waited. No step is taken early.
-- Once a machine has reported on a pump, no tick ends with the first flow that it lacks there 16 or
-  more steps past the one that its latest report named. Between regular reports, a district's turn
-  sends one report for each pump on which it has got that far, and no more.
-- A district goes down only when one of the crashes still to come names it and is due.
+- Once a machine has all 16 flows that its latest report on a pump could bring, it reports on that
+  pump again in the same tick. It sends no other reports between the regular ones.
+- A district goes down only when a crash that's set for it is due.
 - If a run gives a result, every district has taken the last step, and each log holds only that
   step's record.
 
 These are only tested, for orders as for flows:
 
-- That a run does end, and how soon a spare catches up. The proofs show that both are always
-  possible, but not that the timers and the random network bring them about.
+- That a run does end, and how soon a spare catches up. The proofs show that every district can
+  reach the last step. They don't show that the timers and the random network get it there, or that
+  the last checkpoints and reports then end the run.
 - That if its senders are up and nothing is lost, a spare gets all the flows that it missed without
   a second regular report, 16 in each round trip.
 - That over a whole run, a machine sends at most one extra report on a pump for every 16 different
-  flows that reach it. The proofs give the rule for each turn, but don't add the turns up.
+  flows that reach it. The proofs give the rule for each tick, but don't add the ticks up.
 - That crashes, takeovers, checkpoints, regular reports and deliveries happen at the ticks that the
   scenario sets, and that a run is refused as too long only if it would pass tick 2^56.
-- Reading the scenario, and all that's printed, including the log sizes, peak logs, counts of
-  checkpoints and ticks of catching up. Every word of a generated run's output is compared with
-  plain models of the water (src/model.tests) and the timing (src/timeline.tests). Those runs have up
-  to 6 districts, 10 pumps, 6 crashes and 60 steps, or 10 steps if over 80% of messages are lost.
-- If flows arrive in time, a crash holds up only the districts that it can reach by pumps and twins.
-  With no pump stops, those are the ones downstream of it.
-- That the program doesn't panic. The rules above are proved for calls that return. An allowed event
-  is proved not to panic, apart from five functions whose numbers can overflow, which
-  `Cluster.apply` lists. Overflow is checked at run time, and a scenario whose water doesn't fit in a
-  64-bit integer is refused.
+- That the output is right, including each row's levels and totals, the replayed steps, log sizes,
+  counts of checkpoints and ticks of catching up. Every word of a generated run's output is compared
+  with plain models of the water (src/model.tests) and the timing (src/timeline.tests). Those runs
+  have up to 6 districts, 10 pumps, 6 crashes and 60 steps, or 10 steps if over 80% of messages are
+  lost.
+- That if flows arrive in time, a crash holds up only the districts that it can reach by pumps and
+  twins. With no pump stops, those are the ones downstream of it.
+- That the program doesn't panic. A machine's steps, saves, restarts and handling of messages are
+  proved not to, apart from five functions whose numbers can overflow (see `Cluster.apply`). Overflow
+  is checked at run time, and a scenario whose water doesn't fit in a 64-bit integer is refused.
