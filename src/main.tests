@@ -290,9 +290,9 @@ test "so is all that a run with rare reports and long outages prints" (
   expect_modeled_output(given, 1)
 }
 
-fn expect_output(arguments: Str, input: Str, expected: Str) {
+fn expect_output(arguments: Str, input: Str, expected: Str, stderr: Str = "") {
   with_tool(() => {
-    expect run_command(arguments, input: input) == CommandResult { stdout: expected }
+    expect run_command(arguments, input: input) == CommandResult { stdout: expected, stderr }
   })
 }
 
@@ -1239,4 +1239,75 @@ test "an order that comes after its step is ignored" with scenarios {
 
     """
   expect_output("--floods", input, expected)
+}
+
+test "rain after the last step gets a warning" with scenarios {
+  input = `
+    {
+      "steps": 1,
+      "districts": [{"name": "A", "start": 5, "limit": 9, "rain": [1, 500]}]
+    }
+    `
+  expected = """
+    Water levels and log sizes (* marks a step that was replayed)
+    step  A   log  traveling  rain  outflow
+       0  5     0          0     0        0
+       1  6     0          0     1        0
+
+    No district crashed.
+
+    district  level  steps replayed  ticks waited  checkpoints  peak log  final log
+    A             6               0             0            1         0          0
+
+    Ticks: 13
+    Messages: 0 sent, 0 lost, 0 duplicated
+    Water: 6 stored + 0 traveling = 5 at the start + 1 rain - 0 outflow
+
+    No floods or pump stops.
+    Outflow: 0 to sea + 0 spilled
+
+    """
+  stderr = """
+    districts: warning: the run ends at step 1, but rain falls until step 2
+
+    """
+  expect_output("--floods", input, expected, stderr)
+}
+
+test "the warning names the latest rain in any district, even with --calm" with scenarios {
+  input = `
+    {
+      "steps": 2,
+      "districts": [
+        {"name": "A", "start": 5, "target": 5, "limit": 9, "rain": [3, 0, 2, 0, 0, 0, 0]},
+        {"name": "B", "start": 0, "limit": 9, "sea_pump": 1,
+         "pump_stop": {"stop_at": 8, "resume_at": 4}, "rain": [0, 0, 0, 0, 1, 0]}
+      ],
+      "pumps": [{"from": "A", "to": "B", "rate": 2}],
+      "crashes": [{"district": "B", "at_tick": 1799400000, "down_for": 10}]
+    }
+    `
+  expected = """
+    Water levels and log sizes (* marks a step that was replayed)
+    step  A   log  B   log  traveling  rain  outflow
+       0  5     0  0     0          0     0        0
+       1  6     1  0     1          2     3        0
+       2  5     2  1     2          1     3        1
+
+    No district crashed.
+
+    district  level  steps replayed  ticks waited  checkpoints  peak log  final log
+    A             5               0             0            1         2          1
+    B             1               0             0            1         2          1
+
+    Ticks: 27
+    Messages: 16 sent, 0 lost, 0 duplicated
+    Water: 6 stored + 1 traveling = 5 at the start + 3 rain - 1 outflow
+
+    """
+  stderr = """
+    districts: warning: the run ends at step 2, but rain falls until step 5
+
+    """
+  expect_output("--calm", input, expected, stderr)
 }
