@@ -1,7 +1,8 @@
 // These tests run the real main on a simulated machine.
 import json
 import server/scenarios { CommandResult, run_command }
-import ./model { BoardSketch, Snapshot, undisturbed }
+import ./board { Board }
+import ./model { BoardSketch, Few, Snapshot, undisturbed }
 import ./timeline { Story, Timeline }
 import ./trouble { Trouble }
 
@@ -1310,4 +1311,34 @@ test "the warning names the latest rain in any district, even with --calm" with 
 
     """
   expect_output("--calm", input, expected, stderr)
+}
+
+// A step with none is dry, which makes trailing zeros common.
+type Showers = List<Few?> where it.size <= 12
+
+fn rain_counted(given: Scenario, steps: Size) -> Int {
+  undisturbed(Board { ..given.board, steps })[steps].rain
+}
+
+test "a run counts all the rain, or else says how many steps that would take" (
+  sketch: BoardSketch,
+  steps: Few,
+  showers: [Showers; 6],
+  is_calm: Bool,
+) with scenarios {
+  var given = Scenario { board: sketch.board(steps) }
+  for id, edit district in given.board.districts {
+    district.rain = showers[id].map(rain => rain else 0)
+  }
+
+  all_rain = given.board.districts.sum(district => district.rain.sum())
+  var enough: Size = steps
+  while rain_counted(given, enough) < all_rain { enough += 1 }
+
+  warning = "districts: warning: the run ends at step {steps}, but rain falls until step {enough}\n"
+  with_tool(() => {
+    ran = run_command(if is_calm { "--calm" } else { "" }, input: scenario_file(given))
+    expect ran.exit_code == 0 and single_spaced(ran.stdout) == expected_output(given, 1)
+    expect ran.stderr == if enough == steps { "" } else { warning }
+  })
 }
