@@ -1,11 +1,7 @@
 # Notes
 
 ## Open questions
-- Should a district at or below its target go on without an order even if the next step's rain or
-  inflow gives that pump water to lift? The ticket "Don't make a dry polder wait for orders" says
-  so, but a late order would then change levels and floods, which rule 2 forbids. For example, a
-  polder at its target that gets 5 units of rain would keep them if its boezem was down, and pump
-  them if it was up. So in just that case, the district waits for the order.
+None.
 
 ## Rules that must always hold
 1. No water appears or vanishes: stored plus traveling water is exactly the starting amount plus
@@ -22,6 +18,8 @@
 8. A machine sends at most one extra report on a pump for every 16 different flows that reach it
    from that pump, however the network repeats or delays them. The same goes for a pump's orders.
 9. An obeying pump lifts nothing in a step in which its receiver's stop is in force.
+10. A warning is printed if, and only if, its rule in README.md says so, and changes neither standard
+    output nor the exit code. Rain is never left out in silence.
 
 An order's sender is the district that has the stop, and its receiver is the one that has the pump.
 An order counts as having reached a machine that has taken a step without it.

@@ -42,6 +42,15 @@ messages: a year of hourly steps for 50 districts and 100 pumps, with 400 crashe
 second. Ticks in which nothing happens cost nothing, but every report is simulated, so raise
 `ticks_per_report` along with the other times.
 
+## Warnings
+
+A warning is one line on standard error, printed before the scenario is played. The run then goes
+on, even if the warning can't be written.
+
+Rain after the last step is left out. If any of it is above 0, a warning names the latest such step:
+
+    districts: warning: the run ends at step 1, but rain falls until step 2
+
 ## Pump stops and floods
 
 A district may have `"pump_stop": {"stop_at": 110, "resume_at": 100}`, where `target` ≤ `resume_at` <

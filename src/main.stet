@@ -8,6 +8,7 @@ import system
 import ./output
 import ./scenario { Scenario, StepCount }
 import ./simulation
+import ./warnings
 
 // Simulates drainage districts that recover from crashes by replaying their neighbors' flows.
 data Options {
@@ -36,6 +37,8 @@ fn main() -> u8 {
       scenario.Invalid(invalid) => io.report(1, "districts: {system.unquoted_line(invalid.reason)}")
     }
   }
+
+  for warning in warnings.about(given) { Log.line("districts: warning: {warning}") }
 
   outcome = simulation.run(given, options.every, options.floods) catch simulation.OutOfTicks(_) {
     return io.report(1, "districts: the run would go on past the last tick that can be counted")

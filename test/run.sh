@@ -33,3 +33,14 @@ if [ -w /dev/full ]; then
   test "$status" = 3
   grep -q '^districts: output was lost' complaint
 fi
+
+# A warning that can't be written changes nothing.
+echo '{"steps": 1, "districts": [{"name": "A", "start": 5, "limit": 9, "rain": [1, 500]}]}' > late
+"$PROGRAM" late > warned 2> warning
+grep -q '^districts: warning: ' warning
+"$PROGRAM" late > unwarned 2>&-
+diff warned unwarned
+if [ -w /dev/full ]; then
+  "$PROGRAM" late > unwarned 2> /dev/full
+  diff warned unwarned
+fi
