@@ -1467,3 +1467,59 @@ test "a takeover isn't late if a million reports would outlast the clock" with s
     """
   expect_output("", input, expected)
 }
+
+type Period = Int where 1 <= it <= 1 << 32
+type Nudge = Int where -2 <= it <= 2
+
+// Its takeover is `ticks_over` past the latest that gets no warning.
+data OutageSketch { ticks_over: Nudge, few_ticks: Few, is_long: Bool }
+
+// With no pumps there are no reports, so these runs are quick however late they end.
+test "a run warns if, and only if, a spare takes over more than a million reports late" (
+  sketch: BoardSketch,
+  steps: Few,
+  ticks_per_step: Period,
+  ticks_per_report: Period,
+  outages: [OutageSketch?; 6],
+) with scenarios {
+  var given = Scenario {
+    board: Board { ..sketch.board(steps), pumps: [] },
+    timing: scenario.Timing { ticks_per_step, ticks_per_report },
+  }
+
+  due = steps * ticks_per_step
+  limit = due + 1_000_000 * ticks_per_report
+  var latest = limit
+  for district in 0..given.board.districts.size {
+    outage = outages[district] else continue
+    takeover = limit + outage.ticks_over
+    at_tick = if outage.is_long { 1 + outage.few_ticks } else { takeover - 1 - outage.few_ticks }
+    given.crashes.push(scenario.Crash { district, at_tick, down_for: takeover - at_tick })
+    latest = max(latest, takeover)
+  }
+
+  warning = "the last step is due at tick {due}, but a spare takes over at tick {latest}"
+  with_tool(() => {
+    ran = run_command("", input: scenario_file(given))
+    expect ran.exit_code == 0
+    expect ran.stderr == if latest == limit { "" } else { "districts: warning: {warning}\n" }
+
+    calm = run_command("--calm", input: scenario_file(given))
+    expect calm.exit_code == 0 and calm.stderr == ""
+  })
+}
+
+test "no takeover is late if the last step is due past all counting" with scenarios {
+  most = 1 << 56
+  input = """
+    \{"steps": {most}, "districts": [\{"name": "A", "start": 0, "limit": 0}],
+    "timing": \{"ticks_per_step": {most}, "ticks_per_report": {each(1, most)}},
+    "crashes": [\{"district": "A", "at_tick": 5, "down_for": {most - 5}}]}
+    """
+  with_tool(() => {
+    expect run_command("", input: input) == CommandResult {
+      exit_code: 1,
+      stderr: "districts: the run would go on past the last tick that can be counted\n",
+    }
+  })
+}
