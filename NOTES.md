@@ -60,6 +60,8 @@ An order counts as having reached a machine that has taken a step without it.
 - A scenario is refused if it has an unknown member, no districts, a blank, unprintable or repeated
   name, a start or a target above the limit, a pump from a district to itself, a loss of 100%, a
   crash of a district that's already down, or a run that would go on past tick 2^56.
+- Only playing a run shows that it would go on past tick 2^56, so any warnings come before that
+  refusal. In a run of no steps, the warnings count the last step as step 0, due at tick 0.
 - A `pump_stop` that's null or lacks a number is refused by its place in the file, as in
   `districts[0].pump_stop`, like any other malformed member.
 - Names are the same if they differ only in extra spaces, the kind of space, invisible characters or

@@ -51,6 +51,13 @@ Rain after the last step is left out. If any of it is above 0, a warning names t
 
     districts: warning: the run ends at step 1, but rain falls until step 2
 
+A run lasts until every spare has taken over, so a mistyped crash can make it take minutes. There's a
+warning, after any about rain, if the latest takeover (`at_tick` + `down_for`) is more than
+1,000,000 × `ticks_per_report` ticks after the last step is due. `--calm` leaves out the crashes, and
+so this warning.
+
+    districts: warning: the last step is due at tick 240, but a spare takes over at tick 1799400010
+
 ## Pump stops and floods
 
 A district may have `"pump_stop": {"stop_at": 110, "resume_at": 100}`, where `target` ≤ `resume_at` <

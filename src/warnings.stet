@@ -8,6 +8,11 @@ pub fn about(scenario: Scenario) -> List<LogLine> {
     warnings.push("the run ends at step {scenario.board.steps}, but rain falls until step {step}")
   }
 
+  if late_takeover(scenario) is some(tick) {
+    due = last_step_due(scenario)
+    warnings.push("the last step is due at tick {due}, but a spare takes over at tick {tick}")
+  }
+
   warnings
 }
 
@@ -28,4 +33,24 @@ fn late_rain(board: Board) -> Step? {
   }
 
   if latest > board.steps { latest } else { none }
+}
+
+// The tick of the latest takeover, if it's over a million reports after the last step is due. Every
+// one of them is simulated, so the run may look like a hang.
+fn late_takeover(scenario: Scenario) -> Int? {
+  spec timing = scenario.timing
+  spec limit = scenario.board.steps * timing.ticks_per_step + 1_000_000 * timing.ticks_per_report
+  claim if result is some(tick) {
+    tick > limit and any crash in scenario.crashes { crash.at_tick + crash.down_for == tick }
+  }
+
+  claim every crash in scenario.crashes { crash.at_tick + crash.down_for <= (result else limit) }
+
+  latest = try scenario.crashes.map(crash => crash.at_tick + crash.down_for).max()
+  margin = i128(scenario.timing.ticks_per_report) * 1_000_000
+  if latest > last_step_due(scenario) + margin { latest } else { none }
+}
+
+fn last_step_due(scenario: Scenario) -> i128 {
+  i128(scenario.board.steps) * scenario.timing.ticks_per_step
 }
