@@ -134,8 +134,21 @@ test "timing and the network have defaults, and are checked" {
   expect given.network == Conditions { loss_percent: 99 }
   expect refusal(with_members(`"timing": {"ticks_per_step": 0}`)).contains("timing.ticks_per_step")
   expect refusal(with_members(`"network": {"loss_percent": 100}`)).contains("network.loss_percent")
-  expect refusal(with_members(`"network": {"min_delay": 2}`))
+  expect refusal(with_members(`"network": {"max_delay": null}`)).contains("network.max_delay")
+  expect refusal(with_members(`"network": {"min_delay": 2, "max_delay": 1}`))
     .contains("min_delay is above max_delay")
+}
+
+test "a network that's accepted still is, whichever of its members are left out" (
+  conditions: Conditions,
+  is_kept: [Bool; 5],
+) {
+  var members = List<Text>()
+  for at, member in json.encode(conditions).trim_prefix("\{").trim_suffix("}").split(',').list() {
+    if is_kept[at] { members.push(member) }
+  }
+
+  expect refusal(with_members("\"network\": \{{members.join(",")}}")) == "accepted"
 }
 
 fn with_crashes(second_district: Str, second_tick: Int) -> Text {
