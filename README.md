@@ -30,7 +30,8 @@ each district's totals, and the water balance. With no file it reads standard in
     }
 
 Only `steps`, `districts`, and a district's `name`, `start` and `limit` are required. The timing
-shown is the default, and the default network is perfect, with a delay of 1 tick.
+shown is the default, and the default network is perfect, with a delay of 1 tick. A missing
+`max_delay` equals `min_delay`, and one that's below `min_delay` is refused.
 
 In each step, a district takes in its rain and what its neighbors pumped to it in the step before.
 Of the water above its `target`, the sea pump lifts what it can, and then its other pumps do, in the

@@ -11,13 +11,17 @@ pub type Ticks = Size where it >= 1
 type Percent = Int where 0 <= it <= 100
 type LossPercent = Int where 0 <= it <= 99  // If nothing got through, the run would never end.
 
-pub data Conditions is Json {
+pub data Conditions {
   seed: Int = 1,
   loss_percent: LossPercent = 0,
   duplicate_percent: Percent = 0,
   min_delay: Ticks = 1,
-  max_delay: Ticks = 1,
-} where min_delay <= max_delay, "min_delay is above max_delay"
+  max_delay: Ticks? = none,
+} where min_delay <= (max_delay else min_delay), "min_delay is above max_delay"
+
+Conditions is Json { null_is_none = false }
+
+pub fn Conditions.longest_delay(self) -> Ticks { @max_delay else @min_delay }
 
 pub data Traffic { sent: Size = 0, lost: Size = 0, duplicated: Size = 0 }
 
@@ -42,7 +46,7 @@ pub fn Network.new(conditions: Conditions) -> Network {
 pub fn Network.send(edit self, id: MessageId, now: Tick) {
   var last_arrival: Int = now
   for _ in 0..@choose_copies() {
-    arrival = now + @rng.between(@conditions.min_delay, @conditions.max_delay)
+    arrival = now + @rng.between(@conditions.min_delay, @conditions.longest_delay())
     @schedule(arrival, :deliver(id))
     last_arrival = max(last_arrival, arrival)
   }

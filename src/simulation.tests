@@ -200,7 +200,7 @@ fn with_finer_clock(take scenario: Scenario, factor: Int) -> Scenario {
   scenario.timing.ticks_per_step *= factor
   scenario.timing.ticks_per_save *= factor
   scenario.timing.ticks_per_report *= factor
-  scenario.network.max_delay *= factor
+  scenario.network.max_delay = scenario.network.longest_delay() * factor
   scenario.network.min_delay *= factor
   for edit crash in scenario.crashes {
     crash.at_tick *= factor
@@ -249,7 +249,7 @@ test "a replay that needs several answers of 16 flows catches up" (
   expect recovery.replayed == 40
 
   // If nothing is lost, it takes three round trips at most, and a tick for each step.
-  round_trip = scenario.timing.ticks_per_report + 2 * scenario.network.max_delay
+  round_trip = scenario.timing.ticks_per_report + 2 * scenario.network.longest_delay()
   if scenario.network.loss_percent == 0 {
     expect recovery.caught_up_at is some(tick) and tick <= at_tick + 3 + 3 * round_trip + 40
   }
@@ -287,7 +287,7 @@ test "if nothing is lost, each round trip brings a spare 16 of the flows that it
     last_missed = takeover.cluster.sites[scenario.board.sender(inlet.link)].running().water.step
     round_trips = (last_missed + 1 - max(spare.saved, 1)).ceil_div(16)
     var later = copy takeover
-    later.play_until(takeover.now + round_trips * 2 * scenario.network.max_delay)
+    later.play_until(takeover.now + round_trips * 2 * scenario.network.longest_delay())
     expect later.cluster.sites[district].running().inlets[at].inbox.missing > last_missed
   }
 }
@@ -357,7 +357,8 @@ test "if flows arrive in time, a crash holds up only those that its flows or ord
   trouble: Trouble,
 ) {
   var scenario = Trouble { ..trouble, loss_percent: 0 }.scenario(sketch)
-  scenario.timing.ticks_per_step = max(scenario.timing.ticks_per_step, scenario.network.max_delay)
+  scenario.timing.ticks_per_step =
+    max(scenario.timing.ticks_per_step, scenario.network.longest_delay())
   affected = reached_by_crashes(scenario)
   var simulation = Simulation.new(scenario, 1)
   while not simulation.is_over() {

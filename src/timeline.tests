@@ -215,7 +215,7 @@ fn Timeline.send(edit self, note: Note) {
   copies = if is_lost { 0 } else if @rng.below(100) < network.duplicate_percent { 2 } else { 1 }
   @sent_by_copies[copies] += 1
   for _ in 0..copies {
-    delay = @rng.between(network.min_delay, network.max_delay)
+    delay = @rng.between(network.min_delay, network.max_delay else network.min_delay)
     @arriving_at.get_or_insert(@now + delay, []).push(note)
   }
 }
