@@ -43,6 +43,9 @@ messages: a year of hourly steps for 50 districts and 100 pumps, with 400 crashe
 second. Ticks in which nothing happens cost nothing, but every report is simulated, so raise
 `ticks_per_report` along with the other times.
 
+Memory grows with the rows shown times the districts, so a long run needs `--every`. A year of
+one-minute steps for 50 polders and a boezem uses 3.8 GB, but under 20 MB with `--every 1000`.
+
 ## Warnings
 
 A warning is one line on standard error, printed before the scenario is played. The run then goes
