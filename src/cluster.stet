@@ -6,7 +6,7 @@ import ./causality { message_was_pumped, nobody_runs_ahead, site_is_within }
 import ./conservation { holds_at_one_step }
 import ./guarantees { water_of }
 import ./inbox { Inbox }
-import ./links { is_link, is_listed_at_both_ends }
+import ./links { is_link, is_listed_at_both_ends, links_are_in_order }
 import ./lockstep { level, sent_by, total_outflow, total_rain, total_spilled }
 import ./node { Checkpoint, Message, Node, Save }
 import ./progress { flows_are_sent, holds_the_same, is_acted_on, keeps_flows, loses_nothing }
@@ -265,6 +265,7 @@ fn Cluster.deliver(edit self, message: Message) {
 
   district = message.addressee(@board)
   edit node = @sites[district].node else return
+  proof links_are_in_order(@board, district)
   match message {
     :flow(flow) => {
       proof is_listed_at_both_ends(@board, flow.link)

@@ -76,9 +76,12 @@ pub proof fn is_listed_at_both_ends(board: Board, link: Int) {
   prove range_list(0, 2 * board.pumps.size)[link] == link
 }
 
-pub proof fn inlets_are_in_order(board: Board, district: Int) {
-  spec links = links_in(board, district)
-  claim every a in 0..links.size, b in 0..links.size { (a < b) == (links[a] < links[b]) }
+pub proof fn links_are_in_order(board: Board, district: Int) {
+  claim is_rising(links_in(board, district)) and is_rising(links_out(board, district))
+}
+
+spec fn is_rising(links: [Int]) -> Bool {
+  every a in 0..links.size, b in 0..links.size { (a < b) == (links[a] < links[b]) }
 }
 
 pub proof fn pumps_come_first(board: Board, district: Int, end: Int) {

@@ -12,7 +12,7 @@ import ./agreement { inflow_agrees, next_inflow, water_agrees }
 import ./board { Board, DistrictId, LinkId, PumpId, Step, Units }
 import ./flow_log { FlowLog, LogChanges }
 import ./inbox { Inbox }
-import ./links { inlets_are_in_order, is_link, is_listed_at_both_ends, is_needless, link_sender }
+import ./links { is_link, is_listed_at_both_ends, is_needless, link_sender, links_are_in_order }
 import ./links { links_out, rates_ahead, surplus, twins_add_nothing }
 import ./lockstep
 import ./water { Water }
@@ -227,7 +227,6 @@ fn Node.lacks_order(self, board: Board, link: LinkId) -> Bool {
   not board.is_twin(link) and board.obeys(link) and not @orders_for(board, link).is_ready()
 }
 
-// The inlets are in the order of their links.
 fn Node.orders_for(self, board: Board, pump: PumpId) -> read Inbox {
   proved require node_agrees(board, self)
   proved require lockstep.obeys(board, pump) and lockstep.sender(board, pump) == @district
@@ -237,9 +236,33 @@ fn Node.orders_for(self, board: Board, pump: PumpId) -> read Inbox {
     if inlet.link == board.twin(pump) { identical(inlet.inbox, result) }
   }
 
-  proof inlets_are_in_order(board, @district)
+  proof links_are_in_order(board, @district)
   proof is_listed_at_both_ends(board, board.twin(pump))
-  @inlets[@inlets.partition_point(inlet => inlet.link < board.twin(pump))].inbox
+  @inlets[@find_inlet(board.twin(pump))].inbox
+}
+
+// A boezem may have thousands of links, so a node keeps them in order, to find one by binary
+// search.
+pub spec fn Node.has_links_in_order(self) -> Bool {
+  (every a in 0..@inlets.size, b in 0..a { @inlets[b].link < @inlets[a].link })
+    and every a in 0..@outlets.size, b in 0..a { @outlets[b].link < @outlets[a].link }
+}
+
+pub fn Node.find_inlet(self, link: LinkId) -> Size {
+  proved require @has_links_in_order() and any inlet in @inlets { inlet.link == link }
+  claim never panics
+  claim result < @inlets.size
+  claim every at, inlet in @inlets { (inlet.link == link) == (at == result) }
+
+  @inlets.partition_point(inlet => inlet.link < link)
+}
+
+fn Node.find_outlet(self, link: LinkId) -> Size {
+  proved require @has_links_in_order() and any outlet in @outlets { outlet.link == link }
+  claim never panics
+  claim @outlets.get(result)?.link == link
+
+  @outlets.partition_point(outlet => outlet.link < link)
 }
 
 // Takes the next step, whether for the first time or as a replay, and logs and sends its flows and
@@ -381,6 +404,7 @@ pub fn Node.report(edit self, at: Size) -> Report {
 pub fn Inlet.needs_extra_report(self) -> Bool { @inbox.missing - @reported >= resend_batch }
 
 pub fn Node.receive_flow(edit self, flow: Flow) {
+  proved require @has_links_in_order()
   proved require any inlet in @inlets { inlet.link == flow.link }
   claim every board: Board {
     if node_agrees(board, old self) and message_agrees(board, :flow(flow)) {
@@ -397,13 +421,12 @@ pub fn Node.receive_flow(edit self, flow: Flow) {
       == ((old self).has_had(link, step) or (link == flow.link and step == flow.step))
   }
 
-  at = @inlets.find_where(inlet => inlet.link == flow.link)
-    else panic("a flow is addressed to its link's receiver")
-  @inlets[at].inbox.accept(flow.step, flow.units)
+  @inlets[@find_inlet(flow.link)].inbox.accept(flow.step, flow.units)
 }
 
 // Drops the records that the receiver can never need again, and resends those that it lacks.
 pub fn Node.receive_report(edit self, report: Report) -> List<Message> {
+  proved require @has_links_in_order()
   proved require any outlet in @outlets { outlet.link == report.link }
   claim every board: Board {
     if node_agrees(board, old self) {
@@ -428,8 +451,7 @@ pub fn Node.receive_report(edit self, report: Report) -> List<Message> {
       and is_answer(result, outlet, report.missing)
   }
 
-  at = @outlets.find_where(outlet => outlet.link == report.link)
-    else panic("a report is addressed to its link's sender")
+  at = @find_outlet(report.link)
   @outlets[at].log.drop_covered(report.saved)
   resend(@outlets[at], report.missing)
 }

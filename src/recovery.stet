@@ -5,7 +5,7 @@
 // the cluster only by `Cluster.apply`.
 import ./board { DistrictId, Step }
 import ./cluster { Cluster, Event }
-import ./links { inlets_are_in_order, is_needless, link_receiver, link_sender, links_in }
+import ./links { is_needless, link_receiver, link_sender, links_are_in_order, links_in }
 import ./progress { node_of }
 
 // This is -1 while the district is down.
@@ -119,7 +119,7 @@ fn step_on_from(edit cluster: Cluster, district: DistrictId, step: Step) {
     fetch(edit cluster, district, step, at)
   }
 
-  proof inlets_are_in_order(cluster.board, district)
+  proof links_are_in_order(cluster.board, district)
   prove node_of(cluster, district) is some(node) and every inlet in node.inlets {
     inlet.inbox.has_had(step) or is_needless(cluster.board, inlet.link, step)
   }
