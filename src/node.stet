@@ -140,26 +140,44 @@ spec fn Node.has_all_it_needs(self, board: Board) -> Bool {
   }
 }
 
+// Its next step needs a flow or an order that hasn't come on this link.
+pub spec fn Node.is_held_up_by(self, board: Board, link: Int) -> Bool {
+  not is_needless(board, link, @water.step) and any inlet in @inlets {
+    inlet.link == link and not inlet.inbox.flows.has(@water.step)
+  }
+}
+
 // A node waits for nothing but the flows and orders that its next step needs.
 pub fn Node.can_advance(self, board: Board) -> Bool {
   proved require node_agrees(board, self)
   claim never panics
   claim result == (@water.step < board.steps and @has_all_it_needs(board))
 
-  @water.step < board.steps
-    and (@inlets.all(inlet => inlet.inbox.is_ready()) or @can_skip_orders(board))
+  @water.step < board.steps and @awaited_link(board) is none
+}
+
+// The first link that holds up its next step.
+pub fn Node.awaited_link(self, board: Board) -> LinkId? {
+  proved require node_agrees(board, self) and @water.step < board.steps
+  claim never panics
+  claim (result is none) == @has_all_it_needs(board)
+  claim if result is some(link) { @is_held_up_by(board, link) }
+
+  // Pumps come before twins, so if this is a twin, only orders are missing.
+  first = try @inlets.first_where(inlet => not inlet.inbox.is_ready())
+  proof links_are_in_order(board, @district)
+  is_dry = @water.level <= board.districts[@district].target
+  if is_dry and board.is_twin(first.link) { @awaited_order(board) } else { first.link }
 }
 
 // Being at or below the target isn't enough. If the next step's rain or inflow reaches a pump,
 // going on without its order would make the levels depend on how late that order is.
-fn Node.can_skip_orders(self, board: Board) -> Bool {
+fn Node.awaited_order(self, board: Board) -> LinkId? {
   proved require node_agrees(board, self) and @water.step < board.steps
-  proved require any inlet in @inlets { not inlet.inbox.is_ready() }
+  proved require @water.level <= board.districts[@district].target
+  proved require every inlet in @inlets { inlet.inbox.is_ready() or board.is_twin(inlet.link) }
   claim never panics
-  claim result == @has_all_it_needs(board)
-
-  if @water.level > board.districts[@district].target { return false }
-  if not @inlets.all(inlet => inlet.inbox.is_ready() or board.is_twin(inlet.link)) { return false }
+  claim if result is some(link) { @is_held_up_by(board, link) } else { @has_all_it_needs(board) }
 
   var left = @next_surplus(board)
   spec links = links_out(board, @district)
@@ -172,7 +190,10 @@ fn Node.can_skip_orders(self, board: Board) -> Bool {
 
     proof rates_ahead(board, @district, next, at)
     if left <= 0 { continue }
-    if @lacks_order(board, outlet.link) and board.pumps[outlet.link].rate > 0 { return false }
+    if @lacks_order(board, outlet.link) and board.pumps[outlet.link].rate > 0 {
+      return board.twin(outlet.link)
+    }
+
     left -= @next_rate(board, outlet.link)
   }
 
@@ -184,7 +205,7 @@ fn Node.can_skip_orders(self, board: Board) -> Bool {
     }
   }
 
-  true
+  none
 }
 
 spec fn Node.has_order_if_needed(self, board: Board, pump: Int) -> Bool {
