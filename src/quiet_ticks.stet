@@ -3,24 +3,11 @@ part of simulation
 
 // Moves the clock on to just before the next tick in which something can happen.
 fn Simulation.skip_quiet_ticks(edit self) {
-  claim identical(self, Simulation { ..old self, now: @now, journal: @journal })
-  claim @journal.notes_floods() == old @journal.notes_floods()
+  claim identical(self, Simulation { ..old self, now: @now })
   claim every district: Int { skips_no_step(old self, self, district) }
 
   busy = Tick.of(@next_busy_tick()) else fail OutOfTicks {}
-  quiet_ticks = busy - 1 - @now
-  if quiet_ticks == 0 { return }
-
-  for district in 0..@timers.size {
-    invariant every id: Int {
-      @ticks_waited(id) - (old self).ticks_waited(id)
-        == if id < district and (old self).has_step_due_by(id, @now) { quiet_ticks } else { 0 }
-    }
-
-    if @is_behind(district) { @journal.note_wait(district, quiet_ticks) }
-  }
-
-  @now += quiet_ticks
+  @now = busy - 1
 }
 
 const not_scheduled = Int.max_value()
@@ -51,8 +38,8 @@ fn Simulation.next_turn(self, district: DistrictId) -> Int {
 
   var earliest = if node.inlets.is_empty() { not_scheduled } else { timers.report }
   if site.writing is not none { earliest = min(earliest, timers.finish_save) }
-  if @next_step_due(node) is some(due) and (due > @now or node.can_advance(@cluster.board)) {
-    earliest = min(earliest, due)
+  if timers.step > @now or node.can_advance(@cluster.board) {
+    earliest = min(earliest, timers.step)
   }
 
   earliest

@@ -2,7 +2,7 @@
 // they do, so a mistake here can stall a run but can't misplace any water.
 part quiet_ticks, waiting
 
-import ./board { DistrictId }
+import ./board { Board, DistrictId }
 import ./cluster { Cluster, Event, Site }
 import ./guarantees { water_of }
 import ./journal { Journal }
@@ -21,7 +21,12 @@ pub data OutOfTicks {}
 
 // When a district next does each thing. `restart` and `finish_save` only count while it's down, or
 // writing a checkpoint.
-data Timers { report: Int = 0, finish_save: Int = 0, restart: Int = 0 }
+data Timers {
+  step: Int,  // The first tick in which it could take its next step. It has waited ever since.
+  report: Int = 0,
+  finish_save: Int = 0,
+  restart: Int = 0,
+}
 
 type Simulation {
   timing: Timing,
@@ -84,14 +89,19 @@ fn Simulation.new(
   steps_per_row: StepCount,
   notes_floods: Bool = false,
 ) -> Simulation {
+  step = step_due(scenario.board, scenario.timing, 1)
   Simulation {
     timing: scenario.timing,
     cluster: Cluster.new(scenario.board),
     network: Network.new(scenario.network),
     journal: Journal.new(scenario.board, steps_per_row, notes_floods),
     crashes_to_come: Deque.of(scenario.crashes),
-    timers: List.filled(scenario.board.districts.size, Timers {}),
+    timers: List.filled(scenario.board.districts.size, Timers { step }),
   }
+}
+
+fn step_due(board: Board, timing: Timing, step: Int) -> Int {
+  if step <= board.steps { step * timing.ticks_per_step } else { not_scheduled }
 }
 
 fn Simulation.is_over(self) -> Bool {
@@ -199,8 +209,9 @@ fn Simulation.apply(edit self, event: Event) {
 fn Simulation.crash_next(edit self) {
   crash = @crashes_to_come.pop_front() else panic("a crash is due")
   @journal.note_crash(crash, @cluster.sites[crash.district].running())
+  @end_wait(crash.district)
   @apply(:crash(crash.district))
-  @timers[crash.district].restart = crash.at_tick + crash.down_for
+  @timers[crash.district] = Timers { step: not_scheduled, restart: crash.at_tick + crash.down_for }
 }
 
 fn Simulation.restart_if_due(edit self, district: DistrictId) {
@@ -211,6 +222,7 @@ fn Simulation.restart_if_due(edit self, district: DistrictId) {
 
   if @cluster.allows(:restart(district)) and @timers[district].restart <= @now {
     @apply(:restart(district))
+    @timers[district].step = max(@next_step_due(district), @now)
     @timers[district].report = @now  // It asks for its neighbors' records straight away.
   }
 }
@@ -223,23 +235,20 @@ fn Simulation.advance_if_due(edit self, district: DistrictId) {
   claim every id: Int { id == district or is_left_alone(old self, self, id) }
   claim every id: Int { id == district or @has_asked(id) == (old self).has_asked(id) }
 
-  if not @is_behind(district) { return }
-  if not @cluster.allows(:advance(district)) { return @journal.note_wait(district, 1) }
+  if @timers[district].step > @now or not @cluster.allows(:advance(district)) { return }
 
+  @end_wait(district)
   @apply(:advance(district))
+  @timers[district].step = max(@next_step_due(district), @now + 1)
 }
 
-// It's running, and its next step is due.
-fn Simulation.is_behind(self, district: DistrictId) -> Bool {
-  claim result == @has_step_due_by(district, @now)
-
-  @cluster.sites[district].node is some(node) and @next_step_due(node) is some(due) and due <= @now
+fn Simulation.next_step_due(self, district: DistrictId) -> Int {
+  step_due(@cluster.board, @timing, @cluster.sites[district].running().water.step + 1)
 }
 
-// This is none once the node has taken the last step.
-fn Simulation.next_step_due(self, node: Node) -> Int? {
-  next = node.water.step + 1
-  if next <= @cluster.board.steps { next * @timing.ticks_per_step } else { none }
+// A wait is noted when it ends, in a step or a crash, so that it costs nothing while it lasts.
+fn Simulation.end_wait(edit self, district: DistrictId) {
+  if @timers[district].step < @now { @journal.note_wait(district, @now - @timers[district].step) }
 }
 
 fn Simulation.save_if_due(edit self, district: DistrictId) {
