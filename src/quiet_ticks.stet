@@ -10,13 +10,11 @@ fn Simulation.skip_quiet_ticks(edit self) {
   @now = busy - 1
 }
 
-const not_scheduled = Int.max_value()
-
 fn Simulation.next_busy_tick(self) -> Int {
   claim result > @now
   claim result == @now + 1 or every id: Int { @rests_until(id, result) }
 
-  var earliest = @network.next_due() else not_scheduled
+  var earliest = min(@network.next_due() else not_scheduled, @takeovers.next_due())
   if @crashes_to_come.first() is some(crash) { earliest = min(earliest, crash.at_tick) }
   for district in 0..@timers.size {
     invariant every id in 0..district { @rests_until(id, earliest) }
@@ -34,7 +32,7 @@ fn Simulation.next_turn(self, district: DistrictId) -> Int {
 
   site = @cluster.sites[district]
   timers = @timers[district]
-  node = site.node else return timers.restart
+  node = site.node else return not_scheduled
 
   var earliest = if node.inlets.is_empty() { not_scheduled } else { timers.report }
   if site.writing is not none { earliest = min(earliest, timers.finish_save) }

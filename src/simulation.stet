@@ -2,6 +2,7 @@
 // they do, so a mistake here can stall a run but can't misplace any water.
 part quiet_ticks, waiting
 
+import ./agenda { Agenda, not_scheduled }
 import ./board { Board, DistrictId }
 import ./cluster { Cluster, Event, Site }
 import ./guarantees { water_of }
@@ -19,13 +20,11 @@ pub data Outcome { cluster: Cluster, journal: Journal, traffic: Traffic, last_ti
 // The run would go on past the last tick that can be counted.
 pub data OutOfTicks {}
 
-// When a district next does each thing. `restart` and `finish_save` only count while it's down, or
-// writing a checkpoint.
+// When a district next does each thing. `finish_save` only counts while it's writing a checkpoint.
 data Timers {
   step: Int,  // The first tick in which it could take its next step. It has waited ever since.
   report: Int = 0,
   finish_save: Int = 0,
-  restart: Int = 0,
 }
 
 type Simulation {
@@ -34,6 +33,7 @@ type Simulation {
   network: Network,
   journal: Journal,
   crashes_to_come: Deque<Crash>,
+  takeovers: Agenda,
   timers: List<Timers>,
   now: Tick = 0,
 }
@@ -89,6 +89,7 @@ fn Simulation.new(
   steps_per_row: StepCount,
   notes_floods: Bool = false,
 ) -> Simulation {
+  districts = scenario.board.districts.size
   step = step_due(scenario.board, scenario.timing, 1)
   Simulation {
     timing: scenario.timing,
@@ -96,7 +97,8 @@ fn Simulation.new(
     network: Network.new(scenario.network),
     journal: Journal.new(scenario.board, steps_per_row, notes_floods),
     crashes_to_come: Deque.of(scenario.crashes),
-    timers: List.filled(scenario.board.districts.size, Timers { step }),
+    takeovers: Agenda.new(districts, not_scheduled),
+    timers: List.filled(districts, Timers { step }),
   }
 }
 
@@ -142,7 +144,7 @@ fn Simulation.start_spares(edit self) {
     stays_put(old self, self, id) and (@is_up(id) or not (old self).is_up(id))
   }
 
-  for district in 0..@timers.size { @restart_if_due(district) }
+  while @takeovers.first_due(@now) is some(district) { @restart(district) }
 }
 
 fn Simulation.crash_machines(edit self) {
@@ -211,20 +213,21 @@ fn Simulation.crash_next(edit self) {
   @journal.note_crash(crash, @cluster.sites[crash.district].running())
   @end_wait(crash.district)
   @apply(:crash(crash.district))
-  @timers[crash.district] = Timers { step: not_scheduled, restart: crash.at_tick + crash.down_for }
+  @timers[crash.district] = Timers { step: not_scheduled }
+  @takeovers.set(crash.district, crash.at_tick + crash.down_for)
 }
 
-fn Simulation.restart_if_due(edit self, district: DistrictId) {
+fn Simulation.restart(edit self, district: DistrictId) {
   claim is_same_tick(old self, self)
   claim every id: Int {
     stays_put(old self, self, id) and (@is_up(id) or not (old self).is_up(id))
   }
 
-  if @cluster.allows(:restart(district)) and @timers[district].restart <= @now {
-    @apply(:restart(district))
-    @timers[district].step = max(@next_step_due(district), @now)
-    @timers[district].report = @now  // It asks for its neighbors' records straight away.
-  }
+  @takeovers.set(district, not_scheduled)
+  @apply(:restart(district))
+
+  // It asks for its neighbors' records straight away.
+  @timers[district] = Timers { step: max(@next_step_due(district), @now), report: @now }
 }
 
 // A step takes one tick, once its rain is known. So a district that's behind gains on the clock.
