@@ -1,6 +1,6 @@
 // Plays a scenario tick by tick. This decides only when things happen, and the cluster decides what
 // they do, so a mistake here can stall a run but can't misplace any water.
-part quiet_ticks, waiting
+part ending, quiet_ticks, waiting
 
 import ./agenda { Agenda, not_scheduled }
 import ./board { Board, DistrictId }
@@ -35,6 +35,7 @@ type Simulation {
   crashes_to_come: Deque<Crash>,
   takeovers: Agenda,
   timers: List<Timers>,
+  loose_end: LooseEnd? = none,  // What last kept the run from ending.
   now: Tick = 0,
 }
   claim @timers.size == @cluster.sites.size
@@ -104,16 +105,6 @@ fn Simulation.new(
 
 fn step_due(board: Board, timing: Timing, step: Int) -> Int {
   if step <= board.steps { step * timing.ticks_per_step } else { not_scheduled }
-}
-
-fn Simulation.is_over(self) -> Bool {
-  @crashes_to_come.is_empty() and @cluster.sites.all(site => is_settled(site, @cluster.board.steps))
-}
-
-// It has saved its last step, and its logs hold only that step's flows, which nobody will take in.
-fn is_settled(site: Site, last_step: Int) -> Bool {
-  node = site.node else return false
-  node.saved == last_step and node.outlets.all(outlet => outlet.log.first >= last_step)
 }
 
 fn Simulation.tick(edit self) {

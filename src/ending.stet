@@ -1,0 +1,34 @@
+// Says when a run is over.
+part of simulation
+
+type LooseEnd =
+  | checkpoint(DistrictId)  // It's down, or has yet to save its last step.
+  | log(DistrictId, Size)   // This outlet's log holds more than the last step's flow.
+
+// This is asked after every tick, so it searches the board only once the last loose end is gone.
+fn Simulation.is_over(edit self) -> Bool {
+  if not @crashes_to_come.is_empty() { return false }
+  if @loose_end is some(end) and end.remains(@cluster) { return false }
+
+  @loose_end = find_loose_end(@cluster)
+  @loose_end is none
+}
+
+fn LooseEnd.remains(self, cluster: Cluster) -> Bool {
+  match self {
+    :checkpoint(district) => cluster.sites[district].node?.saved != cluster.board.steps
+    :log(district, at) =>
+      cluster.sites[district].running().outlets[at].log.first < cluster.board.steps
+  }
+}
+
+fn find_loose_end(cluster: Cluster) -> LooseEnd? {
+  for district, site in cluster.sites {
+    if LooseEnd.checkpoint(district).remains(cluster) { return :checkpoint(district) }
+    for at in 0..site.running().outlets.size {
+      if LooseEnd.log(district, at).remains(cluster) { return :log(district, at) }
+    }
+  }
+
+  none
+}
