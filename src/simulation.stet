@@ -3,7 +3,7 @@
 part ending, quiet_ticks, waiting
 
 import ./agenda { Agenda, not_scheduled }
-import ./board { Board, DistrictId }
+import ./board { Board, DistrictId, LinkId }
 import ./cluster { Cluster, Event, Site }
 import ./guarantees { water_of }
 import ./journal { Journal }
@@ -20,11 +20,19 @@ pub data Outcome { cluster: Cluster, journal: Journal, traffic: Traffic, last_ti
 // The run would go on past the last tick that can be counted.
 pub data OutOfTicks {}
 
-// When a district next does each thing. `finish_save` only counts while it's writing a checkpoint.
-data Timers {
-  step: Int,  // The first tick in which it could take its next step. It has waited ever since.
-  report: Int = 0,
-  finish_save: Int = 0,
+// When a district's machine next does each thing.
+data Plan {
+  step: Int = not_scheduled,  // When it could first take its next step. It waits from then on.
+  report: Int = not_scheduled,
+  finish_save: Int = not_scheduled,
+  awaited: LinkId? = none,         // It won't try that step again until this link's flow has come.
+  extra_reports: List<Size> = [],  // The inlets that have earned one in this tick, in any order.
+}
+
+// When it next has something to do, if no flow reaches it first.
+fn Plan.next_turn(self) -> Int {
+  timer = min(@report, @finish_save)
+  if @awaited is none { min(@step, timer) } else { timer }
 }
 
 type Simulation {
@@ -34,11 +42,12 @@ type Simulation {
   journal: Journal,
   crashes_to_come: Deque<Crash>,
   takeovers: Agenda,
-  timers: List<Timers>,
+  turns: Agenda,  // A district gets a turn only in the ticks in which it has something to do.
+  plans: List<Plan>,
   loose_end: LooseEnd? = none,  // What last kept the run from ending.
   now: Tick = 0,
 }
-  claim @timers.size == @cluster.sites.size
+  claim @plans.size == @cluster.sites.size
   claim @journal.is_up_to_date(@cluster.board, @cluster.furthest)
 
 pub fn run(
@@ -99,7 +108,8 @@ fn Simulation.new(
     journal: Journal.new(scenario.board, steps_per_row, notes_floods),
     crashes_to_come: Deque.of(scenario.crashes),
     takeovers: Agenda.new(districts, not_scheduled),
-    timers: List.filled(districts, Timers { step }),
+    turns: Agenda.new(districts, 1),
+    plans: List.filled(districts, Plan { step, report: 1 }),
   }
 }
 
@@ -158,7 +168,30 @@ fn Simulation.deliver_messages(edit self) {
     stays_put(old self, self, id) and @is_up(id) == (old self).is_up(id)
   }
 
-  while @network.next_event(@now) is some(event) { @apply(event) }
+  while @network.next_event(@now) is some(event) { @deliver(event) }
+}
+
+fn Simulation.deliver(edit self, event: Event) {
+  @apply(event)
+  if event is :deliver(id) and @cluster.in_flight[id] is :flow(flow) { @wake_receiver(flow.link) }
+}
+
+// A flow gives its receiver a turn if it was awaited, or earns an extra report. A turn for each
+// flow would have a boezem go through all its inlets for every one of them.
+fn Simulation.wake_receiver(edit self, link: LinkId) {
+  district = @cluster.board.receiver(link)
+  node = @cluster.sites[district].node else return
+  at = node.find_inlet(link)
+  edit plan = @plans[district]
+  if plan.awaited == link and node.inlets[at].inbox.is_ready() {
+    plan.awaited = none
+    @turns.set(district, @now)
+  }
+
+  if node.inlets[at].needs_extra_report() {
+    plan.extra_reports.push(at)
+    @turns.set(district, @now)
+  }
 }
 
 fn Simulation.take_turns(edit self) {
@@ -169,21 +202,11 @@ fn Simulation.take_turns(edit self) {
 
   claim every id: Int { @has_asked(id) }
 
-  for district in 0..@timers.size {
-    invariant every id in 0..district { @has_asked(id) }
-    invariant every id: Int { @is_up(id) == (old self).is_up(id) }
-    invariant every id: Int {
-      if id < district {
-        waits_only_as_needed(old self, self, id)
-      } else {
-        is_left_alone(old self, self, id)
-      }
-    }
-
-    if @cluster.sites[district].node is none { continue }
+  while @turns.first_due(@now) is some(district) {
     @advance_if_due(district)
     @save_if_due(district)
     @report_if_due(district)
+    @turns.set(district, @plans[district].next_turn())
   }
 }
 
@@ -204,7 +227,8 @@ fn Simulation.crash_next(edit self) {
   @journal.note_crash(crash, @cluster.sites[crash.district].running())
   @end_wait(crash.district)
   @apply(:crash(crash.district))
-  @timers[crash.district] = Timers { step: not_scheduled }
+  @plans[crash.district] = Plan {}
+  @turns.set(crash.district, not_scheduled)
   @takeovers.set(crash.district, crash.at_tick + crash.down_for)
 }
 
@@ -218,7 +242,8 @@ fn Simulation.restart(edit self, district: DistrictId) {
   @apply(:restart(district))
 
   // It asks for its neighbors' records straight away.
-  @timers[district] = Timers { step: max(@next_step_due(district), @now), report: @now }
+  @plans[district] = Plan { step: max(@next_step_due(district), @now), report: @now }
+  @turns.set(district, @now)
 }
 
 // A step takes one tick, once its rain is known. So a district that's behind gains on the clock.
@@ -229,11 +254,18 @@ fn Simulation.advance_if_due(edit self, district: DistrictId) {
   claim every id: Int { id == district or is_left_alone(old self, self, id) }
   claim every id: Int { id == district or @has_asked(id) == (old self).has_asked(id) }
 
-  if @timers[district].step > @now or not @cluster.allows(:advance(district)) { return }
+  if @plans[district].step > @now or @plans[district].awaited is not none { return }
+  @plans[district].awaited = @cluster.sites[district].running().awaited_link(@cluster.board)
+  if @plans[district].awaited is not none { return }
 
   @end_wait(district)
   @apply(:advance(district))
-  @timers[district].step = max(@next_step_due(district), @now + 1)
+  @plans[district].step = max(@next_step_due(district), @now + 1)
+
+  // An order that it went without counts toward an extra report.
+  for at, inlet in @cluster.sites[district].running().inlets {
+    if inlet.needs_extra_report() { @plans[district].extra_reports.push(at) }
+  }
 }
 
 fn Simulation.next_step_due(self, district: DistrictId) -> Int {
@@ -242,14 +274,15 @@ fn Simulation.next_step_due(self, district: DistrictId) -> Int {
 
 // A wait is noted when it ends, in a step or a crash, so that it costs nothing while it lasts.
 fn Simulation.end_wait(edit self, district: DistrictId) {
-  if @timers[district].step < @now { @journal.note_wait(district, @now - @timers[district].step) }
+  if @plans[district].step < @now { @journal.note_wait(district, @now - @plans[district].step) }
 }
 
 fn Simulation.save_if_due(edit self, district: DistrictId) {
   claim is_same_tick(old self, self) and every id: Int { is_left_alone(old self, self, id) }
   claim every id: Int { @has_asked(id) == (old self).has_asked(id) }
 
-  if @cluster.allows(:finish_save(district)) and @timers[district].finish_save <= @now {
+  if @plans[district].finish_save <= @now {
+    @plans[district].finish_save = not_scheduled
     @apply(:finish_save(district))
     @journal.note_checkpoint(district)
   }
@@ -258,7 +291,7 @@ fn Simulation.save_if_due(edit self, district: DistrictId) {
     @cluster.sites[district].running().is_due_to_save(@cluster.board, @timing.steps_per_checkpoint)
   if is_due and @cluster.allows(:begin_save(district)) {
     @apply(:begin_save(district))
-    @timers[district].finish_save = @now + @timing.ticks_per_save
+    @plans[district].finish_save = @now + @timing.ticks_per_save
   }
 }
 
@@ -272,19 +305,23 @@ fn Simulation.report_if_due(edit self, district: DistrictId) {
   // Between regular reports, it sends one only for a link on which it has got 16 flows further.
   spec inlets = (old @cluster).sites[district].running().inlets
   claim @cluster.messages_sent - old @cluster.messages_sent
-    == inlets.count(inlet => old @timers[district].report <= @now or has_whole_answer(inlet))
+    == inlets.count(inlet => old @plans[district].report <= @now or has_whole_answer(inlet))
 
-  is_regular = @timers[district].report <= @now
-  if is_regular { @timers[district].report = @now + @timing.ticks_per_report }
-  for at in 0..@cluster.sites[district].running().inlets.size {
-    invariant every id: Int { is_left_alone(old self, self, id) }
-    invariant every id: Int { id == district or @has_asked(id) == (old self).has_asked(id) }
-    invariant @has_asked_before(district, at, inlets)
-    invariant @cluster.messages_sent - old @cluster.messages_sent
-      == inlets[..at].count(inlet => is_regular or has_whole_answer(inlet))
+  extra_reports = replace(edit @plans[district].extra_reports, [])
+  if @plans[district].report <= @now {
+    count = @cluster.sites[district].running().inlets.size
+    @plans[district].report = if count == 0 {
+      not_scheduled
+    } else {
+      @now + @timing.ticks_per_report
+    }
 
-    if is_regular or @cluster.sites[district].running().inlets[at].needs_extra_report() {
-      @apply(:report(district, at))
+    for at in 0..count { @apply(:report(district, at)) }
+  } else {
+    for at in extra_reports.sorted() {
+      if @cluster.sites[district].running().inlets[at].needs_extra_report() {
+        @apply(:report(district, at))
+      }
     }
   }
 }
