@@ -20,11 +20,12 @@ pub fn Agenda.new(districts: Size, tick: Int) -> Agenda {
 pub fn Agenda.set(edit self, district: DistrictId, tick: Int) {
   require district < @districts
 
-  var at = @districts + district
-  @tree[at] = Entry { tick, district }
+  var at = @districts + district, winner = Entry { tick, district }
+  @tree[at] = winner
   while at > 1 {
+    winner = earlier(winner, @tree[at ^ 1])
     at /= 2
-    @tree[at] = earlier(@tree[2 * at], @tree[2 * at + 1])
+    @tree[at] = winner
   }
 }
 

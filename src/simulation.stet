@@ -317,7 +317,7 @@ fn Simulation.report_if_due(edit self, district: DistrictId) {
     }
 
     for at in 0..count { @apply(:report(district, at)) }
-  } else {
+  } else if not extra_reports.is_empty() {
     for at in extra_reports.sorted() {
       if @cluster.sites[district].running().inlets[at].needs_extra_report() {
         @apply(:report(district, at))
