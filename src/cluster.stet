@@ -10,7 +10,7 @@ import ./links { is_link, is_listed_at_both_ends, links_are_in_order }
 import ./lockstep { level, sent_by, total_outflow, total_rain, total_spilled }
 import ./node { Checkpoint, Message, Node, Save }
 import ./progress { flows_are_sent, holds_the_same, is_acted_on, keeps_flows, loses_nothing }
-import ./progress { remembers_reports, report_is_sent }
+import ./progress { remembers_reports, report_is_sent, spares_other_inlets }
 import ./safety { is_truthful, site_agrees, site_keeps_records, update_is_safe }
 import ./water { Water }
 
@@ -150,6 +150,8 @@ pub fn Cluster.apply(edit self, event: Event) {
     }
   }
 
+  claim if event is :deliver(id) { spares_other_inlets(old self, (old @in_flight)[id], self) }
+
   // A machine remembers just what its latest report on each link named.
   claim remembers_reports(
     old self,
@@ -261,7 +263,7 @@ fn Cluster.deliver(edit self, message: Message) {
   proved require is_truthful(@board, @sites, message)
   proved require message_was_pumped(@board, @furthest, message)
   claim loses_nothing(old self, self, none) and is_acted_on(old self, message, self)
-  claim remembers_reports(old self, self, none)
+  claim remembers_reports(old self, self, none) and spares_other_inlets(old self, message, self)
 
   district = message.addressee(@board)
   edit node = @sites[district].node else return

@@ -436,6 +436,10 @@ pub fn Node.receive_flow(edit self, flow: Flow) {
   claim identical(self, Node { ..old self, inlets: @inlets })
   claim every at, inlet in @inlets { inlet.reported == (old @inlets)[at].reported }
 
+  claim @inlets.size == old @inlets.size and every at, inlet in @inlets {
+    identical(inlet, (old @inlets)[at]) or flow.link == inlet.link == (old @inlets)[at].link
+  }
+
   // It keeps this flow, and forgets no other.
   claim every link: Int, step: Step {
     @has_had(link, step)

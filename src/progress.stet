@@ -29,6 +29,20 @@ pub spec fn holds_the_same(before: Node, after: Node) -> Bool {
   }
 }
 
+// A message changes no inlet but the one that it's a flow for.
+pub spec fn spares_other_inlets(before: Cluster, message: Message, after: Cluster) -> Bool {
+  every district, site in before.sites {
+    if site.node is some(was) and node_of(after, district) is some(node) {
+      node.inlets.size == was.inlets.size and every at, inlet in node.inlets {
+        identical(inlet, was.inlets[at])
+          or (message is :flow(flow)
+            and link_receiver(after.board, flow.link) == district
+            and flow.link == inlet.link == was.inlets[at].link)
+      }
+    }
+  }
+}
+
 // No message or flow is lost, and no district starts, stops or moves, apart from one step by
 // `mover`.
 pub spec fn loses_nothing(before: Cluster, after: Cluster, mover: Int?) -> Bool {
