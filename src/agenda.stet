@@ -20,7 +20,11 @@ spec fn has_winner(tree: [Entry], at: Int) -> Bool {
 }
 
 pub spec fn Agenda.tick_of(self, district: Int) -> Int {
-  if district >= 0 and @tree.get(@districts + district) is some(entry) { entry.tick } else { not_scheduled }
+  if district >= 0 and @tree.get(@districts + district) is some(entry) {
+    entry.tick
+  } else {
+    not_scheduled
+  }
 }
 
 // Every district starts with the same tick.
@@ -40,7 +44,9 @@ pub fn Agenda.new(districts: Size, tick: Int) -> Agenda {
 pub fn Agenda.set(edit self, district: DistrictId, tick: Int) {
   require district < @districts
   claim @districts == old @districts
-  claim every id: Int { @tick_of(id) == if id == district { tick } else { (old self).tick_of(id) } }
+  claim every id: Int {
+    @tick_of(id) == if id == district { tick } else { (old self).tick_of(id) }
+  }
 
   var at = @districts + district, winner = Entry { tick, district }
   @tree[at] = winner
@@ -87,7 +93,9 @@ proof fn first_is_earliest(agenda: Agenda, at: Int) {
 proof fn is_a_districts_entry(agenda: Agenda, at: Int) {
   require at >= 1
   decreases agenda.tree.size - at
-  claim if agenda.tree.get(at) is some(entry) { agenda.tree.get(agenda.districts + entry.district) == entry }
+  claim if agenda.tree.get(at) is some(entry) {
+    agenda.tree.get(agenda.districts + entry.district) == entry
+  }
 
   if at < agenda.districts {
     prove has_winner(agenda.tree, at)

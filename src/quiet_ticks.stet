@@ -3,7 +3,8 @@ part of simulation
 
 // Moves the clock on to just before the next tick in which something can happen.
 fn Simulation.skip_quiet_ticks(edit self) {
-  claim identical(self, Simulation { ..old self, now: @now })
+  proved require @is_planned()
+  claim @is_planned() and identical(self, Simulation { ..old self, now: @now })
   claim every district: Int { skips_no_step(old self, self, district) }
 
   busy = Tick.of(@next_busy_tick()) else fail OutOfTicks {}
@@ -12,7 +13,7 @@ fn Simulation.skip_quiet_ticks(edit self) {
 
 fn Simulation.next_busy_tick(self) -> Int {
   claim result > @now
-  claim result == @now + 1 or every id: Int { @rests_until(id, result) }
+  claim result == @now + 1 or every id: Int { result <= @turns.tick_of(id) }
 
   var earliest = min(@turns.next_due(), @takeovers.next_due())
   if @network.next_due() is some(due) { earliest = min(earliest, due) }

@@ -1,16 +1,16 @@
 // Plays a scenario tick by tick. This decides only when things happen, and the cluster decides what
 // they do, so a mistake here can stall a run but can't misplace any water.
-part ending, quiet_ticks, waiting
+part ending, plans, quiet_ticks, waiting
 
 import ./agenda { Agenda, not_scheduled }
 import ./board { Board, DistrictId, LinkId }
 import ./cluster { Cluster, Event, Site }
 import ./guarantees { water_of }
 import ./journal { Journal }
-import ./links { is_needless }
+import ./links { is_link, is_listed_at_both_ends, is_needless, link_receiver, links_are_in_order }
 import ./network { Network, Tick, Traffic }
-import ./node { Inlet, Node }
-import ./progress { node_of }
+import ./node { Flow, Inlet, Node }
+import ./progress { node_of, spares_other_inlets }
 import ./safety { saved_by_receiver }
 import ./scenario { Crash, Scenario, StepCount, Timing }
 import ./spells { history_agrees }
@@ -20,7 +20,7 @@ pub data Outcome { cluster: Cluster, journal: Journal, traffic: Traffic, last_ti
 // The run would go on past the last tick that can be counted.
 pub data OutOfTicks {}
 
-// When a district's machine next does each thing.
+// When a district's machine next does each thing. A spare starts with a new plan.
 data Plan {
   step: Int = not_scheduled,  // When it could first take its next step. It waits from then on.
   report: Int = not_scheduled,
@@ -47,7 +47,7 @@ type Simulation {
   loose_end: LooseEnd? = none,  // What last kept the run from ending.
   now: Tick = 0,
 }
-  claim @plans.size == @cluster.sites.size
+  claim @plans.size == @turns.districts == @cluster.sites.size
   claim @journal.is_up_to_date(@cluster.board, @cluster.furthest)
 
 pub fn run(
@@ -79,6 +79,7 @@ pub fn run(
   var simulation = Simulation.new(scenario, steps_per_row, notes_floods)
   while not simulation.is_over() {
     invariant identical(simulation.cluster.board, scenario.board)
+    invariant simulation.is_planned()
     invariant simulation.journal.notes_floods() == notes_floods
 
     simulation.skip_quiet_ticks()
@@ -99,6 +100,8 @@ fn Simulation.new(
   steps_per_row: StepCount,
   notes_floods: Bool = false,
 ) -> Simulation {
+  claim result.is_planned() and every district: Int { result.ticks_waited(district) == 0 }
+
   districts = scenario.board.districts.size
   step = step_due(scenario.board, scenario.timing, 1)
   Simulation {
@@ -108,8 +111,8 @@ fn Simulation.new(
     journal: Journal.new(scenario.board, steps_per_row, notes_floods),
     crashes_to_come: Deque.of(scenario.crashes),
     takeovers: Agenda.new(districts, not_scheduled),
-    turns: Agenda.new(districts, 1),
-    plans: List.filled(districts, Plan { step, report: 1 }),
+    turns: Agenda.new(districts, 0),
+    plans: List.filled(districts, Plan { step, report: 0 }),
   }
 }
 
@@ -118,6 +121,8 @@ fn step_due(board: Board, timing: Timing, step: Int) -> Int {
 }
 
 fn Simulation.tick(edit self) {
+  proved require @is_planned()
+  claim @is_planned()
   claim @now == old @now + 1 and @timing == old @timing
   claim @journal.notes_floods() == old @journal.notes_floods()
   claim identical(@cluster.board, old @cluster.board)
@@ -135,27 +140,37 @@ fn Simulation.tick(edit self) {
   @start_spares()
   @crash_machines()
   @deliver_messages()
+  spec ready = self
+  prove every id: Int { ready.may_step_from(id, @now) }
   @take_turns()
+  prove every id: Int {
+    @has_asked(id) and (@plan_of(id).step > @now or @lacks_a_flow(id))
+  } by {
+    misses_nothing(self, id)
+  }
 }
 
 fn Simulation.start_spares(edit self) {
-  claim is_same_tick(old self, self)
-  claim @crashes_to_come.items() == old @crashes_to_come.items()
+  proved require @is_planned()
+  claim @is_planned() and is_same_tick(old self, self)
   claim every id: Int {
-    stays_put(old self, self, id) and (@is_up(id) or not (old self).is_up(id))
+    has_had_no_turn(old self, self, id) and (@is_up(id) or not (old self).is_up(id))
   }
 
   while @takeovers.first_due(@now) is some(district) { @restart(district) }
 }
 
 fn Simulation.crash_machines(edit self) {
-  claim is_same_tick(old self, self)
+  proved require @is_planned()
+  claim @is_planned() and is_same_tick(old self, self)
   claim every id: Int { has_had_no_turn(old self, self, id) }
   claim every id: Int {
     @is_up(id) == (old self).is_up(id) or (old self).is_due_to_crash(id, @now)
   }
 
   while @crashes_to_come.first() is some(crash) and crash.at_tick <= @now {
+    invariant every id: Int { has_had_no_turn(old self, self, id) }
+    invariant every id: Int { (old self).is_up(id) or not @is_up(id) }
     invariant every left in @crashes_to_come.items() { (old @crashes_to_come.items()).has(left) }
 
     @crash_next()
@@ -163,25 +178,48 @@ fn Simulation.crash_machines(edit self) {
 }
 
 fn Simulation.deliver_messages(edit self) {
-  claim is_same_tick(old self, self)
-  claim every id: Int {
-    stays_put(old self, self, id) and @is_up(id) == (old self).is_up(id)
-  }
+  proved require @is_planned()
+  claim @is_planned() and is_same_tick(old self, self)
+  claim every id: Int { stays_put(old self, self, id) }
 
   while @network.next_event(@now) is some(event) { @deliver(event) }
 }
 
 fn Simulation.deliver(edit self, event: Event) {
+  proved require event is :deliver(_) | :discard(_)
+  proved require @is_planned()
+  claim @is_planned() and is_same_tick(old self, self)
+  claim every id: Int { stays_put(old self, self, id) }
+
   @apply(event)
-  if event is :deliver(id) and @cluster.in_flight[id] is :flow(flow) { @wake_receiver(flow.link) }
+  if event is :deliver(id) and @cluster.in_flight[id] is :flow(flow) {
+    prove (old @cluster).in_flight.get(id) == :flow(flow)
+    prove spares_other_inlets(old @cluster, :flow(flow), @cluster)
+    prove every district: Int { @knows_its_inlets_but(district, flow.link) } by {
+      flow_changes_one_inlet(old self, flow, self, district)
+    }
+
+    @wake_receiver(flow.link)
+  }
 }
 
 // A flow gives its receiver a turn if it was awaited, or earns an extra report. A turn for each
 // flow would have a boezem go through all its inlets for every one of them.
 fn Simulation.wake_receiver(edit self, link: LinkId) {
+  proved require is_link(@cluster.board, link)
+  proved require every id: Int { @has_turn_in_time(id) }
+  proved require every id: Int { @knows_its_inlets_but(id, link) }
+  claim is_same_tick(old self, self) and every id: Int { stays_put(old self, self, id) }
+  claim every id: Int { @has_turn_in_time(id) }
+  claim every id: Int { @knows_its_inlets(id) }
+
   district = @cluster.board.receiver(link)
   node = @cluster.sites[district].node else return
+  proof links_are_in_order(@cluster.board, district)
+  proof is_listed_at_both_ends(@cluster.board, link)
   at = node.find_inlet(link)
+  prove @knows_its_inlets_but(district, link) and @has_turn_in_time(district)
+  prove node.inlets[at].link == link and node.inlets[at].inbox.next == node.water.step
   edit plan = @plans[district]
   if plan.awaited == link and node.inlets[at].inbox.is_ready() {
     plan.awaited = none
@@ -192,15 +230,22 @@ fn Simulation.wake_receiver(edit self, link: LinkId) {
     plan.extra_reports.push(at)
     @turns.set(district, @now)
   }
+
+  prove awaits_what_it_needs(@cluster.board, node, plan.awaited)
+  prove plan.report <= @now or lists_extra_reports(node, plan.extra_reports)
+  prove every id: Int {
+    (old self).knows_its_inlets_but(id, link) and @knows_its_inlets(id)
+  }
 }
 
 fn Simulation.take_turns(edit self) {
-  claim is_same_tick(old self, self)
+  proved require @is_planned()
+  claim @is_planned() and is_same_tick(old self, self)
   claim every id: Int {
-    waits_only_as_needed(old self, self, id) and @is_up(id) == (old self).is_up(id)
+    stays_put(old self, self, id) or has_stepped(old self, self, id)
   }
 
-  claim every id: Int { @has_asked(id) }
+  claim every id: Int { @turns.tick_of(id) > @now }
 
   while @turns.first_due(@now) is some(district) {
     @advance_if_due(district)
@@ -213,6 +258,31 @@ fn Simulation.take_turns(edit self) {
 // Applies an event, notes any step in the journal, and hands the messages that it sends to the
 // network.
 fn Simulation.apply(edit self, event: Event) {
+  claim identical(self, Simulation {
+    ..old self,
+    cluster: @cluster,
+    journal: @journal,
+    network: @network,
+  })
+
+  claim is_same_tick(old self, self)
+  claim every id: Int {
+    if (old self).knows_its_inlets(id) and not changes_inlets(old @cluster, event, id) {
+      @knows_its_inlets(id)
+    }
+  }
+
+  claim every id: Int {
+    match event {
+      :advance(district) if district == id =>
+        (old self).is_up(id) and @is_up(id) and @step_of(id) == (old self).step_of(id) + 1
+      :crash(district) if district == id => (old self).is_up(id) and not @is_up(id)
+      :restart(district) if district == id =>
+        not (old self).is_up(id) and @is_up(id) and @step_of(id) == (old self).step_of(id)
+      else => stays_put(old self, self, id)
+    }
+  }
+
   first_new = @cluster.messages_sent
   @cluster.apply(event)
   if event is :advance(district) {
@@ -223,19 +293,32 @@ fn Simulation.apply(edit self, event: Event) {
 }
 
 fn Simulation.crash_next(edit self) {
+  proved require @is_planned()
+  claim @is_planned() and is_same_tick(old self, self)
+  claim every id: Int { has_had_no_turn(old self, self, id) }
+
+  spec crashes = (old @crashes_to_come).items()
+  claim crashes.size > 0 and @crashes_to_come.items() == crashes[1..]
+  claim every id: Int {
+    id == crashes[0].district or @is_up(id) == (old self).is_up(id)
+  }
+
   crash = @crashes_to_come.pop_front() else panic("a crash is due")
   @journal.note_crash(crash, @cluster.sites[crash.district].running())
-  @end_wait(crash.district)
+  prove @is_planned() and is_same_tick(old self, self)
   @apply(:crash(crash.district))
-  @plans[crash.district] = Plan {}
+  @plan_step(crash.district, not_scheduled)
   @turns.set(crash.district, not_scheduled)
   @takeovers.set(crash.district, crash.at_tick + crash.down_for)
+  prove every id: Int { id == crash.district or stays_put(old self, self, id) }
+  prove not @is_up(crash.district)
 }
 
 fn Simulation.restart(edit self, district: DistrictId) {
-  claim is_same_tick(old self, self)
+  proved require @is_planned()
+  claim @is_planned() and is_same_tick(old self, self)
   claim every id: Int {
-    stays_put(old self, self, id) and (@is_up(id) or not (old self).is_up(id))
+    has_had_no_turn(old self, self, id) and (@is_up(id) or not (old self).is_up(id))
   }
 
   @takeovers.set(district, not_scheduled)
@@ -248,38 +331,65 @@ fn Simulation.restart(edit self, district: DistrictId) {
 
 // A step takes one tick, once its rain is known. So a district that's behind gains on the clock.
 fn Simulation.advance_if_due(edit self, district: DistrictId) {
-  proved require @is_up(district)
-  claim is_same_tick(old self, self) and @is_up(district)
-  claim waits_only_as_needed(old self, self, district)
-  claim every id: Int { id == district or is_left_alone(old self, self, id) }
-  claim every id: Int { id == district or @has_asked(id) == (old self).has_asked(id) }
+  proved require @is_planned() and @turns.tick_of(district) <= @now
+  claim @is_planned() and is_same_tick(old self, self) and identical(@turns, old @turns)
+  claim every id: Int {
+    stays_put(old self, self, id) or has_stepped(old self, self, id)
+  }
 
   if @plans[district].step > @now or @plans[district].awaited is not none { return }
   @plans[district].awaited = @cluster.sites[district].running().awaited_link(@cluster.board)
   if @plans[district].awaited is not none { return }
 
-  @end_wait(district)
+  prove @is_planned() and is_same_tick(old self, self)
   @apply(:advance(district))
-  @plans[district].step = max(@next_step_due(district), @now + 1)
+  @plan_step(district, max(@next_step_due(district), @now + 1))
 
   // An order that it went without counts toward an extra report.
-  for at, inlet in @cluster.sites[district].running().inlets {
-    if inlet.needs_extra_report() { @plans[district].extra_reports.push(at) }
+  @plans[district].extra_reports = find_extra_reports(@cluster.sites[district].running())
+  prove every id: Int { id == district or stays_put(old self, self, id) }
+  prove has_stepped(old self, self, district)
+  prove @knows_its_inlets(district) and @has_turn_in_time(district)
+}
+
+fn find_extra_reports(node: Node) -> List<Size> {
+  claim lists_extra_reports(node, result)
+
+  var earned = List<Size>()
+  for at, inlet in node.inlets {
+    invariant every done in 0..at {
+      if has_whole_answer(node.inlets[done]) { earned.has(done) }
+    }
+
+    if inlet.needs_extra_report() { earned.push(at) }
   }
+
+  earned
 }
 
 fn Simulation.next_step_due(self, district: DistrictId) -> Int {
   step_due(@cluster.board, @timing, @cluster.sites[district].running().water.step + 1)
 }
 
-// A wait is noted when it ends, in a step or a crash, so that it costs nothing while it lasts.
-fn Simulation.end_wait(edit self, district: DistrictId) {
-  if @plans[district].step < @now { @journal.note_wait(district, @now - @plans[district].step) }
+// This ends any wait for the step that was planned. A wait is noted only then, so that it costs
+// nothing while it lasts.
+fn Simulation.plan_step(edit self, district: DistrictId, tick: Int) {
+  proved require tick >= @now
+  claim is_same_tick(old self, self)
+  claim identical(self, Simulation { ..old self, journal: @journal, plans: @plans })
+  claim every id: Int {
+    was = (old self).plan_of(id)
+    @plan_of(id) == if id == district { Plan { ..was, step: tick } } else { was }
+  }
+
+  planned = replace(edit @plans[district].step, tick)
+  if planned < @now { @journal.note_wait(district, @now - planned) }
 }
 
 fn Simulation.save_if_due(edit self, district: DistrictId) {
-  claim is_same_tick(old self, self) and every id: Int { is_left_alone(old self, self, id) }
-  claim every id: Int { @has_asked(id) == (old self).has_asked(id) }
+  proved require @is_planned() and @turns.tick_of(district) <= @now
+  claim @is_planned() and is_same_tick(old self, self) and identical(@turns, old @turns)
+  claim every id: Int { stays_put(old self, self, id) }
 
   if @plans[district].finish_save <= @now {
     @plans[district].finish_save = not_scheduled
@@ -296,32 +406,77 @@ fn Simulation.save_if_due(edit self, district: DistrictId) {
 }
 
 fn Simulation.report_if_due(edit self, district: DistrictId) {
-  proved require @is_up(district)
-  claim is_same_tick(old self, self) and every id: Int { is_left_alone(old self, self, id) }
-  claim every id: Int {
-    @has_asked(id) == (id == district or (old self).has_asked(id))
-  }
+  proved require @is_planned() and @turns.tick_of(district) <= @now
+  claim @is_planned() and is_same_tick(old self, self) and identical(@turns, old @turns)
+  claim every id: Int { stays_put(old self, self, id) }
+  claim @plan_of(district).extra_reports.is_empty()
 
   // Between regular reports, it sends one only for a link on which it has got 16 flows further.
   spec inlets = (old @cluster).sites[district].running().inlets
   claim @cluster.messages_sent - old @cluster.messages_sent
     == inlets.count(inlet => old @plans[district].report <= @now or has_whole_answer(inlet))
 
-  extra_reports = replace(edit @plans[district].extra_reports, [])
   if @plans[district].report <= @now {
-    count = @cluster.sites[district].running().inlets.size
-    @plans[district].report = if count == 0 {
-      not_scheduled
-    } else {
-      @now + @timing.ticks_per_report
+    @send_regular_reports(district)
+  } else if not @plans[district].extra_reports.is_empty() {
+    @send_extra_reports(district)
+  }
+
+  prove @has_asked(district)
+  edit plan = @plans[district]
+  plan.extra_reports.clear()
+  if plan.report <= @now {
+    has_inlets = not @cluster.sites[district].running().inlets.is_empty()
+    plan.report = if has_inlets { @now + @timing.ticks_per_report } else { not_scheduled }
+  }
+}
+
+fn Simulation.send_regular_reports(edit self, district: DistrictId) {
+  proved require @is_planned() and @is_up(district)
+  claim has_only_reported(old self, self) and @has_asked(district)
+  claim @cluster.messages_sent - old @cluster.messages_sent == (old self).inlets_of(district).size
+
+  for at in 0..@cluster.sites[district].running().inlets.size {
+    invariant has_only_reported(old self, self)
+    invariant @inlets_of(district).size == (old self).inlets_of(district).size
+    invariant every done in 0..at { not has_whole_answer(@inlets_of(district)[done]) }
+    invariant @cluster.messages_sent == old @cluster.messages_sent + at
+
+    @report(district, at)
+  }
+}
+
+fn Simulation.send_extra_reports(edit self, district: DistrictId) {
+  proved require @is_planned() and @is_up(district) and @plan_of(district).report > @now
+  claim has_only_reported(old self, self) and @has_asked(district)
+  claim @cluster.messages_sent - old @cluster.messages_sent == (old self).reports_earned(district)
+
+  listed = @plans[district].extra_reports.sorted()
+  for next, at in listed {
+    invariant has_only_reported(old self, self)
+    invariant every place, inlet in @inlets_of(district) {
+      if has_whole_answer(inlet) { listed[next..].has(place) }
     }
 
-    for at in 0..count { @apply(:report(district, at)) }
-  } else if not extra_reports.is_empty() {
-    for at in extra_reports.sorted() {
-      if @cluster.sites[district].running().inlets[at].needs_extra_report() {
-        @apply(:report(district, at))
-      }
-    }
+    invariant @cluster.messages_sent - old @cluster.messages_sent
+      == (old self).reports_earned(district) - @reports_earned(district)
+
+    // An inlet may be listed more than once.
+    if @cluster.sites[district].running().inlets[at].needs_extra_report() { @report(district, at) }
   }
+}
+
+fn Simulation.report(edit self, district: DistrictId, at: Size) {
+  proved require @is_planned()
+  claim has_only_reported(old self, self)
+  claim @cluster.messages_sent == old @cluster.messages_sent + 1
+
+  spec were = (old self).inlets_of(district)
+  claim were.get(at) is some(was)
+    and identical(
+      @inlets_of(district),
+      were.with_item_at(at, Inlet { ..was, reported: was.inbox.missing }),
+    )
+
+  @apply(:report(district, at))
 }

@@ -40,26 +40,6 @@ spec fn Simulation.has_asked(self, district: Int) -> Bool {
   }
 }
 
-// That's true of the inlets before `next`, and the rest are still as they were.
-spec fn Simulation.has_asked_before(self, district: Int, next: Int, were: [Inlet]) -> Bool {
-  node = node_of(@cluster, district) else return false
-  node.inlets.size == were.size and every at, inlet in node.inlets {
-    has_whole_answer(inlet) == (at >= next and has_whole_answer(were[at]))
-  }
-}
-
-spec fn Simulation.has_step_due_by(self, district: Int, tick: Int) -> Bool {
-  next = @step_of(district) + 1
-  @is_up(district) and next <= @cluster.board.steps and next * @timing.ticks_per_step <= tick
-}
-
-// Unless a flow arrives, it won't take a step or begin to wait before this tick.
-spec fn Simulation.rests_until(self, district: Int, tick: Int) -> Bool {
-  if @has_step_due_by(district, tick - 1) {
-    @has_step_due_by(district, @now) and @lacks_a_flow(district)
-  }
-}
-
 spec fn Simulation.is_up(self, district: Int) -> Bool { node_of(@cluster, district) is not none }
 
 spec fn Simulation.lacks_a_flow(self, district: Int) -> Bool {
@@ -74,34 +54,14 @@ spec fn Simulation.step_of(self, district: Int) -> Int {
   if @cluster.sites.get(district) is some(site) { water_of(site).step } else { 0 }
 }
 
-spec fn Simulation.ticks_waited(self, district: Int) -> Int {
-  if @journal.tallies.get(district) is some(tally) { tally.ticks_waited } else { 0 }
+spec fn Simulation.ticks_waited(self, district: Int) -> Int { @waits_before(district, @now + 1) }
+
+// The journal has the waits that have ended, and the plan says when the present one began.
+spec fn Simulation.waits_before(self, district: Int, tick: Int) -> Int {
+  tally = @journal.tallies.get(district) else return 0
+  tally.ticks_waited + max(tick - @plan_of(district).step, 0)
 }
 
 spec fn Simulation.is_due_to_crash(self, district: Int, now: Int) -> Bool {
   any crash in @crashes_to_come.items() { crash.district == district and crash.at_tick <= now }
-}
-
-spec fn is_same_tick(before: Simulation, after: Simulation) -> Bool {
-  after.now == before.now
-    and after.timing == before.timing
-    and after.journal.notes_floods() == before.journal.notes_floods()
-    and identical(after.cluster.board, before.cluster.board)
-}
-
-// It hasn't waited, and hasn't moved unless it has crashed.
-spec fn has_had_no_turn(before: Simulation, after: Simulation, district: Int) -> Bool {
-  after.ticks_waited(district) == before.ticks_waited(district)
-    and if after.is_up(district) { after.step_of(district) == before.step_of(district) }
-}
-
-spec fn is_left_alone(before: Simulation, after: Simulation, district: Int) -> Bool {
-  stays_put(before, after, district)
-    and after.is_up(district) == before.is_up(district)
-    and after.lacks_a_flow(district) == before.lacks_a_flow(district)
-}
-
-spec fn stays_put(before: Simulation, after: Simulation, district: Int) -> Bool {
-  after.ticks_waited(district) == before.ticks_waited(district)
-    and after.step_of(district) == before.step_of(district)
 }
