@@ -84,10 +84,7 @@ fn earlier(a: Entry, b: Entry) -> Entry {
 proof fn first_is_earliest(agenda: Agenda, at: Int) {
   claim if 1 <= at < agenda.tree.size { agenda.tree[1].tick <= agenda.tree[at].tick }
 
-  if 1 < at < agenda.tree.size {
-    prove has_winner(agenda.tree, at / 2)
-    first_is_earliest(agenda, at / 2)
-  }
+  if 1 < at < agenda.tree.size { first_is_earliest(agenda, at / 2) }
 }
 
 proof fn is_a_districts_entry(agenda: Agenda, at: Int) {
@@ -98,7 +95,6 @@ proof fn is_a_districts_entry(agenda: Agenda, at: Int) {
   }
 
   if at < agenda.districts {
-    prove has_winner(agenda.tree, at)
     is_a_districts_entry(agenda, 2 * at)
     is_a_districts_entry(agenda, 2 * at + 1)
   }

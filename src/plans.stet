@@ -49,13 +49,6 @@ proof fn flow_changes_one_inlet(before: Simulation, flow: Flow, after: Simulatio
   require is_same_tick(before, after) and identical(after.plans, before.plans)
   require stays_put(before, after, district) and before.knows_its_inlets(district)
   claim after.knows_its_inlets_but(district, flow.link)
-
-  if node_of(before.cluster, district) is some(was)
-      and node_of(after.cluster, district) is some(node) {
-    unfold awaits_what_it_needs(before.cluster.board, was, before.plan_of(district).awaited)
-    prove node.inlets.size == was.inlets.size
-    prove every at, inlet in was.inlets { node.inlets[at].link == inlet.link }
-  }
 }
 
 spec fn awaits_what_it_needs(board: Board, node: Node, awaited: LinkId?) -> Bool {

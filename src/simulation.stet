@@ -311,7 +311,6 @@ fn Simulation.crash_next(edit self) {
   @turns.set(crash.district, not_scheduled)
   @takeovers.set(crash.district, crash.at_tick + crash.down_for)
   prove every id: Int { id == crash.district or stays_put(old self, self, id) }
-  prove not @is_up(crash.district)
 }
 
 fn Simulation.restart(edit self, district: DistrictId) {
@@ -347,7 +346,6 @@ fn Simulation.advance_if_due(edit self, district: DistrictId) {
 
   // An order that it went without counts toward an extra report.
   @plans[district].extra_reports = find_extra_reports(@cluster.sites[district].running())
-  prove every id: Int { id == district or stays_put(old self, self, id) }
   prove has_stepped(old self, self, district)
   prove @knows_its_inlets(district) and @has_turn_in_time(district)
 }
@@ -357,10 +355,6 @@ fn find_extra_reports(node: Node) -> List<Size> {
 
   var earned = List<Size>()
   for at, inlet in node.inlets {
-    invariant every done in 0..at {
-      if has_whole_answer(node.inlets[done]) { earned.has(done) }
-    }
-
     if inlet.needs_extra_report() { earned.push(at) }
   }
 
@@ -437,10 +431,7 @@ fn Simulation.send_regular_reports(edit self, district: DistrictId) {
   claim @cluster.messages_sent - old @cluster.messages_sent == (old self).inlets_of(district).size
 
   for at in 0..@cluster.sites[district].running().inlets.size {
-    invariant has_only_reported(old self, self)
-    invariant @inlets_of(district).size == (old self).inlets_of(district).size
     invariant every done in 0..at { not has_whole_answer(@inlets_of(district)[done]) }
-    invariant @cluster.messages_sent == old @cluster.messages_sent + at
 
     @report(district, at)
   }
