@@ -11,6 +11,7 @@ None.
 3. A healthy district never repeats a step.
 4. The record of a flow or an order is dropped only when its receiver's durable checkpoint covers it.
 5. A district waits for a neighbor only while it lacks a flow or an order that its next step needs.
+   Otherwise, a running district whose next step is due takes it in that tick.
 6. A crashed district catches up, and the run ends, however far ahead a polder gets. Districts that
    stop each other never wait on each other for ever.
 7. While its senders are up with the records in their logs, and the network loses nothing, a spare

@@ -40,8 +40,10 @@ order listed. What's still above its `limit` spills. Outflow is what goes to sea
 Simulated time is in ticks. Step n can be taken from tick n × `ticks_per_step` on, and a district
 that's behind takes up to one step a tick. A run's time grows with its steps, districts and
 messages: a year of hourly steps for 50 districts and 100 pumps, with 400 crashes, takes about a
-second. Ticks in which nothing happens cost nothing, but every report is simulated, so raise
-`ticks_per_report` along with the other times.
+second. A district costs nothing in the ticks in which it has nothing to do, so a fine clock costs
+about what a coarse one does: that year for 400 polders and a boezem takes 15 to 20 seconds, whether
+its ticks are seconds or milliseconds. But every report is simulated, so raise `ticks_per_report`
+along with the other times.
 
 Memory grows with the rows shown times the districts, so a long run needs `--every`. A year of
 one-minute steps for 50 polders and a boezem uses 3.8 GB, but under 20 MB with `--every 1000`.
@@ -170,7 +172,7 @@ include those that send it orders.
 - No state is a dead end, even if districts stop each other. Whoever is down and whatever was lost,
   there are restarts, reports, deliveries and steps that bring every district to the last step.
 
-**Waiting** (src/simulation.stet, src/quiet_ticks.stet and src/waiting.stet)
+**Waiting** (src/simulation.stet, src/quiet_ticks.stet, src/ending.stet and src/waiting.stet)
 
 - In every tick, a running district whose next step is due takes it, unless it still lacks a flow
   that the step needs. Those ticks, and no others, are counted as waited. No step is taken early.
@@ -179,6 +181,11 @@ include those that send it orders.
 - A district goes down only when a crash that's set for it is due.
 - If a run gives a result, every district has taken the last step, and each log holds only that
   step's record.
+
+**Warnings** (src/warnings.stet)
+
+- Late rain and a late takeover are each found if, and only if, their rule says so, and what's found
+  is the latest. Wording the warnings and printing them are only tested.
 
 These are only tested, for orders as for flows:
 
@@ -198,6 +205,7 @@ These are only tested, for orders as for flows:
   lost.
 - That if flows arrive in time, a crash holds up only the districts that it can reach by pumps and
   twins. With no pump stops, those are the ones downstream of it.
+- That a run's time follows its messages, on large boards and fine clocks too (test/scaling.sh).
 - That the program doesn't panic. A machine's steps, saves, restarts and handling of messages are
   proved not to, apart from five functions whose numbers can overflow (see `Cluster.apply`). Overflow
   is checked at run time, and a scenario whose water doesn't fit in a 64-bit integer is refused.
