@@ -8,7 +8,7 @@ spec fn Simulation.is_planned(self) -> Bool {
     and every id: Int { @has_turn_in_time(id) }
 }
 
-// Its plan is to take its next step once that's due, and it needs no rest after `tick`.
+// Its next step is planned for when it's due or, if it's overdue, for `tick` at the latest.
 spec fn Simulation.may_step_from(self, district: Int, tick: Int) -> Bool {
   next = @step_of(district) + 1
   due = next * @timing.ticks_per_step

@@ -140,8 +140,7 @@ fn Simulation.tick(edit self) {
   @start_spares()
   @crash_machines()
   @deliver_messages()
-  spec ready = self
-  prove every id: Int { ready.may_step_from(id, @now) }
+  prove every id: Int { @may_step_from(id, @now) }
   @take_turns()
   prove every id: Int {
     @has_asked(id) and (@plan_of(id).step > @now or @lacks_a_flow(id))

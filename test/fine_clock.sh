@@ -12,7 +12,10 @@ awk 'BEGIN {
 
   printf "{\"name\": \"B\", \"start\": 90, \"target\": 90, \"limit\": 120, \"sea_pump\": 2000, "
   printf "\"pump_stop\": {\"stop_at\": 110, \"resume_at\": 100}}], \"pumps\": ["
-  for (p = 0; p < 400; p++) printf "%s{\"from\": \"P%d\", \"to\": \"B\", \"rate\": 5}", p ? "," : "", p
+  for (p = 0; p < 400; p++) {
+    printf "%s{\"from\": \"P%d\", \"to\": \"B\", \"rate\": 5}", p ? "," : "", p
+  }
+
   printf "], \"network\": {\"max_delay\": 5000}, \"timing\": "
   print "{\"ticks_per_step\": 3600000, \"ticks_per_save\": 3000, \"ticks_per_report\": 900000}}"
 }' > year.json

@@ -1,7 +1,9 @@
 #!/bin/sh
-# A run's time has to follow its messages, whatever the board and the clock. So this plays each shape
-# of board with each kind of trouble twice: with 50 districts on a coarse clock, and with 2,000 on one
-# so fine that few things share a tick.
+# A run's time has to follow its messages, whatever the board and the clock. So this plays each
+# shape of board with each kind of trouble twice: with 50 districts on a coarse clock, and with
+# 2,000 on one so fine that few things share a tick. The larger run has longer queues and misses the
+# processor's cache more, so its messages cost 2 to 4 times as much. They cost over 100 times as much
+# if a tick's work grows with the board.
 set -e
 
 # Takes the number of districts, of steps, and of ticks in a unit of time.
@@ -20,8 +22,8 @@ scenario() {
       # D0 is the hub. In a fan, its rain makes it need the order for every pump.
       printf "{\"steps\": %d, \"districts\": [", steps
       for (d = 0; d < count; d++) {
-        printf "%s{\"name\": \"D%d\", \"start\": 0, \"limit\": 9, \"sea_pump\": 1, ", d ? "," : "", d
-        printf "\"pump_stop\": {\"stop_at\": 8, \"resume_at\": 4}, \"rain\": [0"
+        printf "%s{\"name\": \"D%d\", \"start\": 0, \"limit\": 9, ", d ? "," : "", d
+        printf "\"sea_pump\": 1, \"pump_stop\": {\"stop_at\": 8, \"resume_at\": 4}, \"rain\": [0"
         if (shape == "fan" && d == 0) for (s = 1; s < steps; s++) printf ",%d", count
         printf "]}"
       }
