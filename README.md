@@ -35,7 +35,8 @@ shown is the default, and the default network is perfect, with a delay of 1 tick
 
 In each step, a district takes in its rain and what its neighbors pumped to it in the step before.
 Of the water above its `target`, the sea pump lifts what it can, and then its other pumps do, in the
-order listed. What's still above its `limit` spills. Outflow is what goes to sea or spills.
+order listed. What's still above its `limit` spills. Outflow is what goes to sea or spills. Being
+full doesn't by itself hold back a neighbor's pump.
 
 Simulated time is in ticks. Step n can be taken from tick n × `ticks_per_step` on, and a district
 that's behind takes up to one step a tick. A run's time grows with its steps, districts and
@@ -74,16 +75,6 @@ Every pump into the district obeys, unless the pump has `"exempt": true`. During
 pump acts as if its rate were 0, so its sender's later pumps may lift that water. Water that's
 already traveling still arrives.
 
-An obeying pump's sender gets an order from the receiver for each step after the first. A district
-that's at or below its target, with nothing for that pump to lift, goes on without the order, and may
-get any number of steps ahead. A crash still holds up a district upstream that lacks an order, if:
-
-- it's above its target, or
-- its next step's rain and inflow would give that pump water to lift, after the sea pump and the
-  earlier pumps have had theirs. Going on could keep water that an undisturbed run pumps away.
-
-Every district waits for flows, so one that's held up also holds up those that it pumps into.
-
 `--floods` ends the output with each unbroken spell of a stop or of spilling, whatever `--every` is,
 and splits the outflow. `--calm` keeps the stops.
 
@@ -93,15 +84,30 @@ and splits the outflow. `--calm` keeps the stops.
     step 7: Polder spilled 4
     Outflow: 108 to sea + 5 spilled
 
+## What a step needs
+
+A district's first step needs nothing from its neighbors. Each later step needs the previous step's
+flow from every pump that fills the district. So a district that's held up also holds up those that
+it pumps into.
+
+Each later step also needs an *order* for each of the district's own pumps that obeys a stop. The
+pump's receiver sends it, to say whether its stop is in force in that step. A district goes on
+without an order only if both of these are so, and it may then get any number of steps ahead:
+
+- It's at or below its target before the step.
+- That pump would lift nothing in the step even if it were let run. That's so if its rate is 0, or
+  if the sea pump and the earlier pumps leave nothing of the step's rain and inflow above the target.
+  Otherwise, going on could keep water that an undisturbed run pumps away.
+
 ## The rules that a node follows
 
 These are in src/node.stet.
 
-- It takes a step once it has the previous step's flow from each pump that fills it, and any orders
-  that it needs. It logs and sends what its own pumps lift, and ignores any flow that it has had
-  before.
+- It takes a step once it has all that the step needs. It logs and sends what its own pumps lift,
+  and ignores any flow that it has had before.
 - Every few steps it writes a checkpoint of its water and its logs.
-- Every few ticks it reports upstream which flow it lacks, and the step of its durable checkpoint.
+- Every few ticks it reports on each pump that fills it, even if it has no news. A report names the
+  first flow that it lacks, needed or not, and the step of its durable checkpoint.
 - It sends an extra report on a pump as soon as the first flow that it lacks is 16 or more steps past
   the one that its latest report on that pump named.
 - On either kind of report, it drops the records which that checkpoint covers, and resends up to 16
