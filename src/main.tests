@@ -4,7 +4,7 @@ import server/scenarios { CommandResult, run_command }
 import ./board { Board }
 import ./model { BoardSketch, Few, Snapshot, undisturbed }
 import ./timeline { Story, Timeline }
-import ./trouble { Trouble }
+import ./trouble { Trouble, stretched }
 
 const storm: Str = embed "../examples/storm.json"
 const ring: Str = embed "../examples/ring.json"
@@ -283,11 +283,7 @@ test "so is all that a run with rare reports and long outages prints" (
   set_time_limit(120s)
   var given = Trouble { ..trouble, steps: 60, loss_percent }.scenario(sketch)
   given.timing.ticks_per_report = steps_per_report * given.timing.ticks_per_step
-  for edit crash in given.crashes {
-    crash.at_tick *= 3
-    crash.down_for *= 3
-  }
-
+  given.crashes = stretched(given.crashes, 3)
   expect_modeled_output(given, 1)
 }
 

@@ -2,7 +2,7 @@ import ./board { Board, District, LinkId, Pump, PumpStop }
 import ./journal { Recovery }
 import ./model { BoardSketch, Few, pumps_and_twins, undisturbed }
 import ./timeline
-import ./trouble { Trouble, heavy_loss }
+import ./trouble { Trouble, heavy_loss, stretched }
 
 // Water runs from Top through Middle to Bottom. Step n is due at tick 10n.
 const chain = Board {
@@ -186,11 +186,7 @@ test "a run with long dry spells and long outages ends, and matches the plain mo
     }
   }
 
-  for edit crash in scenario.crashes {
-    crash.at_tick *= 5
-    crash.down_for *= 5
-  }
-
+  scenario.crashes = stretched(scenario.crashes, 5)
   outcome = run(scenario)
   expect_full_recovery(scenario, outcome)
   expect_timeline(scenario, outcome)
@@ -202,11 +198,7 @@ fn with_finer_clock(take scenario: Scenario, factor: Int) -> Scenario {
   scenario.timing.ticks_per_report *= factor
   scenario.network.max_delay = scenario.network.longest_delay() * factor
   scenario.network.min_delay *= factor
-  for edit crash in scenario.crashes {
-    crash.at_tick *= factor
-    crash.down_for *= factor
-  }
-
+  scenario.crashes = stretched(scenario.crashes, factor)
   scenario
 }
 

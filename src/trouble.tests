@@ -63,3 +63,12 @@ fn Trouble.crashes_on(self, board: Board) -> List<Crash> {
 
   crashes
 }
+
+// Each crash comes `factor` times as late, and lasts `factor` times as long.
+pub fn stretched(crashes: [Crash], factor: Int) -> List<Crash> {
+  crashes.map(crash => Crash {
+    ..crash,
+    at_tick: crash.at_tick * factor,
+    down_for: crash.down_for * factor,
+  })
+}
