@@ -1,14 +1,12 @@
-// These tests run the real main on a simulated machine.
+// The command's basics, and the helpers that run the real main on a simulated machine. Each feature
+// has its own tests of the whole command, in features/.
 import json
 import server/scenarios { CommandResult, run_command }
 import ./board { Board }
 import ./model { BoardSketch, Few, undisturbed }
-import ./printout { expected_floods, expected_output, single_spaced }
-import ./trouble { Trouble, stretched }
+import ./printout { expected_output, single_spaced }
 
-const storm: Str = embed "../examples/storm.json"
-const ring: Str = embed "../examples/ring.json"
-const stop: Str = embed "../examples/stop.json"
+pub const storm: Str = embed "../examples/storm.json"
 
 const small = `
   {
@@ -22,8 +20,29 @@ const small = `
   }
   `
 
-fn with_tool(scene: fn()) {
+pub fn with_tool(scene: fn()) {
   scenarios.run(main, autostart: false, files: [("small", small), ("storm", storm)], scene)
+}
+
+pub fn expect_output(arguments: Str, input: Str, expected: Str, stderr: Str = "") {
+  with_tool(() => {
+    expect run_command(arguments, input: input) == CommandResult { stdout: expected, stderr }
+  })
+}
+
+// Generated districts are named D0, D1 and so on.
+pub fn scenario_file(given: Scenario) -> Text {
+  pumps = given.board.pumps.map(pump => """
+    \{"from": "D{pump.from}", "to": "D{pump.to}", "rate": {pump.rate}, "exempt": {pump.exempt}}
+    """)
+  crashes = given.crashes.map(crash => """
+    \{"district": "D{crash.district}", "at_tick": {crash.at_tick}, "down_for": {crash.down_for}}
+    """)
+  """
+    \{"steps": {given.board.steps}, "districts": {json.encode(given.board.districts)},
+    "timing": {json.encode(given.timing)}, "network": {json.encode(given.network)},
+    "pumps": [{pumps.join(",")}], "crashes": [{crashes.join(",")}]}
+    """
 }
 
 fn last_line(arguments: Str) -> Text {
@@ -117,80 +136,6 @@ test "a run may last until the last tick that can be counted, and no longer" wit
       exit_code: 1,
       stderr: "districts: the run would go on past the last tick that can be counted\n",
     }
-  })
-}
-
-// Generated districts are named D0, D1 and so on.
-fn scenario_file(given: Scenario) -> Text {
-  pumps = given.board.pumps.map(pump => """
-    \{"from": "D{pump.from}", "to": "D{pump.to}", "rate": {pump.rate}, "exempt": {pump.exempt}}
-    """)
-  crashes = given.crashes.map(crash => """
-    \{"district": "D{crash.district}", "at_tick": {crash.at_tick}, "down_for": {crash.down_for}}
-    """)
-  """
-    \{"steps": {given.board.steps}, "districts": {json.encode(given.board.districts)},
-    "timing": {json.encode(given.timing)}, "network": {json.encode(given.network)},
-    "pumps": [{pumps.join(",")}], "crashes": [{crashes.join(",")}]}
-    """
-}
-
-// Few drawn runs have a spare that crashes too, or a replay whose log differs from the first time.
-test "the examples print what the plain models give, with many seeds" with scenarios {
-  source = each(storm, ring, stop)
-  var given = scenario.parse(source)
-  with_tool(() => {
-    for seed in 1..=20 {
-      given.network.seed = seed
-      printed = run_command("--seed {seed}", input: source).stdout
-      expect single_spaced(printed) == expected_output(given, 1)
-    }
-  })
-}
-
-fn expect_modeled_output(given: Scenario, steps_per_row: Int) {
-  with_tool(() => {
-    ran = run_command("--every {steps_per_row}", input: scenario_file(given))
-    expect ran.exit_code == 0 and ran.stderr == ""
-    expect single_spaced(ran.stdout) == expected_output(given, steps_per_row)
-
-    report = expected_floods(given).join("\n")
-    expect run_command("--every {steps_per_row} --floods", input: scenario_file(given))
-      == CommandResult { stdout: "{ran.stdout}{report}\n" }
-  })
-}
-
-type RowGap = Int where 1 <= it <= 7
-
-test "all that a drawn run prints is what the plain models give" (
-  sketch: BoardSketch,
-  trouble: Trouble,
-  steps_per_row: RowGap,
-) with scenarios {
-  set_time_limit(120s)
-  expect_modeled_output(trouble.scenario(sketch), steps_per_row)
-}
-
-type StepsPerReport = Int where 10 <= it <= 70
-type LightLoss = Int where 0 <= it <= 10
-
-// In the runs above, regular reports are so frequent that extra ones are seldom needed.
-test "so is all that a run with rare reports and long outages prints" (
-  sketch: BoardSketch,
-  trouble: Trouble,
-  steps_per_report: StepsPerReport,
-  loss_percent: LightLoss,
-) with scenarios {
-  set_time_limit(120s)
-  var given = Trouble { ..trouble, steps: 60, loss_percent }.scenario(sketch)
-  given.timing.ticks_per_report = steps_per_report * given.timing.ticks_per_step
-  given.crashes = stretched(given.crashes, 3)
-  expect_modeled_output(given, 1)
-}
-
-fn expect_output(arguments: Str, input: Str, expected: Str, stderr: Str = "") {
-  with_tool(() => {
-    expect run_command(arguments, input: input) == CommandResult { stdout: expected, stderr }
   })
 }
 
