@@ -118,6 +118,21 @@ test "a bad scenario exits with 1, and a missing one or a bad option with 2" wit
   })
 }
 
+test "a file that's missing and an option that's refused are named" with scenarios {
+  input = `{"steps": 1, "districts": [{"name": "A", "start": 0, "limit": 9}]}`
+  with_tool(() => {
+    expect run_command("missing.json") == CommandResult {
+      exit_code: 2,
+      stderr: "districts: \"missing.json\": no such file or folder\n",
+    }
+
+    expect run_command("--every 0", input: input) == CommandResult {
+      exit_code: 2,
+      stderr: "districts: --every must be at least 1 (see --help)\n",
+    }
+  })
+}
+
 fn one_step_at(tick: Int) -> Text {
   """
     \{"steps": 1, "districts": [\{"name": "A", "start": 0, "limit": 0}],

@@ -290,3 +290,65 @@ test "an order that comes after its step is ignored" with scenarios {
     """
   expect_output("--floods", input, expected)
 }
+
+test "a dry polder and a wet one share a stopped boezem, with crashes and a poor network"
+    with scenarios {
+  input = `
+    {
+      "steps": 20,
+      "districts": [
+        {"name": "Dry", "start": 30, "limit": 60, "target": 30,
+         "rain": [0, 0, 0, 0, 0, 0, 0, 0, 0, 0, 0, 9]},
+        {"name": "Wet", "start": 40, "limit": 50, "target": 30, "rain": [10, 10, 10, 10, 15, 15, 4]},
+        {"name": "Boezem", "start": 100, "limit": 112, "target": 90, "sea_pump": 5,
+         "pump_stop": {"stop_at": 110, "resume_at": 102}}
+      ],
+      "pumps": [
+        {"from": "Dry", "to": "Boezem", "rate": 8},
+        {"from": "Wet", "to": "Boezem", "rate": 10}
+      ],
+      "timing": {"ticks_per_report": 12},
+      "network": {"seed": 1, "loss_percent": 25, "duplicate_percent": 20,
+                  "min_delay": 2, "max_delay": 9},
+      "crashes": [
+        {"district": "Boezem", "at_tick": 45, "down_for": 100},
+        {"district": "Wet", "at_tick": 160, "down_for": 15}
+      ]
+    }
+    `
+  expected = """
+    Water levels and log sizes (* marks a step that was replayed)
+    step  Dry   log  Wet   log  Boezem   log  traveling  rain  outflow
+       0   30     0   40     0     100     0          0     0        0
+       4   30     4   40*    4     110*    8         10    40       20
+       8   30     8   40     4      97     5         10    74       67
+      12   31     8   30     8      97    11          8    83       87
+      16   30    12   30    12      90    10          0    83      103
+      20   30    16   30    16      90    18          0    83      103
+
+    Crashes
+    tick 45: Boezem crashed at step 4
+      tick 145: spare 1 took over from the checkpoint at step 0
+      tick 192: it caught up, having replayed steps 1 to 4
+    tick 160: Wet crashed at step 4
+      tick 175: spare 2 took over from the checkpoint at step 0
+      tick 197: it caught up, having replayed steps 1 to 4
+
+    district  level  steps replayed  ticks waited  checkpoints  peak log  final log
+    Dry          30               0           162            4        16          1
+    Wet          30               4           216            4        16          1
+    Boezem       90               4           150            4        18          2
+
+    Ticks: 327
+    Messages: 318 sent, 78 lost, 49 duplicated
+    Water: 150 stored + 0 traveling = 170 at the start + 83 rain - 103 outflow
+
+    Floods and pump stops
+    steps 5 to 7: Wet spilled 24
+    steps 5 to 7: Boezem had a pump stop
+    step 5: Boezem spilled 3
+    Outflow: 76 to sea + 27 spilled
+
+    """
+  expect_output("--floods --every 4 --seed 7", input, expected)
+}
