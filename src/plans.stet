@@ -28,29 +28,6 @@ spec fn Simulation.knows_its_inlets(self, district: Int) -> Bool {
     and (plan.report <= @now or lists_extra_reports(node, plan.extra_reports))
 }
 
-// The same, but its plan may not yet allow for a flow that has just come on this link.
-spec fn Simulation.knows_its_inlets_but(self, district: Int, link: Int) -> Bool {
-  node = node_of(@cluster, district) else return true
-  if district != link_receiver(@cluster.board, link) { return @knows_its_inlets(district) }
-
-  plan = @plan_of(district)
-  (if plan.awaited == link {
-    not is_needless(@cluster.board, link, node.water.step)
-  } else {
-    awaits_what_it_needs(@cluster.board, node, plan.awaited)
-  })
-    and (plan.report <= @now or every at, inlet in node.inlets {
-      if inlet.link != link and has_whole_answer(inlet) { plan.extra_reports.has(at) }
-    })
-}
-
-proof fn flow_changes_one_inlet(before: Simulation, flow: Flow, after: Simulation, district: Int) {
-  require spares_other_inlets(before.cluster, :flow(flow), after.cluster)
-  require is_same_tick(before, after) and identical(after.plans, before.plans)
-  require stays_put(before, after, district) and before.knows_its_inlets(district)
-  claim after.knows_its_inlets_but(district, flow.link)
-}
-
 spec fn awaits_what_it_needs(board: Board, node: Node, awaited: LinkId?) -> Bool {
   opaque
 

@@ -1,6 +1,6 @@
 // Plays a scenario tick by tick. This decides only when things happen, and the cluster decides what
 // they do, so a mistake here can stall a run but can't misplace any water.
-part ending, plans, quiet_ticks, waiting
+part crashes, deliveries, ending, plans, quiet_ticks, waiting
 
 import ./agenda { Agenda, not_scheduled }
 import ./board { Board, DistrictId, LinkId }
@@ -149,94 +149,6 @@ fn Simulation.tick(edit self) {
   }
 }
 
-fn Simulation.start_spares(edit self) {
-  proved require @is_planned()
-  claim @is_planned() and is_same_tick(old self, self)
-  claim every id: Int {
-    has_had_no_turn(old self, self, id) and (@is_up(id) or not (old self).is_up(id))
-  }
-
-  while @takeovers.first_due(@now) is some(district) { @restart(district) }
-}
-
-fn Simulation.crash_machines(edit self) {
-  proved require @is_planned()
-  claim @is_planned() and is_same_tick(old self, self)
-  claim every id: Int { has_had_no_turn(old self, self, id) }
-  claim every id: Int {
-    @is_up(id) == (old self).is_up(id) or (old self).is_due_to_crash(id, @now)
-  }
-
-  while @crashes_to_come.first() is some(crash) and crash.at_tick <= @now {
-    invariant every id: Int { has_had_no_turn(old self, self, id) }
-    invariant every id: Int { (old self).is_up(id) or not @is_up(id) }
-    invariant every left in @crashes_to_come.items() { (old @crashes_to_come.items()).has(left) }
-
-    @crash_next()
-  }
-}
-
-fn Simulation.deliver_messages(edit self) {
-  proved require @is_planned()
-  claim @is_planned() and is_same_tick(old self, self)
-  claim every id: Int { stays_put(old self, self, id) }
-
-  while @network.next_event(@now) is some(event) { @deliver(event) }
-}
-
-fn Simulation.deliver(edit self, event: Event) {
-  proved require event is :deliver(_) | :discard(_)
-  proved require @is_planned()
-  claim @is_planned() and is_same_tick(old self, self)
-  claim every id: Int { stays_put(old self, self, id) }
-
-  @apply(event)
-  if event is :deliver(id) and @cluster.in_flight[id] is :flow(flow) {
-    prove (old @cluster).in_flight.get(id) == :flow(flow)
-    prove spares_other_inlets(old @cluster, :flow(flow), @cluster)
-    prove every district: Int { @knows_its_inlets_but(district, flow.link) } by {
-      flow_changes_one_inlet(old self, flow, self, district)
-    }
-
-    @wake_receiver(flow.link)
-  }
-}
-
-// A flow gives its receiver a turn if it was awaited, or earns an extra report. A turn for each
-// flow would have a boezem go through all its inlets for every one of them.
-fn Simulation.wake_receiver(edit self, link: LinkId) {
-  proved require is_link(@cluster.board, link)
-  proved require every id: Int { @has_turn_in_time(id) }
-  proved require every id: Int { @knows_its_inlets_but(id, link) }
-  claim is_same_tick(old self, self) and every id: Int { stays_put(old self, self, id) }
-  claim every id: Int { @has_turn_in_time(id) }
-  claim every id: Int { @knows_its_inlets(id) }
-
-  district = @cluster.board.receiver(link)
-  node = @cluster.sites[district].node else return
-  proof links_are_in_order(@cluster.board, district)
-  proof is_listed_at_both_ends(@cluster.board, link)
-  at = node.find_inlet(link)
-  prove @knows_its_inlets_but(district, link) and @has_turn_in_time(district)
-  prove node.inlets[at].link == link and node.inlets[at].inbox.next == node.water.step
-  edit plan = @plans[district]
-  if plan.awaited == link and node.inlets[at].inbox.is_ready() {
-    plan.awaited = none
-    @turns.set(district, @now)
-  }
-
-  if node.inlets[at].needs_extra_report() {
-    plan.extra_reports.push(at)
-    @turns.set(district, @now)
-  }
-
-  prove awaits_what_it_needs(@cluster.board, node, plan.awaited)
-  prove plan.report <= @now or lists_extra_reports(node, plan.extra_reports)
-  prove every id: Int {
-    (old self).knows_its_inlets_but(id, link) and @knows_its_inlets(id)
-  }
-}
-
 fn Simulation.take_turns(edit self) {
   proved require @is_planned()
   claim @is_planned() and is_same_tick(old self, self)
@@ -289,42 +201,6 @@ fn Simulation.apply(edit self, event: Event) {
   }
 
   for id in first_new..@cluster.messages_sent { @network.send(id, @now) }
-}
-
-fn Simulation.crash_next(edit self) {
-  proved require @is_planned()
-  claim @is_planned() and is_same_tick(old self, self)
-  claim every id: Int { has_had_no_turn(old self, self, id) }
-
-  spec crashes = (old @crashes_to_come).items()
-  claim crashes.size > 0 and @crashes_to_come.items() == crashes[1..]
-  claim every id: Int {
-    id == crashes[0].district or @is_up(id) == (old self).is_up(id)
-  }
-
-  crash = @crashes_to_come.pop_front() else panic("a crash is due")
-  @journal.note_crash(crash, @cluster.sites[crash.district].running())
-  prove @is_planned() and is_same_tick(old self, self)
-  @apply(:crash(crash.district))
-  @plan_step(crash.district, not_scheduled)
-  @turns.set(crash.district, not_scheduled)
-  @takeovers.set(crash.district, crash.at_tick + crash.down_for)
-  prove every id: Int { id == crash.district or stays_put(old self, self, id) }
-}
-
-fn Simulation.restart(edit self, district: DistrictId) {
-  proved require @is_planned()
-  claim @is_planned() and is_same_tick(old self, self)
-  claim every id: Int {
-    has_had_no_turn(old self, self, id) and (@is_up(id) or not (old self).is_up(id))
-  }
-
-  @takeovers.set(district, not_scheduled)
-  @apply(:restart(district))
-
-  // It asks for its neighbors' records straight away.
-  @plans[district] = Plan { step: max(@next_step_due(district), @now), report: @now }
-  @turns.set(district, @now)
 }
 
 // A step takes one tick, once its rain is known. So a district that's behind gains on the clock.
