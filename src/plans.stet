@@ -105,19 +105,3 @@ spec fn has_stepped(before: Simulation, after: Simulation, district: Int) -> Boo
     and before.plan_of(district).step <= after.now < after.plan_of(district).step
     and after.may_step_from(district, after.now + 1)
 }
-
-spec fn has_only_reported(before: Simulation, after: Simulation) -> Bool {
-  after.is_planned()
-    and is_same_tick(before, after)
-    and identical(after.plans, before.plans)
-    and identical(after.turns, before.turns)
-    and every id: Int { stays_put(before, after, id) }
-}
-
-spec fn Simulation.reports_earned(self, district: Int) -> Int {
-  @inlets_of(district).count(inlet => has_whole_answer(inlet))
-}
-
-spec fn Simulation.inlets_of(self, district: Int) -> [Inlet] {
-  if node_of(@cluster, district) is some(node) { node.inlets } else { [] }
-}

@@ -1,6 +1,6 @@
 // Plays a scenario tick by tick. This decides only when things happen, and the cluster decides what
 // they do, so a mistake here can stall a run but can't misplace any water.
-part crashes, deliveries, ending, plans, quiet_ticks, waiting
+part crashes, deliveries, ending, plans, quiet_ticks, reports, turns, waiting
 
 import ./agenda { Agenda, not_scheduled }
 import ./board { Board, DistrictId, LinkId }
@@ -149,23 +149,6 @@ fn Simulation.tick(edit self) {
   }
 }
 
-fn Simulation.take_turns(edit self) {
-  proved require @is_planned()
-  claim @is_planned() and is_same_tick(old self, self)
-  claim every id: Int {
-    stays_put(old self, self, id) or has_stepped(old self, self, id)
-  }
-
-  claim every id: Int { @turns.tick_of(id) > @now }
-
-  while @turns.first_due(@now) is some(district) {
-    @advance_if_due(district)
-    @save_if_due(district)
-    @report_if_due(district)
-    @turns.set(district, @plans[district].next_turn())
-  }
-}
-
 // Applies an event, notes any step in the journal, and hands the messages that it sends to the
 // network.
 fn Simulation.apply(edit self, event: Event) {
@@ -203,39 +186,6 @@ fn Simulation.apply(edit self, event: Event) {
   for id in first_new..@cluster.messages_sent { @network.send(id, @now) }
 }
 
-// A step takes one tick, once its rain is known. So a district that's behind gains on the clock.
-fn Simulation.advance_if_due(edit self, district: DistrictId) {
-  proved require @is_planned() and @turns.tick_of(district) <= @now
-  claim @is_planned() and is_same_tick(old self, self) and identical(@turns, old @turns)
-  claim every id: Int {
-    stays_put(old self, self, id) or has_stepped(old self, self, id)
-  }
-
-  if @plans[district].step > @now or @plans[district].awaited is not none { return }
-  @plans[district].awaited = @cluster.sites[district].running().awaited_link(@cluster.board)
-  if @plans[district].awaited is not none { return }
-
-  prove @is_planned() and is_same_tick(old self, self)
-  @apply(:advance(district))
-  @plan_step(district, max(@next_step_due(district), @now + 1))
-
-  // An order that it went without counts toward an extra report.
-  @plans[district].extra_reports = find_extra_reports(@cluster.sites[district].running())
-  prove has_stepped(old self, self, district)
-  prove @knows_its_inlets(district) and @has_turn_in_time(district)
-}
-
-fn find_extra_reports(node: Node) -> List<Size> {
-  claim lists_extra_reports(node, result)
-
-  var earned = List<Size>()
-  for at, inlet in node.inlets {
-    if inlet.needs_extra_report() { earned.push(at) }
-  }
-
-  earned
-}
-
 fn Simulation.next_step_due(self, district: DistrictId) -> Int {
   step_due(@cluster.board, @timing, @cluster.sites[district].running().water.step + 1)
 }
@@ -253,96 +203,4 @@ fn Simulation.plan_step(edit self, district: DistrictId, tick: Int) {
 
   planned = replace(edit @plans[district].step, tick)
   if planned < @now { @journal.note_wait(district, @now - planned) }
-}
-
-fn Simulation.save_if_due(edit self, district: DistrictId) {
-  proved require @is_planned() and @turns.tick_of(district) <= @now
-  claim @is_planned() and is_same_tick(old self, self) and identical(@turns, old @turns)
-  claim every id: Int { stays_put(old self, self, id) }
-
-  if @plans[district].finish_save <= @now {
-    @plans[district].finish_save = not_scheduled
-    @apply(:finish_save(district))
-    @journal.note_checkpoint(district)
-  }
-
-  is_due =
-    @cluster.sites[district].running().is_due_to_save(@cluster.board, @timing.steps_per_checkpoint)
-  if is_due and @cluster.allows(:begin_save(district)) {
-    @apply(:begin_save(district))
-    @plans[district].finish_save = @now + @timing.ticks_per_save
-  }
-}
-
-fn Simulation.report_if_due(edit self, district: DistrictId) {
-  proved require @is_planned() and @turns.tick_of(district) <= @now
-  claim @is_planned() and is_same_tick(old self, self) and identical(@turns, old @turns)
-  claim every id: Int { stays_put(old self, self, id) }
-  claim @plan_of(district).extra_reports.is_empty()
-
-  // Between regular reports, it sends one only for a link on which it has got 16 flows further.
-  spec inlets = (old @cluster).sites[district].running().inlets
-  claim @cluster.messages_sent - old @cluster.messages_sent
-    == inlets.count(inlet => old @plans[district].report <= @now or has_whole_answer(inlet))
-
-  if @plans[district].report <= @now {
-    @send_regular_reports(district)
-  } else if not @plans[district].extra_reports.is_empty() {
-    @send_extra_reports(district)
-  }
-
-  prove @has_asked(district)
-  edit plan = @plans[district]
-  plan.extra_reports.clear()
-  if plan.report <= @now {
-    has_inlets = not @cluster.sites[district].running().inlets.is_empty()
-    plan.report = if has_inlets { @now + @timing.ticks_per_report } else { not_scheduled }
-  }
-}
-
-fn Simulation.send_regular_reports(edit self, district: DistrictId) {
-  proved require @is_planned() and @is_up(district)
-  claim has_only_reported(old self, self) and @has_asked(district)
-  claim @cluster.messages_sent - old @cluster.messages_sent == (old self).inlets_of(district).size
-
-  for at in 0..@cluster.sites[district].running().inlets.size {
-    invariant every done in 0..at { not has_whole_answer(@inlets_of(district)[done]) }
-
-    @report(district, at)
-  }
-}
-
-fn Simulation.send_extra_reports(edit self, district: DistrictId) {
-  proved require @is_planned() and @is_up(district) and @plan_of(district).report > @now
-  claim has_only_reported(old self, self) and @has_asked(district)
-  claim @cluster.messages_sent - old @cluster.messages_sent == (old self).reports_earned(district)
-
-  listed = @plans[district].extra_reports.sorted()
-  for next, at in listed {
-    invariant has_only_reported(old self, self)
-    invariant every place, inlet in @inlets_of(district) {
-      if has_whole_answer(inlet) { listed[next..].has(place) }
-    }
-
-    invariant @cluster.messages_sent - old @cluster.messages_sent
-      == (old self).reports_earned(district) - @reports_earned(district)
-
-    // An inlet may be listed more than once.
-    if @cluster.sites[district].running().inlets[at].needs_extra_report() { @report(district, at) }
-  }
-}
-
-fn Simulation.report(edit self, district: DistrictId, at: Size) {
-  proved require @is_planned()
-  claim has_only_reported(old self, self)
-  claim @cluster.messages_sent == old @cluster.messages_sent + 1
-
-  spec were = (old self).inlets_of(district)
-  claim were.get(at) is some(was)
-    and identical(
-      @inlets_of(district),
-      were.with_item_at(at, Inlet { ..was, reported: was.inbox.missing }),
-    )
-
-  @apply(:report(district, at))
 }
