@@ -1,7 +1,45 @@
-// What keeps a district from missing a turn, though most ticks pass it over. This is only for
-// claims.
+// Each district's plan, and what keeps it from missing a turn, though most ticks pass it over.
 part of simulation
 
+// When a district's machine next does each thing. A spare starts with a new plan.
+data Plan {
+  step: Int = not_scheduled,  // When it could first take its next step. It waits from then on.
+  report: Int = not_scheduled,
+  finish_save: Int = not_scheduled,
+  awaited: LinkId? = none,         // It won't try that step again until this link's flow has come.
+  extra_reports: List<Size> = [],  // The inlets that have earned one in this tick, in any order.
+}
+
+// When it next has something to do, if no flow reaches it first.
+fn Plan.next_turn(self) -> Int {
+  timer = min(@report, @finish_save)
+  if @awaited is none { min(@step, timer) } else { timer }
+}
+
+fn step_due(board: Board, timing: Timing, step: Int) -> Int {
+  if step <= board.steps { step * timing.ticks_per_step } else { not_scheduled }
+}
+
+fn Simulation.next_step_due(self, district: DistrictId) -> Int {
+  step_due(@cluster.board, @timing, @cluster.sites[district].running().water.step + 1)
+}
+
+// This ends any wait for the step that was planned. A wait is noted only then, so that it costs
+// nothing while it lasts.
+fn Simulation.plan_step(edit self, district: DistrictId, tick: Int) {
+  proved require tick >= @now
+  claim is_same_tick(old self, self)
+  claim identical(self, Simulation { ..old self, journal: @journal, plans: @plans })
+  claim every id: Int {
+    was = (old self).plan_of(id)
+    @plan_of(id) == if id == district { Plan { ..was, step: tick } } else { was }
+  }
+
+  planned = replace(edit @plans[district].step, tick)
+  if planned < @now { @journal.note_wait(district, @now - planned) }
+}
+
+// Every plan is up to date, and every district's next turn is early enough for its plan.
 spec fn Simulation.is_planned(self) -> Bool {
   (every id: Int { @may_step_from(id, @now + 1) })
     and (every id: Int { @knows_its_inlets(id) })
@@ -42,16 +80,6 @@ spec fn lists_extra_reports(node: Node, listed: [Size]) -> Bool {
   }
 }
 
-// This event may change what the district's inlets hold.
-spec fn changes_inlets(cluster: Cluster, event: Event, district: Int) -> Bool {
-  match event {
-    :advance(id) | :restart(id) => id == district
-    :deliver(id) => cluster.in_flight.get(id) is some(:flow(flow))
-      and link_receiver(cluster.board, flow.link) == district
-    else => false
-  }
-}
-
 spec fn Simulation.has_turn_in_time(self, district: Int) -> Bool {
   plan = @plan_of(district)
   turn = @turns.tick_of(district)
@@ -72,36 +100,4 @@ proof fn misses_nothing(simulation: Simulation, district: Int) {
 
   prove simulation.may_step_from(district, simulation.now + 1)
   prove simulation.knows_its_inlets(district) and simulation.has_turn_in_time(district)
-}
-
-spec fn is_same_tick(before: Simulation, after: Simulation) -> Bool {
-  after.now == before.now
-    and after.timing == before.timing
-    and after.journal.notes_floods() == before.journal.notes_floods()
-    and identical(after.cluster.board, before.cluster.board)
-    and every id: Int {
-      after.waits_before(id, after.now) == before.waits_before(id, after.now)
-    }
-}
-
-// It hasn't moved unless it has crashed, and nor has it lost its chance of a step in this tick.
-spec fn has_had_no_turn(before: Simulation, after: Simulation, district: Int) -> Bool {
-  (if before.may_step_from(district, after.now) { after.may_step_from(district, after.now) })
-    and (after.step_of(district) == before.step_of(district)
-      or (before.is_up(district) and not after.is_up(district)))
-}
-
-spec fn stays_put(before: Simulation, after: Simulation, district: Int) -> Bool {
-  after.is_up(district) == before.is_up(district)
-    and after.step_of(district) == before.step_of(district)
-    and after.plan_of(district).step == before.plan_of(district).step
-}
-
-// It has taken the step that it planned, and plans no other for this tick.
-spec fn has_stepped(before: Simulation, after: Simulation, district: Int) -> Bool {
-  before.is_up(district)
-    and after.is_up(district)
-    and after.step_of(district) == before.step_of(district) + 1
-    and before.plan_of(district).step <= after.now < after.plan_of(district).step
-    and after.may_step_from(district, after.now + 1)
 }

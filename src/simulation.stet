@@ -1,6 +1,11 @@
 // Plays a scenario tick by tick. This decides only when things happen, and the cluster decides what
 // they do, so a mistake here can stall a run but can't misplace any water.
-part crashes, deliveries, ending, plans, quiet_ticks, reports, turns, waiting
+//
+// A tick runs crashes.stet, deliveries.stet and turns.stet, in that order, and each turn ends with
+// reports.stet. They all keep the plans in plans.stet up to date. Between ticks, ending.stet says
+// whether the run is over, and quiet_ticks.stet moves the clock on. The terms that their claims
+// share are in waiting.stet and effects.stet.
+part crashes, deliveries, effects, ending, plans, quiet_ticks, reports, turns, waiting
 
 import ./agenda { Agenda, not_scheduled }
 import ./board { Board, DistrictId, LinkId }
@@ -19,21 +24,6 @@ pub data Outcome { cluster: Cluster, journal: Journal, traffic: Traffic, last_ti
 
 // The run would go on past the last tick that can be counted.
 pub data OutOfTicks {}
-
-// When a district's machine next does each thing. A spare starts with a new plan.
-data Plan {
-  step: Int = not_scheduled,  // When it could first take its next step. It waits from then on.
-  report: Int = not_scheduled,
-  finish_save: Int = not_scheduled,
-  awaited: LinkId? = none,         // It won't try that step again until this link's flow has come.
-  extra_reports: List<Size> = [],  // The inlets that have earned one in this tick, in any order.
-}
-
-// When it next has something to do, if no flow reaches it first.
-fn Plan.next_turn(self) -> Int {
-  timer = min(@report, @finish_save)
-  if @awaited is none { min(@step, timer) } else { timer }
-}
 
 type Simulation {
   timing: Timing,
@@ -116,10 +106,6 @@ fn Simulation.new(
   }
 }
 
-fn step_due(board: Board, timing: Timing, step: Int) -> Int {
-  if step <= board.steps { step * timing.ticks_per_step } else { not_scheduled }
-}
-
 fn Simulation.tick(edit self) {
   proved require @is_planned()
   claim @is_planned()
@@ -184,23 +170,4 @@ fn Simulation.apply(edit self, event: Event) {
   }
 
   for id in first_new..@cluster.messages_sent { @network.send(id, @now) }
-}
-
-fn Simulation.next_step_due(self, district: DistrictId) -> Int {
-  step_due(@cluster.board, @timing, @cluster.sites[district].running().water.step + 1)
-}
-
-// This ends any wait for the step that was planned. A wait is noted only then, so that it costs
-// nothing while it lasts.
-fn Simulation.plan_step(edit self, district: DistrictId, tick: Int) {
-  proved require tick >= @now
-  claim is_same_tick(old self, self)
-  claim identical(self, Simulation { ..old self, journal: @journal, plans: @plans })
-  claim every id: Int {
-    was = (old self).plan_of(id)
-    @plan_of(id) == if id == district { Plan { ..was, step: tick } } else { was }
-  }
-
-  planned = replace(edit @plans[district].step, tick)
-  if planned < @now { @journal.note_wait(district, @now - planned) }
 }

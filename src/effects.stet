@@ -1,0 +1,44 @@
+// What the parts of a tick may change, and what they leave alone. This is only for claims.
+part of simulation
+
+spec fn is_same_tick(before: Simulation, after: Simulation) -> Bool {
+  after.now == before.now
+    and after.timing == before.timing
+    and after.journal.notes_floods() == before.journal.notes_floods()
+    and identical(after.cluster.board, before.cluster.board)
+    and every id: Int {
+      after.waits_before(id, after.now) == before.waits_before(id, after.now)
+    }
+}
+
+// It hasn't moved unless it has crashed, and nor has it lost its chance of a step in this tick.
+spec fn has_had_no_turn(before: Simulation, after: Simulation, district: Int) -> Bool {
+  (if before.may_step_from(district, after.now) { after.may_step_from(district, after.now) })
+    and (after.step_of(district) == before.step_of(district)
+      or (before.is_up(district) and not after.is_up(district)))
+}
+
+spec fn stays_put(before: Simulation, after: Simulation, district: Int) -> Bool {
+  after.is_up(district) == before.is_up(district)
+    and after.step_of(district) == before.step_of(district)
+    and after.plan_of(district).step == before.plan_of(district).step
+}
+
+// It has taken the step that it planned, and plans no other for this tick.
+spec fn has_stepped(before: Simulation, after: Simulation, district: Int) -> Bool {
+  before.is_up(district)
+    and after.is_up(district)
+    and after.step_of(district) == before.step_of(district) + 1
+    and before.plan_of(district).step <= after.now < after.plan_of(district).step
+    and after.may_step_from(district, after.now + 1)
+}
+
+// This event may change what the district's inlets hold.
+spec fn changes_inlets(cluster: Cluster, event: Event, district: Int) -> Bool {
+  match event {
+    :advance(id) | :restart(id) => id == district
+    :deliver(id) => cluster.in_flight.get(id) is some(:flow(flow))
+      and link_receiver(cluster.board, flow.link) == district
+    else => false
+  }
+}
