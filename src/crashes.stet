@@ -3,7 +3,7 @@ part of simulation
 
 fn Simulation.start_spares(edit self) {
   proved require @is_planned()
-  claim @is_planned() and is_same_tick(old self, self)
+  claim @is_planned() and keeps_setup_and_past(old self, self)
   claim every id: Int {
     has_had_no_turn(old self, self, id) and (@is_up(id) or not (old self).is_up(id))
   }
@@ -13,7 +13,7 @@ fn Simulation.start_spares(edit self) {
 
 fn Simulation.restart(edit self, district: DistrictId) {
   proved require @is_planned()
-  claim @is_planned() and is_same_tick(old self, self)
+  claim @is_planned() and keeps_setup_and_past(old self, self)
   claim every id: Int {
     has_had_no_turn(old self, self, id) and (@is_up(id) or not (old self).is_up(id))
   }
@@ -22,13 +22,13 @@ fn Simulation.restart(edit self, district: DistrictId) {
   @apply(:restart(district))
 
   // It asks for its neighbors' records straight away.
-  @plans[district] = Plan { step: max(@next_step_due(district), @now), report: @now }
+  @plans[district] = Plan { step_tick: max(@next_step_due(district), @now), report_tick: @now }
   @turns.set(district, @now)
 }
 
 fn Simulation.crash_machines(edit self) {
   proved require @is_planned()
-  claim @is_planned() and is_same_tick(old self, self)
+  claim @is_planned() and keeps_setup_and_past(old self, self)
   claim every id: Int { has_had_no_turn(old self, self, id) }
   claim every id: Int {
     @is_up(id) == (old self).is_up(id) or (old self).is_due_to_crash(id, @now)
@@ -45,7 +45,7 @@ fn Simulation.crash_machines(edit self) {
 
 fn Simulation.crash_next(edit self) {
   proved require @is_planned()
-  claim @is_planned() and is_same_tick(old self, self)
+  claim @is_planned() and keeps_setup_and_past(old self, self)
   claim every id: Int { has_had_no_turn(old self, self, id) }
 
   spec crashes = (old @crashes_to_come).items()
@@ -56,7 +56,7 @@ fn Simulation.crash_next(edit self) {
 
   crash = @crashes_to_come.pop_front() else panic("a crash is due")
   @journal.note_crash(crash, @cluster.sites[crash.district].running())
-  prove @is_planned() and is_same_tick(old self, self)
+  prove @is_planned() and keeps_setup_and_past(old self, self)
   @apply(:crash(crash.district))
   @plan_step(crash.district, not_scheduled)
   @turns.set(crash.district, not_scheduled)

@@ -1,10 +1,9 @@
-// The second part of a tick: messages arrive, and wake the districts that they give something to
-// do.
+// The second part of a tick: messages arrive, and may give their receivers a turn.
 part of simulation
 
 fn Simulation.deliver_messages(edit self) {
   proved require @is_planned()
-  claim @is_planned() and is_same_tick(old self, self)
+  claim @is_planned() and keeps_setup_and_past(old self, self)
   claim every id: Int { stays_put(old self, self, id) }
 
   while @network.next_event(@now) is some(event) { @deliver(event) }
@@ -13,7 +12,7 @@ fn Simulation.deliver_messages(edit self) {
 fn Simulation.deliver(edit self, event: Event) {
   proved require event is :deliver(_) | :discard(_)
   proved require @is_planned()
-  claim @is_planned() and is_same_tick(old self, self)
+  claim @is_planned() and keeps_setup_and_past(old self, self)
   claim every id: Int { stays_put(old self, self, id) }
 
   @apply(event)
@@ -34,7 +33,7 @@ fn Simulation.wake_receiver(edit self, link: LinkId) {
   proved require is_link(@cluster.board, link)
   proved require every id: Int { @has_turn_in_time(id) }
   proved require every id: Int { @knows_its_inlets_but(id, link) }
-  claim is_same_tick(old self, self) and every id: Int { stays_put(old self, self, id) }
+  claim keeps_setup_and_past(old self, self) and every id: Int { stays_put(old self, self, id) }
   claim every id: Int { @has_turn_in_time(id) }
   claim every id: Int { @knows_its_inlets(id) }
 
@@ -57,7 +56,7 @@ fn Simulation.wake_receiver(edit self, link: LinkId) {
   }
 
   prove awaits_what_it_needs(@cluster.board, node, plan.awaited)
-  prove plan.report <= @now or lists_extra_reports(node, plan.extra_reports)
+  prove plan.report_tick <= @now or lists_extra_reports(node, plan.extra_reports)
   prove every id: Int {
     (old self).knows_its_inlets_but(id, link) and @knows_its_inlets(id)
   }
@@ -74,14 +73,14 @@ spec fn Simulation.knows_its_inlets_but(self, district: Int, link: Int) -> Bool 
   } else {
     awaits_what_it_needs(@cluster.board, node, plan.awaited)
   })
-    and (plan.report <= @now or every at, inlet in node.inlets {
+    and (plan.report_tick <= @now or every at, inlet in node.inlets {
       if inlet.link != link and has_whole_answer(inlet) { plan.extra_reports.has(at) }
     })
 }
 
 proof fn flow_changes_one_inlet(before: Simulation, flow: Flow, after: Simulation, district: Int) {
   require spares_other_inlets(before.cluster, :flow(flow), after.cluster)
-  require is_same_tick(before, after) and identical(after.plans, before.plans)
+  require keeps_setup_and_past(before, after) and identical(after.plans, before.plans)
   require stays_put(before, after, district) and before.knows_its_inlets(district)
   claim after.knows_its_inlets_but(district, flow.link)
 }

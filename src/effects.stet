@@ -1,7 +1,9 @@
 // What the parts of a tick may change, and what they leave alone. This is only for claims.
 part of simulation
 
-spec fn is_same_tick(before: Simulation, after: Simulation) -> Bool {
+// The setup is the board, the timing and whether floods are noted. The past is where the clock
+// stands, and how many of the earlier ticks each district waited.
+spec fn keeps_setup_and_past(before: Simulation, after: Simulation) -> Bool {
   after.now == before.now
     and after.timing == before.timing
     and after.journal.notes_floods() == before.journal.notes_floods()
@@ -21,7 +23,7 @@ spec fn has_had_no_turn(before: Simulation, after: Simulation, district: Int) ->
 spec fn stays_put(before: Simulation, after: Simulation, district: Int) -> Bool {
   after.is_up(district) == before.is_up(district)
     and after.step_of(district) == before.step_of(district)
-    and after.plan_of(district).step == before.plan_of(district).step
+    and after.plan_of(district).step_tick == before.plan_of(district).step_tick
 }
 
 // It has taken the step that it planned, and plans no other for this tick.
@@ -29,7 +31,7 @@ spec fn has_stepped(before: Simulation, after: Simulation, district: Int) -> Boo
   before.is_up(district)
     and after.is_up(district)
     and after.step_of(district) == before.step_of(district) + 1
-    and before.plan_of(district).step <= after.now < after.plan_of(district).step
+    and before.plan_of(district).step_tick <= after.now < after.plan_of(district).step_tick
     and after.may_step_from(district, after.now + 1)
 }
 

@@ -1,21 +1,22 @@
 // Each district's plan, and what keeps it from missing a turn, though most ticks pass it over.
 part of simulation
 
-// When a district's machine next does each thing. A spare starts with a new plan.
+// The tick at which a district's machine next does each thing. A spare starts with a new plan.
 data Plan {
-  step: Int = not_scheduled,  // When it could first take its next step. It waits from then on.
-  report: Int = not_scheduled,
-  finish_save: Int = not_scheduled,
+  step_tick: Int = not_scheduled,  // When it could first take its next step. It waits from then on.
+  report_tick: Int = not_scheduled,
+  finish_save_tick: Int = not_scheduled,
   awaited: LinkId? = none,         // It won't try that step again until this link's flow has come.
   extra_reports: List<Size> = [],  // The inlets that have earned one in this tick, in any order.
 }
 
 // When it next has something to do, if no flow reaches it first.
 fn Plan.next_turn(self) -> Int {
-  timer = min(@report, @finish_save)
-  if @awaited is none { min(@step, timer) } else { timer }
+  timer = min(@report_tick, @finish_save_tick)
+  if @awaited is none { min(@step_tick, timer) } else { timer }
 }
 
+// The tick from which this step may be taken.
 fn step_due(board: Board, timing: Timing, step: Int) -> Int {
   if step <= board.steps { step * timing.ticks_per_step } else { not_scheduled }
 }
@@ -28,14 +29,14 @@ fn Simulation.next_step_due(self, district: DistrictId) -> Int {
 // nothing while it lasts.
 fn Simulation.plan_step(edit self, district: DistrictId, tick: Int) {
   proved require tick >= @now
-  claim is_same_tick(old self, self)
+  claim keeps_setup_and_past(old self, self)
   claim identical(self, Simulation { ..old self, journal: @journal, plans: @plans })
   claim every id: Int {
     was = (old self).plan_of(id)
-    @plan_of(id) == if id == district { Plan { ..was, step: tick } } else { was }
+    @plan_of(id) == if id == district { Plan { ..was, step_tick: tick } } else { was }
   }
 
-  planned = replace(edit @plans[district].step, tick)
+  planned = replace(edit @plans[district].step_tick, tick)
   if planned < @now { @journal.note_wait(district, @now - planned) }
 }
 
@@ -51,9 +52,9 @@ spec fn Simulation.may_step_from(self, district: Int, tick: Int) -> Bool {
   next = @step_of(district) + 1
   due = next * @timing.ticks_per_step
   if @is_up(district) and next <= @cluster.board.steps {
-    due <= @plan_of(district).step <= max(due, tick)
+    due <= @plan_of(district).step_tick <= max(due, tick)
   } else {
-    @plan_of(district).step == not_scheduled
+    @plan_of(district).step_tick == not_scheduled
   }
 }
 
@@ -63,7 +64,7 @@ spec fn Simulation.knows_its_inlets(self, district: Int) -> Bool {
   node = node_of(@cluster, district) else return true
   plan = @plan_of(district)
   awaits_what_it_needs(@cluster.board, node, plan.awaited)
-    and (plan.report <= @now or lists_extra_reports(node, plan.extra_reports))
+    and (plan.report_tick <= @now or lists_extra_reports(node, plan.extra_reports))
 }
 
 spec fn awaits_what_it_needs(board: Board, node: Node, awaited: LinkId?) -> Bool {
@@ -96,7 +97,7 @@ spec fn Simulation.plan_of(self, district: Int) -> Plan { @plans.get(district) e
 proof fn misses_nothing(simulation: Simulation, district: Int) {
   require simulation.is_planned() and simulation.turns.tick_of(district) > simulation.now
   claim simulation.has_asked(district)
-  claim simulation.plan_of(district).step > simulation.now or simulation.lacks_a_flow(district)
+  claim simulation.plan_of(district).step_tick > simulation.now or simulation.lacks_a_flow(district)
 
   prove simulation.may_step_from(district, simulation.now + 1)
   prove simulation.knows_its_inlets(district) and simulation.has_turn_in_time(district)

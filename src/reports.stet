@@ -3,16 +3,16 @@ part of simulation
 
 fn Simulation.report_if_due(edit self, district: DistrictId) {
   proved require @is_planned() and @turns.tick_of(district) <= @now
-  claim @is_planned() and is_same_tick(old self, self) and identical(@turns, old @turns)
+  claim @is_planned() and keeps_setup_and_past(old self, self) and identical(@turns, old @turns)
   claim every id: Int { stays_put(old self, self, id) }
   claim @plan_of(district).extra_reports.is_empty()
 
   // Between regular reports, it sends one only for a link on which it has got 16 flows further.
   spec inlets = (old @cluster).sites[district].running().inlets
   claim @cluster.messages_sent - old @cluster.messages_sent
-    == inlets.count(inlet => old @plans[district].report <= @now or has_whole_answer(inlet))
+    == inlets.count(inlet => old @plans[district].report_tick <= @now or has_whole_answer(inlet))
 
-  if @plans[district].report <= @now {
+  if @plans[district].report_tick <= @now {
     @send_regular_reports(district)
   } else if not @plans[district].extra_reports.is_empty() {
     @send_extra_reports(district)
@@ -21,9 +21,9 @@ fn Simulation.report_if_due(edit self, district: DistrictId) {
   prove @has_asked(district)
   edit plan = @plans[district]
   plan.extra_reports.clear()
-  if plan.report <= @now {
+  if plan.report_tick <= @now {
     has_inlets = not @cluster.sites[district].running().inlets.is_empty()
-    plan.report = if has_inlets { @now + @timing.ticks_per_report } else { not_scheduled }
+    plan.report_tick = if has_inlets { @now + @timing.ticks_per_report } else { not_scheduled }
   }
 }
 
@@ -40,7 +40,7 @@ fn Simulation.send_regular_reports(edit self, district: DistrictId) {
 }
 
 fn Simulation.send_extra_reports(edit self, district: DistrictId) {
-  proved require @is_planned() and @is_up(district) and @plan_of(district).report > @now
+  proved require @is_planned() and @is_up(district) and @plan_of(district).report_tick > @now
   claim has_only_reported(old self, self) and @has_asked(district)
   claim @cluster.messages_sent - old @cluster.messages_sent == (old self).reports_earned(district)
 
@@ -87,7 +87,7 @@ fn find_extra_reports(node: Node) -> List<Size> {
 
 spec fn has_only_reported(before: Simulation, after: Simulation) -> Bool {
   after.is_planned()
-    and is_same_tick(before, after)
+    and keeps_setup_and_past(before, after)
     and identical(after.plans, before.plans)
     and identical(after.turns, before.turns)
     and every id: Int { stays_put(before, after, id) }

@@ -93,7 +93,10 @@ fn Simulation.new(
   claim result.is_planned() and every district: Int { result.ticks_waited(district) == 0 }
 
   districts = scenario.board.districts.size
-  step = step_due(scenario.board, scenario.timing, 1)
+  step_tick = step_due(scenario.board, scenario.timing, 1)
+
+  // The clock stands at 0 until the first tick. So, as for a spare that takes over, a turn and the
+  // regular reports are due at once, and every district has them in tick 1.
   Simulation {
     timing: scenario.timing,
     cluster: Cluster.new(scenario.board),
@@ -102,7 +105,7 @@ fn Simulation.new(
     crashes_to_come: Deque.of(scenario.crashes),
     takeovers: Agenda.new(districts, not_scheduled),
     turns: Agenda.new(districts, 0),
-    plans: List.filled(districts, Plan { step, report: 0 }),
+    plans: List.filled(districts, Plan { step_tick, report_tick: 0 }),
   }
 }
 
@@ -129,7 +132,7 @@ fn Simulation.tick(edit self) {
   prove every id: Int { @may_step_from(id, @now) }
   @take_turns()
   prove every id: Int {
-    @has_asked(id) and (@plan_of(id).step > @now or @lacks_a_flow(id))
+    @has_asked(id) and (@plan_of(id).step_tick > @now or @lacks_a_flow(id))
   } by {
     misses_nothing(self, id)
   }
@@ -145,7 +148,7 @@ fn Simulation.apply(edit self, event: Event) {
     network: @network,
   })
 
-  claim is_same_tick(old self, self)
+  claim keeps_setup_and_past(old self, self)
   claim every id: Int {
     if (old self).knows_its_inlets(id) and not changes_inlets(old @cluster, event, id) {
       @knows_its_inlets(id)

@@ -3,7 +3,7 @@ part of simulation
 
 fn Simulation.take_turns(edit self) {
   proved require @is_planned()
-  claim @is_planned() and is_same_tick(old self, self)
+  claim @is_planned() and keeps_setup_and_past(old self, self)
   claim every id: Int {
     stays_put(old self, self, id) or has_stepped(old self, self, id)
   }
@@ -21,16 +21,16 @@ fn Simulation.take_turns(edit self) {
 // A step takes one tick, once its rain is known. So a district that's behind gains on the clock.
 fn Simulation.advance_if_due(edit self, district: DistrictId) {
   proved require @is_planned() and @turns.tick_of(district) <= @now
-  claim @is_planned() and is_same_tick(old self, self) and identical(@turns, old @turns)
+  claim @is_planned() and keeps_setup_and_past(old self, self) and identical(@turns, old @turns)
   claim every id: Int {
     stays_put(old self, self, id) or has_stepped(old self, self, id)
   }
 
-  if @plans[district].step > @now or @plans[district].awaited is not none { return }
+  if @plans[district].step_tick > @now or @plans[district].awaited is not none { return }
   @plans[district].awaited = @cluster.sites[district].running().awaited_link(@cluster.board)
   if @plans[district].awaited is not none { return }
 
-  prove @is_planned() and is_same_tick(old self, self)
+  prove @is_planned() and keeps_setup_and_past(old self, self)
   @apply(:advance(district))
   @plan_step(district, max(@next_step_due(district), @now + 1))
 
@@ -42,11 +42,11 @@ fn Simulation.advance_if_due(edit self, district: DistrictId) {
 
 fn Simulation.save_if_due(edit self, district: DistrictId) {
   proved require @is_planned() and @turns.tick_of(district) <= @now
-  claim @is_planned() and is_same_tick(old self, self) and identical(@turns, old @turns)
+  claim @is_planned() and keeps_setup_and_past(old self, self) and identical(@turns, old @turns)
   claim every id: Int { stays_put(old self, self, id) }
 
-  if @plans[district].finish_save <= @now {
-    @plans[district].finish_save = not_scheduled
+  if @plans[district].finish_save_tick <= @now {
+    @plans[district].finish_save_tick = not_scheduled
     @apply(:finish_save(district))
     @journal.note_checkpoint(district)
   }
@@ -55,6 +55,6 @@ fn Simulation.save_if_due(edit self, district: DistrictId) {
     @cluster.sites[district].running().is_due_to_save(@cluster.board, @timing.steps_per_checkpoint)
   if is_due and @cluster.allows(:begin_save(district)) {
     @apply(:begin_save(district))
-    @plans[district].finish_save = @now + @timing.ticks_per_save
+    @plans[district].finish_save_tick = @now + @timing.ticks_per_save
   }
 }

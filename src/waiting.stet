@@ -59,7 +59,7 @@ spec fn Simulation.ticks_waited(self, district: Int) -> Int { @waits_before(dist
 // The journal has the waits that have ended, and the plan says when the present one began.
 spec fn Simulation.waits_before(self, district: Int, tick: Int) -> Int {
   tally = @journal.tallies.get(district) else return 0
-  tally.ticks_waited + max(tick - @plan_of(district).step, 0)
+  tally.ticks_waited + max(tick - @plan_of(district).step_tick, 0)
 }
 
 spec fn Simulation.is_due_to_crash(self, district: Int, now: Int) -> Bool {
