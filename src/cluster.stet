@@ -98,8 +98,8 @@ pub fn Cluster.allows(self, event: Event) -> Bool {
 }
 
 // This is the only way to change a cluster.
+// allow(slow-guard): Checking a step goes through one district's inlets, as the step itself does.
 pub fn Cluster.apply(edit self, event: Event) {
-  // allow(slow-guard): It goes through one district's inlets, as the step itself does.
   require @allows(event)
   claim identical(@board, old @board)
 

@@ -171,6 +171,5 @@ fn fetch(edit cluster: Cluster, district: DistrictId, step: Step, at: Size) {
 inline fn happen(edit cluster: Cluster, event: Event) {
   proved require cluster.allows(event)
 
-  // allow(slow-guard): Only tests run this.
   cluster.apply(event)
 }
