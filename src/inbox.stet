@@ -75,6 +75,8 @@ pub fn Inbox.skip_next(edit self) {
     @has_had(step) == (step == old @next or (old self).has_had(step))
   }
 
+  // The 0 only fills the gap, so that `missing` moves on. On a twin it would mean "run", but nobody
+  // sees it: it's thrown away here, and a pump's rate is 0 in a step that goes without its order.
   @accept(@next, 0)
   _ = @take_next()
 }

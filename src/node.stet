@@ -131,10 +131,13 @@ pub spec fn Node.has_had(self, link: Int, step: Step) -> Bool {
   any inlet in @inlets { inlet.link == link and inlet.inbox.has_had(step) }
 }
 
+// This inlet's flow of `step` doesn't hold up the step after. Only an order can be needless.
+spec fn Inlet.has_come_or_is_needless(self, board: Board, step: Step) -> Bool {
+  @inbox.flows.has(step) or is_needless(board, @link, step)
+}
+
 spec fn Node.has_all_it_needs(self, board: Board) -> Bool {
-  every inlet in @inlets {
-    inlet.inbox.flows.has(@water.step) or is_needless(board, inlet.link, @water.step)
-  }
+  every inlet in @inlets { inlet.has_come_or_is_needless(board, @water.step) }
 }
 
 // Its next step needs a flow or an order that hasn't come on this link.

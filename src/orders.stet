@@ -69,8 +69,9 @@ fn Node.orders_for(self, board: Board, pump: PumpId) -> read Inbox {
   @inlets[@find_inlet(board.twin(pump))].inbox
 }
 
-// Being at or below the target isn't enough. If the next step's rain or inflow reaches a pump,
-// going on without its order would make the levels depend on how late that order is.
+// The first missing order that a dry district has to wait for. Being at or below the target isn't
+// enough to go on without one. If the next step's rain or inflow reaches its pump, that would make
+// the levels depend on how late the order is.
 fn Node.awaited_order(self, board: Board) -> LinkId? {
   proved require node_agrees(board, self) and @water.step < board.steps
   proved require @water.level <= board.districts[@district].target
@@ -96,9 +97,7 @@ fn Node.awaited_order(self, board: Board) -> LinkId? {
     left -= @next_rate(board, outlet.link)
   }
 
-  prove every inlet in @inlets {
-    inlet.inbox.flows.has(@water.step) or is_needless(board, inlet.link, @water.step)
-  } by {
+  prove every inlet in @inlets { inlet.has_come_or_is_needless(board, @water.step) } by {
     if inlet.link >= board.pumps.size {
       is_listed_at_both_ends(board, inlet.link - board.pumps.size)
     }
@@ -109,9 +108,7 @@ fn Node.awaited_order(self, board: Board) -> LinkId? {
 
 spec fn Node.has_order_if_needed(self, board: Board, pump: Int) -> Bool {
   every inlet in @inlets {
-    if inlet.link == board.pumps.size + pump {
-      inlet.inbox.flows.has(@water.step) or is_needless(board, inlet.link, @water.step)
-    }
+    if inlet.link == board.pumps.size + pump { inlet.has_come_or_is_needless(board, @water.step) }
   }
 }
 
