@@ -3,7 +3,7 @@ import ./board { Board }
 import ./flow_log { LogChanges }
 import ./links { carried, earlier_outlets, is_link, links_in, links_out, pumps_come_first }
 import ./links { is_needless, rates_ahead, twins_add_nothing }
-import ./lockstep { flow, gathered, inlets, is_stopped, level, rate, sent_by, to_sea }
+import ./lockstep { flow, gathered, pumps_in, is_stopped, level, rate, sent_by, to_sea }
 import ./lockstep { total_outflow, total_rain, total_spilled }
 import ./node { Checkpoint, Inlet, Message, Node, Outlet, Save }
 import ./water { Water }
@@ -97,7 +97,7 @@ pub proof fn inflow_agrees(board: Board, district: Int, held: [Inlet], step: Int
   }
 
   claim held.sum(inlet => next_inflow(board, inlet))
-    == inlets(board, district).sum(pump => flow(board, pump, step))
+    == pumps_in(board, district).sum(pump => flow(board, pump, step))
 
   spec links = links_in(board, district)
   prove every at, inlet in held { next_inflow(board, inlet) == flow(board, links[at], step) }

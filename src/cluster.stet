@@ -2,7 +2,7 @@
 // each event does, and leaves it to its caller to choose which event happens next.
 import ./agreement { message_agrees }
 import ./board { Board, DistrictId, Step }
-import ./causality { message_was_pumped, nobody_runs_ahead, site_is_within }
+import ./causality { message_was_produced, needed_flows_were_produced, site_is_within }
 import ./conservation { holds_at_one_step }
 import ./guarantees { water_of }
 import ./inbox { Inbox }
@@ -10,7 +10,7 @@ import ./links { is_link, is_listed_at_both_ends, links_are_in_order }
 import ./lockstep { level, sent_by, total_outflow, total_rain, total_spilled }
 import ./node { Checkpoint, Message, Node, Save }
 import ./progress { flows_are_sent, holds_the_same, is_acted_on, keeps_flows, loses_nothing }
-import ./progress { remembers_reports, report_is_sent, spares_other_inlets }
+import ./progress { remembers_reports, report_is_sent, leaves_other_inlets_alone }
 import ./safety { is_truthful, site_agrees, site_keeps_records, update_is_safe }
 import ./water { Water }
 
@@ -51,10 +51,10 @@ pub type Cluster {
   // No message can mislead a node, however late it arrives.
   claim every _, message in @in_flight { is_truthful(@board, @sites, message) }
 
-  // No flow is sent, held or taken in before its sender has pumped it.
-  claim every _, message in @in_flight { message_was_pumped(@board, @furthest, message) }
+  // No flow or order is sent, held or taken in before its sender has produced it.
+  claim every _, message in @in_flight { message_was_produced(@board, @furthest, message) }
   claim every district, site in @sites { site_is_within(@board, @furthest, district, site) }
-  claim nobody_runs_ahead(@board, @furthest)
+  claim needed_flows_were_produced(@board, @furthest)
 
   // No number is used for two messages.
   claim every id, _ in @in_flight { id < @messages_sent }
@@ -150,7 +150,9 @@ pub fn Cluster.apply(edit self, event: Event) {
     }
   }
 
-  claim if event is :deliver(id) { spares_other_inlets(old self, (old @in_flight)[id], self) }
+  claim if event is :deliver(id) {
+    leaves_other_inlets_alone(old self, (old @in_flight)[id], self)
+  }
 
   // A machine remembers just what its latest report on each link named.
   claim remembers_reports(
@@ -261,9 +263,10 @@ fn Cluster.restart(edit self, district: DistrictId) {
 // A message to a district that's down is lost.
 fn Cluster.deliver(edit self, message: Message) {
   proved require is_truthful(@board, @sites, message)
-  proved require message_was_pumped(@board, @furthest, message)
+  proved require message_was_produced(@board, @furthest, message)
   claim loses_nothing(old self, self, none) and is_acted_on(old self, message, self)
-  claim remembers_reports(old self, self, none) and spares_other_inlets(old self, message, self)
+  claim remembers_reports(old self, self, none)
+    and leaves_other_inlets_alone(old self, message, self)
 
   district = message.addressee(@board)
   edit node = @sites[district].node else return
@@ -328,7 +331,7 @@ pub fn Cluster.balance(self) -> Balance {
 
 fn Cluster.post(edit self, messages: [Message]) {
   proved require every message in messages { is_truthful(@board, @sites, message) }
-  proved require every message in messages { message_was_pumped(@board, @furthest, message) }
+  proved require every message in messages { message_was_produced(@board, @furthest, message) }
   claim identical(@sites, old @sites) and identical(@board, old @board)
   claim @furthest == old @furthest
   claim @messages_sent == old @messages_sent + messages.size

@@ -1,6 +1,6 @@
 // Proves that an undisturbed run neither makes nor loses water.
 import ./board { Board }
-import ./lockstep { flow, inlets, level, outlets, receiver, sender, sent_by }
+import ./lockstep { flow, pumps_in, level, pumps_out, receiver, sender, sent_by }
 import ./lockstep { total_flow, total_outflow, total_rain }
 
 // Stored plus traveling water is the starting amount plus rain minus outflow, even if each district
@@ -49,7 +49,7 @@ pub proof fn holds_at_one_step(board: Board, step: Int) {
 // Each pump is an outlet of exactly one district.
 pub proof fn sum_by_sender(board: Board, amount: fn(Int) -> Int) {
   spec pumps = range_list(0, board.pumps.size)
-  claim range_list(0, board.districts.size).sum(id => outlets(board, id).sum(amount))
+  claim range_list(0, board.districts.size).sum(id => pumps_out(board, id).sum(amount))
     == pumps.sum(amount)
 
   sum_by_first_senders(board, board.districts.size, amount)
@@ -57,7 +57,7 @@ pub proof fn sum_by_sender(board: Board, amount: fn(Int) -> Int) {
 
 proof fn sum_by_first_senders(board: Board, count: Int, amount: fn(Int) -> Int) {
   spec pumps = range_list(0, board.pumps.size)
-  claim range_list(0, count).sum(id => outlets(board, id).sum(amount))
+  claim range_list(0, count).sum(id => pumps_out(board, id).sum(amount))
     == pumps.sum(pump => if 0 <= sender(board, pump) < count { amount(pump) } else { 0 })
 
   if count > 0 { sum_by_first_senders(board, count - 1, amount) }
@@ -112,12 +112,12 @@ proof fn districts_balance(board: Board, steps: [Int], count: Int) {
 
 proof fn district_balances(board: Board, id: Int, step: Int) {
   claim level(board, id, step)
-      + outlets(board, id).sum(pump => total_flow(board, pump, step))
-      - inlets(board, id).sum(pump => total_flow(board, pump, step - 1))
+      + pumps_out(board, id).sum(pump => total_flow(board, pump, step))
+      - pumps_in(board, id).sum(pump => total_flow(board, pump, step - 1))
     == level(board, id, 0) + total_rain(board, id, step) - total_outflow(board, id, step)
 
-  totals_grow(board, outlets(board, id), step)
-  totals_grow(board, inlets(board, id), step - 1)
+  totals_grow(board, pumps_out(board, id), step)
+  totals_grow(board, pumps_in(board, id), step - 1)
   if step > 0 { district_balances(board, id, step - 1) }
 }
 

@@ -18,7 +18,7 @@ fn Simulation.deliver(edit self, event: Event) {
   @apply(event)
   if event is :deliver(id) and @cluster.in_flight[id] is :flow(flow) {
     prove (old @cluster).in_flight.get(id) == :flow(flow)
-    prove spares_other_inlets(old @cluster, :flow(flow), @cluster)
+    prove leaves_other_inlets_alone(old @cluster, :flow(flow), @cluster)
     prove every district: Int { @knows_its_inlets_but(district, flow.link) } by {
       flow_changes_one_inlet(old self, flow, self, district)
     }
@@ -79,7 +79,7 @@ spec fn Simulation.knows_its_inlets_but(self, district: Int, link: Int) -> Bool 
 }
 
 proof fn flow_changes_one_inlet(before: Simulation, flow: Flow, after: Simulation, district: Int) {
-  require spares_other_inlets(before.cluster, :flow(flow), after.cluster)
+  require leaves_other_inlets_alone(before.cluster, :flow(flow), after.cluster)
   require keeps_setup_and_past(before, after) and identical(after.plans, before.plans)
   require stays_put(before, after, district) and before.knows_its_inlets(district)
   claim after.knows_its_inlets_but(district, flow.link)

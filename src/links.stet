@@ -1,7 +1,9 @@
 // Which links there are, and what each carries in an undisturbed run. Like lockstep.stet, which
 // knows nothing of messages, this is only for claims.
 import ./board { Board }
-import ./lockstep { flow, gathered, inlets, is_stopped, level, obeys, outlets, outlets_before }
+import ./lockstep {
+  flow, gathered, pumps_in, is_stopped, level, obeys, pumps_out, pumps_out_before,
+}
 import ./lockstep { rate, receiver, sender }
 
 pub spec fn is_link(board: Board, link: Int) -> Bool {
@@ -49,7 +51,7 @@ pub spec fn is_needless(board: Board, link: Int, step: Int) -> Bool {
   id = link - board.pumps.size
   pump = board.pumps.get(id) else return false
   here = board.districts.get(pump.from) else return false
-  ahead = outlets_before(board, pump.from, id).sum(other => rate(board, other, step + 1))
+  ahead = pumps_out_before(board, pump.from, id).sum(other => rate(board, other, step + 1))
   level(board, pump.from, step) <= here.target
     and (pump.rate == 0 or surplus(board, pump.from, step + 1) <= ahead)
 }
@@ -86,7 +88,7 @@ spec fn is_rising(links: [Int]) -> Bool {
 
 pub proof fn pumps_come_first(board: Board, district: Int, end: Int) {
   require end <= board.pumps.size
-  claim links_out_before(board, district, end) == outlets_before(board, district, end)
+  claim links_out_before(board, district, end) == pumps_out_before(board, district, end)
 
   if end > 0 { pumps_come_first(board, district, end - 1) }
 }
@@ -98,7 +100,7 @@ pub proof fn rates_ahead(board: Board, district: Int, step: Int, at: Int) {
   require 0 <= at < links.size
 
   claim if links[at] < board.pumps.size {
-    outlets_before(board, district, links[at]).sum(pump => rate(board, pump, step))
+    pumps_out_before(board, district, links[at]).sum(pump => rate(board, pump, step))
       == links[..at].sum(link => rate(board, link, step))
   }
 
@@ -109,8 +111,8 @@ pub proof fn rates_ahead(board: Board, district: Int, step: Int, at: Int) {
 // An amount that's 0 for every twin can be added up over a district's links or over its pumps.
 pub proof fn twins_add_nothing(board: Board, district: Int, amount: fn(Int) -> Int) {
   require every link in board.pumps.size..2 * board.pumps.size { amount(link) == 0 }
-  claim links_out(board, district).sum(amount) == outlets(board, district).sum(amount)
-  claim links_in(board, district).sum(amount) == inlets(board, district).sum(amount)
+  claim links_out(board, district).sum(amount) == pumps_out(board, district).sum(amount)
+  claim links_in(board, district).sum(amount) == pumps_in(board, district).sum(amount)
 
   first_twins_add_nothing(board, district, 2 * board.pumps.size, amount)
 }

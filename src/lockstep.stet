@@ -2,15 +2,16 @@
 // is the specification that the nodes are proved against. None of it is built into the program.
 import ./board { Board, District }
 
-pub spec fn inlets(board: Board, district: Int) -> [Int] {
+// These lists have only pumps. A node's inlets and outlets have twins too, and follow links.stet.
+pub spec fn pumps_in(board: Board, district: Int) -> [Int] {
   range_list(0, board.pumps.size).filter(pump => receiver(board, pump) == district)
 }
 
-pub spec fn outlets(board: Board, district: Int) -> [Int] {
-  outlets_before(board, district, board.pumps.size)
+pub spec fn pumps_out(board: Board, district: Int) -> [Int] {
+  pumps_out_before(board, district, board.pumps.size)
 }
 
-pub spec fn outlets_before(board: Board, district: Int, end: Int) -> [Int] {
+pub spec fn pumps_out_before(board: Board, district: Int, end: Int) -> [Int] {
   range_list(0, end).filter(pump => sender(board, pump) == district)
 }
 
@@ -59,7 +60,7 @@ pub spec fn gathered(board: Board, district: Int, step: Int) -> Int {
   decreases (step, 0)
 
   if step <= 0 { return 0 }
-  arriving = inlets(board, district).sum(pump => flow(board, pump, step - 1))
+  arriving = pumps_in(board, district).sum(pump => flow(board, pump, step - 1))
   level(board, district, step - 1) + rain(board, district, step) + arriving
 }
 
@@ -78,14 +79,14 @@ pub spec fn flow(board: Board, pump: Int, step: Int) -> Int {
   district = sender(board, pump)
   here = board.districts.get(district) else return 0
   ahead =
-    here.sea_pump + outlets_before(board, district, pump).sum(other => rate(board, other, step))
+    here.sea_pump + pumps_out_before(board, district, pump).sum(other => rate(board, other, step))
   max(min(gathered(board, district, step) - here.target - ahead, rate(board, pump, step)), 0)
 }
 
 pub spec fn sent_by(board: Board, district: Int, step: Int) -> Int {
   decreases (step, 3)
 
-  outlets(board, district).sum(pump => flow(board, pump, step))
+  pumps_out(board, district).sum(pump => flow(board, pump, step))
 }
 
 pub spec fn after_pumping(board: Board, district: Int, step: Int) -> Int {

@@ -2,7 +2,7 @@
 import ./board { Board, DistrictId }
 import ./cluster { Cluster, Site }
 import ./links { carried, is_needless }
-import ./lockstep { flow, gathered, is_stopped, level, obeys, outlets_before, rate, receiver }
+import ./lockstep { flow, gathered, is_stopped, level, obeys, pumps_out_before, rate, receiver }
 import ./lockstep { sender, spilled }
 import ./progress { node_of }
 import ./safety { site_agrees }
@@ -56,7 +56,7 @@ proof fn site_has_nothing(board: Board, district: Int, site: Site, pump: Int, st
 }
 
 // Once a machine's own level has reached stop_at, only exempt pumps fill it in the next step.
-pub proof fn a_full_district_is_spared(cluster: Cluster, pump: Int) {
+pub proof fn only_exempt_pumps_fill_a_full_district(cluster: Cluster, pump: Int) {
   require 0 <= pump < cluster.board.pumps.size and not cluster.board.pumps[pump].exempt
 
   spec to = cluster.board.pumps[pump].to
@@ -96,7 +96,7 @@ proof fn pumps_lift_all_they_can(board: Board, district: Int, step: Int, end: In
 
   spec here = board.districts[district]
   spec surplus = max(gathered(board, district, step) - here.target - here.sea_pump, 0)
-  spec pumps = outlets_before(board, district, end)
+  spec pumps = pumps_out_before(board, district, end)
   spec capacity = pumps.sum(pump => rate(board, pump, step))
   claim pumps.sum(pump => flow(board, pump, step)) == min(surplus, capacity)
   claim every pump in 0..end {
@@ -154,7 +154,7 @@ pub proof fn a_dry_district_needs_no_orders(cluster: Cluster, district: District
   prove every inlet in node.inlets {
     inlet.inbox.has_had(step) or is_needless(board, inlet.link, step)
   } by {
-    spec earlier = outlets_before(board, district, inlet.link - board.pumps.size)
+    spec earlier = pumps_out_before(board, district, inlet.link - board.pumps.size)
     prove earlier.sum(pump => rate(board, pump, step + 1)) >= 0
   }
 }

@@ -30,7 +30,7 @@ pub spec fn holds_the_same(before: Node, after: Node) -> Bool {
 }
 
 // A message changes no inlet but the one that it's a flow for.
-pub spec fn spares_other_inlets(before: Cluster, message: Message, after: Cluster) -> Bool {
+pub spec fn leaves_other_inlets_alone(before: Cluster, message: Message, after: Cluster) -> Bool {
   every district, site in before.sites {
     if site.node is some(was) and node_of(after, district) is some(node) {
       node.inlets.size == was.inlets.size and every at, inlet in node.inlets {

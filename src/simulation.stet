@@ -15,7 +15,7 @@ import ./journal { Journal }
 import ./links { is_link, is_listed_at_both_ends, is_needless, link_receiver, links_are_in_order }
 import ./network { Network, Tick, Traffic }
 import ./node { Flow, Inlet, Node }
-import ./progress { node_of, spares_other_inlets }
+import ./progress { node_of, leaves_other_inlets_alone }
 import ./safety { saved_by_receiver }
 import ./scenario { Crash, Scenario, StepCount, Timing }
 import ./spells { history_agrees }

@@ -1,12 +1,12 @@
 // Proves that the traveling water is the water that the real logs hold for their receivers.
 import ./agreement { outlet_agrees }
 import ./board { Board }
-import ./causality { was_pumped }
+import ./causality { was_produced }
 import ./cluster { Cluster, Site }
 import ./conservation { sent, step_of, sum_by_sender, taken }
 import ./guarantees { water_is_conserved, water_of }
 import ./links { link_sender, links_out, twins_add_nothing }
-import ./lockstep { flow, outlets, receiver, sender, total_flow }
+import ./lockstep { flow, pumps_out, receiver, sender, total_flow }
 import ./node { Outlet }
 
 // A district that's down has the logs in its durable checkpoint.
@@ -60,14 +60,14 @@ pub proof fn logs_hold_the_traveling_water(cluster: Cluster) {
 
   water_is_conserved(cluster)
   prove every id, site in cluster.sites {
-    held_at(cluster, site) == outlets(board, id).sum(pump => in_canal(board, steps, pump))
+    held_at(cluster, site) == pumps_out(board, id).sum(pump => in_canal(board, steps, pump))
   } by {
     site_holds_its_canals(cluster, id)
   }
 
   prove cluster.sites.sum(site => held_at(cluster, site))
     == range_list(0, board.districts.size)
-      .sum(id => outlets(board, id).sum(pump => in_canal(board, steps, pump)))
+      .sum(id => pumps_out(board, id).sum(pump => in_canal(board, steps, pump)))
   sum_by_sender(board, pump => in_canal(board, steps, pump))
 }
 
@@ -82,7 +82,7 @@ pub proof fn only_a_crash_undoes_flows(cluster: Cluster, pump: Int) {
   claim undone(cluster.board, steps_of(cluster), pump) == 0
 
   spec to = cluster.board.pumps[pump].to
-  prove was_pumped(cluster.board, cluster.furthest, pump, cluster.furthest[to] - 1)
+  prove was_produced(cluster.board, cluster.furthest, pump, cluster.furthest[to] - 1)
 }
 
 // What an undisturbed run has in a canal, if its two ends are at these steps.
@@ -96,7 +96,7 @@ proof fn site_holds_its_canals(cluster: Cluster, district: Int) {
   spec board = cluster.board
   spec steps = steps_of(cluster)
   claim held_at(cluster, cluster.sites[district])
-    == outlets(board, district).sum(pump => in_canal(board, steps, pump))
+    == pumps_out(board, district).sum(pump => in_canal(board, steps, pump))
 
   spec links = links_out(board, district)
   prove every link in board.pumps.size..2 * board.pumps.size { in_canal(board, steps, link) == 0 }
