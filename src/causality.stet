@@ -2,13 +2,13 @@
 // `furthest` has the latest step that each district has ever taken, which a crash doesn't undo.
 import ./board { Board, Step }
 import ./cluster { Site }
-import ./conservation { step_of }
+import ./conservation { listed_step }
 import ./guarantees { water_of }
 import ./links { is_link, is_needless, link_receiver, link_sender }
 import ./node { Message }
 
 pub spec fn was_produced(board: Board, furthest: [Int], link: Int, step: Int) -> Bool {
-  step <= step_of(furthest, link_sender(board, link))
+  step <= listed_step(furthest, link_sender(board, link))
 }
 
 pub spec fn message_was_produced(board: Board, furthest: [Int], message: Message) -> Bool {
@@ -16,7 +16,7 @@ pub spec fn message_was_produced(board: Board, furthest: [Int], message: Message
 }
 
 pub spec fn site_is_within(board: Board, furthest: [Int], district: Int, site: Site) -> Bool {
-  water_of(site).step <= step_of(furthest, district) <= board.steps
+  water_of(site).step <= listed_step(furthest, district) <= board.steps
     and if site.node is some(node) {
       every link: Int, step: Step {
         if node.has_had(link, step) {
@@ -31,7 +31,7 @@ pub spec fn site_is_within(board: Board, furthest: [Int], district: Int, site: S
 // all that it goes without are needless orders.
 pub spec fn needed_flows_were_produced(board: Board, furthest: [Int]) -> Bool {
   every link: Int, step: Int {
-    if is_link(board, link) and step < step_of(furthest, link_receiver(board, link)) {
+    if is_link(board, link) and step < listed_step(furthest, link_receiver(board, link)) {
       was_produced(board, furthest, link, step) or is_needless(board, link, step)
     }
   }

@@ -9,11 +9,11 @@ import ./lockstep { total_flow, total_outflow, total_rain }
 pub proof fn holds_at_any_steps(board: Board, steps: [Int]) {
   spec districts = range_list(0, board.districts.size)
   spec pumps = range_list(0, board.pumps.size)
-  claim districts.sum(id => level(board, id, step_of(steps, id)))
+  claim districts.sum(id => level(board, id, listed_step(steps, id)))
       + pumps.sum(pump => sent(board, steps, pump) - taken(board, steps, pump))
     == districts.sum(id => level(board, id, 0))
-      + districts.sum(id => total_rain(board, id, step_of(steps, id)))
-      - districts.sum(id => total_outflow(board, id, step_of(steps, id)))
+      + districts.sum(id => total_rain(board, id, listed_step(steps, id)))
+      - districts.sum(id => total_outflow(board, id, listed_step(steps, id)))
 
   districts_balance(board, steps, board.districts.size)
   sum_by_district(board, steps, board.pumps.size)
@@ -30,12 +30,12 @@ pub proof fn holds_at_one_step(board: Board, step: Int) {
   spec steps = districts.map(_ => step)
   spec pumps = range_list(0, board.pumps.size)
   holds_at_any_steps(board, steps)
-  prove every id in districts { step_of(steps, id) == step }
-  prove districts.sum(id => level(board, id, step_of(steps, id)))
+  prove every id in districts { listed_step(steps, id) == step }
+  prove districts.sum(id => level(board, id, listed_step(steps, id)))
     == districts.sum(id => level(board, id, step))
-  prove districts.sum(id => total_rain(board, id, step_of(steps, id)))
+  prove districts.sum(id => total_rain(board, id, listed_step(steps, id)))
     == districts.sum(id => total_rain(board, id, step))
-  prove districts.sum(id => total_outflow(board, id, step_of(steps, id)))
+  prove districts.sum(id => total_outflow(board, id, listed_step(steps, id)))
     == districts.sum(id => total_outflow(board, id, step))
   prove every pump in pumps {
     sent(board, steps, pump) - taken(board, steps, pump) == flow(board, pump, step)
@@ -63,14 +63,15 @@ proof fn sum_by_first_senders(board: Board, count: Int, amount: fn(Int) -> Int) 
   if count > 0 { sum_by_first_senders(board, count - 1, amount) }
 }
 
-pub spec fn step_of(steps: [Int], district: Int) -> Int { steps.get(district) else 0 }
+// This knows nothing of crashes. A district that's down has whatever step the list gives it.
+pub spec fn listed_step(steps: [Int], district: Int) -> Int { steps.get(district) else 0 }
 
 pub spec fn sent(board: Board, steps: [Int], pump: Int) -> Int {
-  total_flow(board, pump, step_of(steps, sender(board, pump)))
+  total_flow(board, pump, listed_step(steps, sender(board, pump)))
 }
 
 pub spec fn taken(board: Board, steps: [Int], pump: Int) -> Int {
-  total_flow(board, pump, step_of(steps, receiver(board, pump)) - 1)
+  total_flow(board, pump, listed_step(steps, receiver(board, pump)) - 1)
 }
 
 // What a district has sent less what it has taken in, through the board's first `count` pumps.
@@ -83,7 +84,7 @@ spec fn net_export(board: Board, steps: [Int], id: Int, count: Int) -> Int {
 }
 
 proof fn net_export_is(board: Board, steps: [Int], id: Int, count: Int) {
-  spec step = step_of(steps, id)
+  spec step = listed_step(steps, id)
   claim net_export(board, steps, id, count)
     == range_list(0, count)
         .filter(pump => sender(board, pump) == id)
@@ -97,15 +98,15 @@ proof fn net_export_is(board: Board, steps: [Int], id: Int, count: Int) {
 
 proof fn districts_balance(board: Board, steps: [Int], count: Int) {
   spec districts = range_list(0, count)
-  claim districts.sum(id => level(board, id, step_of(steps, id)))
+  claim districts.sum(id => level(board, id, listed_step(steps, id)))
       + districts.sum(id => net_export(board, steps, id, board.pumps.size))
     == districts.sum(id => level(board, id, 0))
-      + districts.sum(id => total_rain(board, id, step_of(steps, id)))
-      - districts.sum(id => total_outflow(board, id, step_of(steps, id)))
+      + districts.sum(id => total_rain(board, id, listed_step(steps, id)))
+      - districts.sum(id => total_outflow(board, id, listed_step(steps, id)))
 
   if count > 0 {
     districts_balance(board, steps, count - 1)
-    district_balances(board, count - 1, step_of(steps, count - 1))
+    district_balances(board, count - 1, listed_step(steps, count - 1))
     net_export_is(board, steps, count - 1, board.pumps.size)
   }
 }

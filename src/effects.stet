@@ -16,13 +16,13 @@ spec fn keeps_setup_and_past(before: Simulation, after: Simulation) -> Bool {
 // It hasn't moved unless it has crashed, and nor has it lost its chance of a step in this tick.
 spec fn has_had_no_turn(before: Simulation, after: Simulation, district: Int) -> Bool {
   (if before.may_step_from(district, after.now) { after.may_step_from(district, after.now) })
-    and (after.step_of(district) == before.step_of(district)
+    and (after.step_or_checkpoint(district) == before.step_or_checkpoint(district)
       or (before.is_up(district) and not after.is_up(district)))
 }
 
 spec fn stays_put(before: Simulation, after: Simulation, district: Int) -> Bool {
   after.is_up(district) == before.is_up(district)
-    and after.step_of(district) == before.step_of(district)
+    and after.step_or_checkpoint(district) == before.step_or_checkpoint(district)
     and after.plan_of(district).step_tick == before.plan_of(district).step_tick
 }
 
@@ -30,7 +30,7 @@ spec fn stays_put(before: Simulation, after: Simulation, district: Int) -> Bool 
 spec fn has_stepped(before: Simulation, after: Simulation, district: Int) -> Bool {
   before.is_up(district)
     and after.is_up(district)
-    and after.step_of(district) == before.step_of(district) + 1
+    and after.step_or_checkpoint(district) == before.step_or_checkpoint(district) + 1
     and before.plan_of(district).step_tick <= after.now < after.plan_of(district).step_tick
     and after.may_step_from(district, after.now + 1)
 }

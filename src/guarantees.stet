@@ -1,6 +1,6 @@
 // What the cluster's claims mean for the water board, at every moment of every run.
 import ./cluster { Cluster, Site }
-import ./conservation { holds_at_any_steps, sent, step_of, taken }
+import ./conservation { holds_at_any_steps, sent, listed_step, taken }
 import ./links { carried, is_link, is_listed_at_both_ends, link_receiver, link_sender }
 import ./lockstep { level, total_outflow, total_rain }
 import ./water { Water }
@@ -26,7 +26,7 @@ pub proof fn water_is_conserved(cluster: Cluster) {
   spec districts = range_list(0, board.districts.size)
   holds_at_any_steps(board, steps)
   prove every id, site in cluster.sites {
-    step = step_of(steps, id)
+    step = listed_step(steps, id)
     water_of(site).level == level(board, id, step)
       and water_of(site).rain == total_rain(board, id, step)
       and water_of(site).outflow == total_outflow(board, id, step)
@@ -34,11 +34,11 @@ pub proof fn water_is_conserved(cluster: Cluster) {
 
   prove board.districts.sum(district => district.start) == districts.sum(id => level(board, id, 0))
   prove cluster.sites.sum(site => water_of(site).level)
-    == districts.sum(id => level(board, id, step_of(steps, id)))
+    == districts.sum(id => level(board, id, listed_step(steps, id)))
   prove cluster.sites.sum(site => water_of(site).rain)
-    == districts.sum(id => total_rain(board, id, step_of(steps, id)))
+    == districts.sum(id => total_rain(board, id, listed_step(steps, id)))
   prove cluster.sites.sum(site => water_of(site).outflow)
-    == districts.sum(id => total_outflow(board, id, step_of(steps, id)))
+    == districts.sum(id => total_outflow(board, id, listed_step(steps, id)))
 }
 
 // A district that crashed now would not be stranded. Each flow or order that it would need after

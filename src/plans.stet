@@ -49,7 +49,7 @@ spec fn Simulation.is_planned(self) -> Bool {
 
 // Its next step is planned for when it's due or, if it's overdue, for `tick` at the latest.
 spec fn Simulation.may_step_from(self, district: Int, tick: Int) -> Bool {
-  next = @step_of(district) + 1
+  next = @step_or_checkpoint(district) + 1
   due = next * @timing.ticks_per_step
   if @is_up(district) and next <= @cluster.board.steps {
     due <= @plan_of(district).step_tick <= max(due, tick)

@@ -9,7 +9,7 @@ import ./links { is_needless, link_receiver, link_sender, links_are_in_order, li
 import ./progress { node_of }
 
 // This is -1 while the district is down.
-pub spec fn step_at(cluster: Cluster, district: Int) -> Int {
+pub spec fn step_or_minus_one(cluster: Cluster, district: Int) -> Int {
   if node_of(cluster, district) is some(node) { node.water.step } else { -1 }
 }
 
@@ -17,7 +17,7 @@ pub spec fn step_at(cluster: Cluster, district: Int) -> Int {
 pub spec fn senders_can_supply(cluster: Cluster, district: Int, step: Int) -> Bool {
   every link: Int, sent_in: Int {
     if link_receiver(cluster.board, link) == district and sent_in <= step {
-      reached = step_at(cluster, link_sender(cluster.board, link))
+      reached = step_or_minus_one(cluster, link_sender(cluster.board, link))
       reached >= 0 and (reached >= sent_in or is_needless(cluster.board, link, sent_in))
     }
   }
@@ -26,13 +26,14 @@ pub spec fn senders_can_supply(cluster: Cluster, district: Int, step: Int) -> Bo
 // This district is now at `step`, and every other is where it was.
 pub spec fn only_moves(before: Cluster, after: Cluster, district: Int, step: Int) -> Bool {
   identical(after.board, before.board) and every other in 0..before.sites.size {
-    step_at(after, other) == if other == district { step } else { step_at(before, other) }
+    step_or_minus_one(after, other)
+      == if other == district { step } else { step_or_minus_one(before, other) }
   }
 }
 
 // It isn't down, and has nothing left to replay.
 pub spec fn is_healthy(cluster: Cluster, district: Int) -> Bool {
-  cluster.furthest.get(district) == step_at(cluster, district)
+  cluster.furthest.get(district) == step_or_minus_one(cluster, district)
 }
 
 // If a crashed district's senders are healthy, their logs alone bring its spare back to the
@@ -68,10 +69,15 @@ pub fn finish(edit cluster: Cluster) {
 
 // A district can get as far as its senders' records take it, while no other district moves at all.
 pub fn catch_up(edit cluster: Cluster, district: DistrictId, step: Step) {
-  proved require step_at(cluster, district) >= 0 and step <= cluster.board.steps
+  proved require step_or_minus_one(cluster, district) >= 0 and step <= cluster.board.steps
   proved require senders_can_supply(cluster, district, step - 1)
   claim terminates
-  claim only_moves(old cluster, cluster, district, max(step_at(old cluster, district), step))
+  claim only_moves(
+    old cluster,
+    cluster,
+    district,
+    max(step_or_minus_one(old cluster, district), step),
+  )
 
   for reached in cluster.sites[district].running().water.step..step {
     invariant only_moves(old cluster, cluster, district, reached)
@@ -81,7 +87,7 @@ pub fn catch_up(edit cluster: Cluster, district: DistrictId, step: Step) {
 }
 
 spec fn all_have_reached(cluster: Cluster, step: Int) -> Bool {
-  every district in 0..cluster.sites.size { step_at(cluster, district) >= step }
+  every district in 0..cluster.sites.size { step_or_minus_one(cluster, district) >= step }
 }
 
 fn restart_all(edit cluster: Cluster) {
@@ -89,7 +95,7 @@ fn restart_all(edit cluster: Cluster) {
 
   for district in 0..cluster.sites.size {
     invariant identical(cluster.board, old cluster.board)
-    invariant every done in 0..district { step_at(cluster, done) >= 0 }
+    invariant every done in 0..district { step_or_minus_one(cluster, done) >= 0 }
 
     if cluster.sites[district].node is none { happen(edit cluster, :restart(district)) }
   }
@@ -101,14 +107,14 @@ fn bring_all_to(edit cluster: Cluster, step: Step) {
 
   for district in 0..cluster.sites.size {
     invariant identical(cluster.board, old cluster.board) and all_have_reached(cluster, step - 1)
-    invariant every done in 0..district { step_at(cluster, done) >= step }
+    invariant every done in 0..district { step_or_minus_one(cluster, done) >= step }
 
     catch_up(edit cluster, district, step)
   }
 }
 
 fn step_on_from(edit cluster: Cluster, district: DistrictId, step: Step) {
-  proved require step_at(cluster, district) == step < cluster.board.steps
+  proved require step_or_minus_one(cluster, district) == step < cluster.board.steps
   proved require senders_can_supply(cluster, district, step)
   claim only_moves(old cluster, cluster, district, step + 1)
 
@@ -136,7 +142,8 @@ spec fn is_ready(cluster: Cluster, district: Int, at: Int) -> Bool {
 // One round trip brings the flow that an inlet lacks, unless it's an order that's yet to be given.
 fn fetch(edit cluster: Cluster, district: DistrictId, step: Step, at: Size) {
   proved require node_of(cluster, district) is some(node) and at < node.inlets.size
-  proved require step_at(cluster, district) == step and senders_can_supply(cluster, district, step)
+  proved require step_or_minus_one(cluster, district) == step
+    and senders_can_supply(cluster, district, step)
   claim only_moves(old cluster, cluster, district, step)
   claim is_ready(cluster, district, at)
   claim every other: Int {
@@ -147,7 +154,7 @@ fn fetch(edit cluster: Cluster, district: DistrictId, step: Step, at: Size) {
   link = cluster.sites[district].running().inlets[at].link
   prove link_receiver(cluster.board, link) == district and step >= 1
   if cluster.sites[cluster.board.sender(link)].running().water.step < step { return }
-  prove step_at(cluster, link_sender(cluster.board, link)) >= step
+  prove step_or_minus_one(cluster, link_sender(cluster.board, link)) >= step
 
   question = cluster.messages_sent
   happen(edit cluster, :report(district, at))

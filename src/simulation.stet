@@ -157,11 +157,13 @@ fn Simulation.apply(edit self, event: Event) {
 
   claim every id: Int {
     match event {
-      :advance(district) if district == id =>
-        (old self).is_up(id) and @is_up(id) and @step_of(id) == (old self).step_of(id) + 1
+      :advance(district) if district == id => (old self).is_up(id)
+        and @is_up(id)
+        and @step_or_checkpoint(id) == (old self).step_or_checkpoint(id) + 1
       :crash(district) if district == id => (old self).is_up(id) and not @is_up(id)
-      :restart(district) if district == id =>
-        not (old self).is_up(id) and @is_up(id) and @step_of(id) == (old self).step_of(id)
+      :restart(district) if district == id => not (old self).is_up(id)
+        and @is_up(id)
+        and @step_or_checkpoint(id) == (old self).step_or_checkpoint(id)
       else => stays_put(old self, self, id)
     }
   }

@@ -3,7 +3,7 @@ import ./agreement { outlet_agrees }
 import ./board { Board }
 import ./causality { was_produced }
 import ./cluster { Cluster, Site }
-import ./conservation { sent, step_of, sum_by_sender, taken }
+import ./conservation { sent, listed_step, sum_by_sender, taken }
 import ./guarantees { water_is_conserved, water_of }
 import ./links { link_sender, links_out, twins_add_nothing }
 import ./lockstep { flow, pumps_out, receiver, sender, total_flow }
@@ -14,7 +14,7 @@ pub spec fn logs_of(site: Site) -> [Outlet] {
   if site.node is some(node) { node.outlets } else { site.durable.outlets }
 }
 
-pub spec fn steps_of(cluster: Cluster) -> [Int] {
+pub spec fn steps_or_checkpoints(cluster: Cluster) -> [Int] {
   cluster.sites.map(site => Int(water_of(site).step))
 }
 
@@ -27,7 +27,10 @@ pub spec fn held_from(outlet: Outlet, step: Int) -> Int {
 // A twin's log holds orders, and no water.
 spec fn held_in(cluster: Cluster, outlet: Outlet) -> Int {
   if outlet.link >= cluster.board.pumps.size { return 0 }
-  held_from(outlet, step_of(steps_of(cluster), receiver(cluster.board, outlet.link)))
+  held_from(
+    outlet,
+    listed_step(steps_or_checkpoints(cluster), receiver(cluster.board, outlet.link)),
+  )
 }
 
 pub spec fn held_at(cluster: Cluster, site: Site) -> Int {
@@ -37,8 +40,8 @@ pub spec fn held_at(cluster: Cluster, site: Site) -> Int {
 // The flows that a pump's receiver has taken in, and that a crash has put back in its sender. Until
 // they're replayed, that water is counted at both ends.
 pub spec fn undone(board: Board, steps: [Int], pump: Int) -> Int {
-  from = step_of(steps, sender(board, pump))
-  to = step_of(steps, receiver(board, pump))
+  from = listed_step(steps, sender(board, pump))
+  to = listed_step(steps, receiver(board, pump))
   if to <= from + 1 {
     0
   } else {
@@ -49,7 +52,7 @@ pub spec fn undone(board: Board, steps: [Int], pump: Int) -> Int {
 // The balance holds after every event, with the traveling water read from the logs.
 pub proof fn logs_hold_the_traveling_water(cluster: Cluster) {
   spec board = cluster.board
-  spec steps = steps_of(cluster)
+  spec steps = steps_or_checkpoints(cluster)
   spec pumps = range_list(0, board.pumps.size)
   claim cluster.sites.sum(site => water_of(site).level)
       + cluster.sites.sum(site => held_at(cluster, site))
@@ -79,7 +82,7 @@ pub proof fn only_a_crash_undoes_flows(cluster: Cluster, pump: Int) {
 
   require water_of(cluster.sites[from]).step == cluster.furthest[from]
 
-  claim undone(cluster.board, steps_of(cluster), pump) == 0
+  claim undone(cluster.board, steps_or_checkpoints(cluster), pump) == 0
 
   spec to = cluster.board.pumps[pump].to
   prove was_produced(cluster.board, cluster.furthest, pump, cluster.furthest[to] - 1)
@@ -94,7 +97,7 @@ proof fn site_holds_its_canals(cluster: Cluster, district: Int) {
   require 0 <= district < cluster.sites.size
 
   spec board = cluster.board
-  spec steps = steps_of(cluster)
+  spec steps = steps_or_checkpoints(cluster)
   claim held_at(cluster, cluster.sites[district])
     == pumps_out(board, district).sum(pump => in_canal(board, steps, pump))
 
@@ -107,9 +110,9 @@ proof fn site_holds_its_canals(cluster: Cluster, district: Int) {
   } by {
     prove outlet.link == links[at] and link_sender(board, outlet.link) == district
     if outlet.link < board.pumps.size {
-      spec to = step_of(steps, receiver(board, outlet.link))
+      spec to = listed_step(steps, receiver(board, outlet.link))
       prove outlet.log.first <= max(to, 1)
-      log_holds_its_canal(board, outlet, step_of(steps, district), to)
+      log_holds_its_canal(board, outlet, listed_step(steps, district), to)
     }
   }
 

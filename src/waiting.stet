@@ -5,9 +5,9 @@ part of simulation
 // A running district whose next step is due takes it, unless a flow is still missing at the end of
 // the tick. That, and nothing else, counts as a tick waited.
 spec fn waits_only_as_needed(before: Simulation, after: Simulation, district: Int) -> Bool {
-  next = before.step_of(district) + 1
+  next = before.step_or_checkpoint(district) + 1
   is_due = next <= after.cluster.board.steps and next * after.timing.ticks_per_step <= after.now
-  steps = after.step_of(district) - before.step_of(district)
+  steps = after.step_or_checkpoint(district) - before.step_or_checkpoint(district)
   waits = after.ticks_waited(district) - before.ticks_waited(district)
   if not after.is_up(district) {
     waits == 0
@@ -21,7 +21,7 @@ spec fn waits_only_as_needed(before: Simulation, after: Simulation, district: In
 // The same goes for the ticks that are passed over. If a running district's next step is due in any
 // of them, it lacks a flow, and just those ticks count as waited.
 spec fn skips_no_step(before: Simulation, after: Simulation, district: Int) -> Bool {
-  next = before.step_of(district) + 1
+  next = before.step_or_checkpoint(district) + 1
   ticks_due = after.now - max(before.now, next * before.timing.ticks_per_step - 1)
   waits = after.ticks_waited(district) - before.ticks_waited(district)
   if before.is_up(district) and next <= before.cluster.board.steps and ticks_due > 0 {
@@ -50,7 +50,7 @@ spec fn Simulation.lacks_a_flow(self, district: Int) -> Bool {
 }
 
 // A district that's down counts as being at its durable checkpoint.
-spec fn Simulation.step_of(self, district: Int) -> Int {
+spec fn Simulation.step_or_checkpoint(self, district: Int) -> Int {
   if @cluster.sites.get(district) is some(site) { water_of(site).step } else { 0 }
 }
 
