@@ -1,9 +1,8 @@
 // No flow is anywhere before its sender has produced it, by pumping the water or giving the order.
 // `furthest` has the latest step that each district has ever taken, which a crash doesn't undo.
 import ./board { Board, Step }
-import ./cluster { Site }
+import ./cluster { Site, water_of }
 import ./conservation { listed_step }
-import ./guarantees { water_of }
 import ./links { is_link, is_needless, link_receiver, link_sender }
 import ./node { Message }
 

@@ -4,11 +4,10 @@ import ./agreement { message_agrees }
 import ./board { Board, DistrictId, Step }
 import ./causality { message_was_produced, needed_flows_were_produced, site_is_within }
 import ./conservation { holds_at_one_step }
-import ./guarantees { water_of }
 import ./inbox { Inbox }
 import ./links { is_link, is_listed_at_both_ends, links_are_in_order }
 import ./lockstep { level, sent_by, total_outflow, total_rain, total_spilled }
-import ./node { Checkpoint, Message, Node, Save }
+import ./node { Checkpoint, Message, Node, Outlet, Save }
 import ./progress { flows_are_sent, holds_the_same, is_acted_on, keeps_flows, loses_nothing }
 import ./progress { remembers_reports, report_is_sent, leaves_other_inlets_alone }
 import ./safety { is_truthful, site_agrees, site_keeps_records, update_is_safe }
@@ -61,6 +60,21 @@ pub type Cluster {
 
 // `spilled` is the part of the outflow that didn't go to sea.
 pub data Balance { start: Int, rain: Int, outflow: Int, spilled: Int, stored: Int, traveling: Int }
+
+// This is none while the district is down.
+pub spec fn node_of(cluster: Cluster, district: Int) -> Node? {
+  if cluster.sites.get(district) is some(site) { site.node } else { none }
+}
+
+// A district that's down counts as being at its durable checkpoint.
+pub spec fn water_of(site: Site) -> Water {
+  if site.node is some(node) { node.water } else { site.durable.water }
+}
+
+// A district that's down has the logs in its durable checkpoint.
+pub spec fn logs_of(site: Site) -> [Outlet] {
+  if site.node is some(node) { node.outlets } else { site.durable.outlets }
+}
 
 pub fn Cluster.new(board: Board) -> Cluster {
   claim identical(result.board, board)

@@ -1,14 +1,8 @@
 // What the cluster's claims mean for the water board, at every moment of every run.
-import ./cluster { Cluster, Site }
+import ./cluster { Cluster, Site, water_of }
 import ./conservation { holds_at_any_steps, sent, listed_step, taken }
 import ./links { carried, is_link, is_listed_at_both_ends, link_receiver, link_sender }
 import ./lockstep { level, total_outflow, total_rain }
-import ./water { Water }
-
-// A district that's down counts as being at its durable checkpoint.
-pub spec fn water_of(site: Site) -> Water {
-  if site.node is some(node) { node.water } else { site.durable.water }
-}
 
 // Stored plus traveling water is the starting amount plus rain minus outflow. While a sender is
 // replaying, its canal's share can be negative: that's water which the receiver has already taken

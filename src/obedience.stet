@@ -1,12 +1,10 @@
 // What the cluster's claims mean for the pump stops, at every moment of every run.
 import ./board { Board, DistrictId }
-import ./cluster { Cluster, Site }
+import ./cluster { Cluster, Site, logs_of, node_of }
 import ./links { carried, is_needless }
 import ./lockstep { flow, gathered, is_stopped, level, obeys, pumps_out_before, rate, receiver }
 import ./lockstep { sender, spilled }
-import ./progress { node_of }
 import ./safety { site_agrees }
-import ./traveling { logs_of }
 
 // Wherever this flow is logged, traveling or waiting to be taken in, it's 0.
 spec fn lifts_nothing(cluster: Cluster, pump: Int, step: Int) -> Bool {

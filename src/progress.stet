@@ -1,15 +1,10 @@
 // What each event has to get done. A cluster that did nothing would keep the rules in safety.stet,
 // but not these.
 import ./board { Step }
-import ./cluster { Cluster, Event, Site }
+import ./cluster { Cluster, Event, Site, node_of }
 import ./links { link_receiver, link_sender }
 import ./node { Message, Node, Report }
 import ./safety { saved_by_receiver }
-
-// This is none while the district is down.
-pub spec fn node_of(cluster: Cluster, district: Int) -> Node? {
-  if cluster.sites.get(district) is some(site) { site.node } else { none }
-}
 
 // The messages that an event sent, counting from 0.
 pub spec fn new_message(before: Cluster, after: Cluster, at: Int) -> Message? {

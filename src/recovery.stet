@@ -4,9 +4,8 @@
 // The program never calls these functions. They spell out the events that it takes, and can change
 // the cluster only by `Cluster.apply`.
 import ./board { DistrictId, Step }
-import ./cluster { Cluster, Event }
+import ./cluster { Cluster, Event, node_of }
 import ./links { is_needless, link_receiver, link_sender, links_are_in_order, links_in }
-import ./progress { node_of }
 
 // This is -1 while the district is down.
 pub spec fn step_or_minus_one(cluster: Cluster, district: Int) -> Int {

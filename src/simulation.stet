@@ -9,13 +9,12 @@ part crashes, deliveries, effects, ending, plans, quiet_ticks, reports, turns, w
 
 import ./agenda { Agenda, not_scheduled }
 import ./board { Board, DistrictId, LinkId }
-import ./cluster { Cluster, Event, Site }
-import ./guarantees { water_of }
+import ./cluster { Cluster, Event, Site, node_of, water_of }
 import ./journal { Journal }
 import ./links { is_link, is_listed_at_both_ends, is_needless, link_receiver, links_are_in_order }
 import ./network { Network, Tick, Traffic }
 import ./node { Flow, Inlet, Node }
-import ./progress { node_of, leaves_other_inlets_alone }
+import ./progress { leaves_other_inlets_alone }
 import ./safety { saved_by_receiver }
 import ./scenario { Crash, Scenario, StepCount, Timing }
 import ./spells { history_agrees }

@@ -2,17 +2,12 @@
 import ./agreement { outlet_agrees }
 import ./board { Board }
 import ./causality { was_produced }
-import ./cluster { Cluster, Site }
+import ./cluster { Cluster, Site, logs_of, water_of }
 import ./conservation { sent, listed_step, sum_by_sender, taken }
-import ./guarantees { water_is_conserved, water_of }
+import ./guarantees { water_is_conserved }
 import ./links { link_sender, links_out, twins_add_nothing }
 import ./lockstep { flow, pumps_out, receiver, sender, total_flow }
 import ./node { Outlet }
-
-// A district that's down has the logs in its durable checkpoint.
-pub spec fn logs_of(site: Site) -> [Outlet] {
-  if site.node is some(node) { node.outlets } else { site.durable.outlets }
-}
 
 pub spec fn steps_or_checkpoints(cluster: Cluster) -> [Int] {
   cluster.sites.map(site => Int(water_of(site).step))
