@@ -2,7 +2,7 @@
 import ./board { Board }
 import ./flow_log { LogChanges }
 import ./links { carried, earlier_outlets, is_link, links_in, links_out, pumps_come_first }
-import ./links { is_needless, rates_ahead, twins_add_nothing }
+import ./links { is_needless, is_twin, rates_ahead, twin_of, twins_add_nothing }
 import ./lockstep { flow, gathered, pumps_in, is_stopped, level, rate, sent_by, to_sea }
 import ./lockstep { total_outflow, total_rain, total_spilled }
 import ./node { Checkpoint, Inlet, Message, Node, Outlet, Save }
@@ -86,14 +86,14 @@ pub spec fn outlet_agrees(board: Board, outlet: Outlet, step: Int) -> Bool {
 
 // The water that an inlet gives up next.
 pub spec fn next_inflow(board: Board, inlet: Inlet) -> Int {
-  if inlet.link < board.pumps.size { inlet.inbox.flows.get(inlet.inbox.next) else 0 } else { 0 }
+  if is_twin(board, inlet.link) { 0 } else { inlet.inbox.flows.get(inlet.inbox.next) else 0 }
 }
 
 // Once every flow is in, the inlets give up the water that arrives in the undisturbed run.
 pub proof fn inflow_agrees(board: Board, district: Int, held: [Inlet], step: Int) {
   require inlets_agree(board, district, held, step)
   require every inlet in held {
-    inlet.inbox.flows.has(inlet.inbox.next) or inlet.link >= board.pumps.size
+    inlet.inbox.flows.has(inlet.inbox.next) or is_twin(board, inlet.link)
   }
 
   claim held.sum(inlet => next_inflow(board, inlet))
@@ -118,7 +118,7 @@ pub proof fn shares_agree(board: Board, district: Int, step: Int, rates: [Int], 
   require rates.size == links.size and flows.size == links.size
   require every at, link in links {
     rates[at] == rate(board, link, step)
-      or (rates[at] == 0 and is_needless(board, board.pumps.size + link, step - 1))
+      or (rates[at] == 0 and is_needless(board, twin_of(board, link), step - 1))
   }
 
   require every at, units in flows { units == max(min(surplus - rates[..at].sum(), rates[at]), 0) }

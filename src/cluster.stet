@@ -229,6 +229,9 @@ fn Cluster.report(edit self, district: DistrictId, at: Size) {
   proved require district < @sites.size and @allows(:report(district, at))
   claim loses_nothing(old self, self, none) and report_is_sent(old self, district, at, self)
   claim remembers_reports(old self, self, (district, at))
+  claim every id, was in old @sites {
+    if was.node is some(before) and @sites[id].node is some(after) { holds_the_same(before, after) }
+  }
 
   report = @sites[district].running().report(at)
   proof update_is_safe(@board, old @sites, district, @sites)

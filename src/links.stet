@@ -6,27 +6,40 @@ import ./lockstep {
 }
 import ./lockstep { rate, receiver, sender }
 
+// The pumps' links come first, and then a number for each pump's twin, which is a link only if that
+// pump obeys. The code has its own arithmetic for this, in board.stet, which the claims check.
+pub spec fn first_twin(board: Board) -> Int { board.pumps.size }
+
+pub spec fn end_of_links(board: Board) -> Int { 2 * board.pumps.size }
+
+pub spec fn is_twin(board: Board, link: Int) -> Bool { link >= first_twin(board) }
+
+pub spec fn twin_of(board: Board, pump: Int) -> Int { first_twin(board) + pump }
+
+// The pump whose orders a twin carries. For any other link, this is a number that no pump has.
+pub spec fn pump_of(board: Board, twin: Int) -> Int { twin - first_twin(board) }
+
 pub spec fn is_link(board: Board, link: Int) -> Bool {
-  0 <= link < board.pumps.size or obeys(board, link - board.pumps.size)
+  0 <= link < first_twin(board) or obeys(board, pump_of(board, link))
 }
 
 // A twin points the other way from its pump. A number that isn't a link's joins no districts.
 pub spec fn link_sender(board: Board, link: Int) -> Int {
-  pump = link - board.pumps.size
+  pump = pump_of(board, link)
   if obeys(board, pump) { receiver(board, pump) } else { sender(board, link) }
 }
 
 pub spec fn link_receiver(board: Board, link: Int) -> Int {
-  pump = link - board.pumps.size
+  pump = pump_of(board, link)
   if obeys(board, pump) { sender(board, pump) } else { receiver(board, link) }
 }
 
 pub spec fn links_in(board: Board, district: Int) -> [Int] {
-  range_list(0, 2 * board.pumps.size).filter(link => link_receiver(board, link) == district)
+  range_list(0, end_of_links(board)).filter(link => link_receiver(board, link) == district)
 }
 
 pub spec fn links_out(board: Board, district: Int) -> [Int] {
-  links_out_before(board, district, 2 * board.pumps.size)
+  links_out_before(board, district, end_of_links(board))
 }
 
 pub spec fn links_out_before(board: Board, district: Int, end: Int) -> [Int] {
@@ -35,7 +48,7 @@ pub spec fn links_out_before(board: Board, district: Int, end: Int) -> [Int] {
 
 // A pump's link carries its flow. Its twin carries 1 if the stop is in force in the next step.
 pub spec fn carried(board: Board, link: Int, step: Int) -> Int {
-  if link < board.pumps.size { return flow(board, link, step) }
+  if not is_twin(board, link) { return flow(board, link, step) }
   if is_stopped(board, link_sender(board, link), step + 1) { 1 } else { 0 }
 }
 
@@ -48,7 +61,7 @@ pub spec fn surplus(board: Board, district: Int, step: Int) -> Int {
 // This is a twin, and nobody needs its order of `step`. The pump's district is then at or below its
 // target, and the pump would lift nothing in the next step even if it were let run.
 pub spec fn is_needless(board: Board, link: Int, step: Int) -> Bool {
-  id = link - board.pumps.size
+  id = pump_of(board, link)
   pump = board.pumps.get(id) else return false
   here = board.districts.get(pump.from) else return false
   ahead = pumps_out_before(board, pump.from, id).sum(other => rate(board, other, step + 1))
@@ -75,7 +88,7 @@ pub proof fn is_listed_at_both_ends(board: Board, link: Int) {
   claim links_out(board, link_sender(board, link)).has(link)
   claim links_in(board, link_receiver(board, link)).has(link)
 
-  prove range_list(0, 2 * board.pumps.size)[link] == link
+  prove range_list(0, end_of_links(board))[link] == link
 }
 
 pub proof fn links_are_in_order(board: Board, district: Int) {
@@ -87,7 +100,7 @@ spec fn is_rising(links: [Int]) -> Bool {
 }
 
 pub proof fn pumps_come_first(board: Board, district: Int, end: Int) {
-  require end <= board.pumps.size
+  require end <= first_twin(board)
   claim links_out_before(board, district, end) == pumps_out_before(board, district, end)
 
   if end > 0 { pumps_come_first(board, district, end - 1) }
@@ -99,29 +112,29 @@ pub proof fn rates_ahead(board: Board, district: Int, step: Int, at: Int) {
 
   require 0 <= at < links.size
 
-  claim if links[at] < board.pumps.size {
+  claim if not is_twin(board, links[at]) {
     pumps_out_before(board, district, links[at]).sum(pump => rate(board, pump, step))
       == links[..at].sum(link => rate(board, link, step))
   }
 
-  earlier_outlets(board, district, 2 * board.pumps.size, at)
-  if links[at] < board.pumps.size { pumps_come_first(board, district, links[at]) }
+  earlier_outlets(board, district, end_of_links(board), at)
+  if not is_twin(board, links[at]) { pumps_come_first(board, district, links[at]) }
 }
 
 // An amount that's 0 for every twin can be added up over a district's links or over its pumps.
 pub proof fn twins_add_nothing(board: Board, district: Int, amount: fn(Int) -> Int) {
-  require every link in board.pumps.size..2 * board.pumps.size { amount(link) == 0 }
+  require every link in first_twin(board)..end_of_links(board) { amount(link) == 0 }
   claim links_out(board, district).sum(amount) == pumps_out(board, district).sum(amount)
   claim links_in(board, district).sum(amount) == pumps_in(board, district).sum(amount)
 
-  first_twins_add_nothing(board, district, 2 * board.pumps.size, amount)
+  first_twins_add_nothing(board, district, end_of_links(board), amount)
 }
 
 proof fn first_twins_add_nothing(board: Board, district: Int, end: Int, amount: fn(Int) -> Int) {
-  require every link in board.pumps.size..end { amount(link) == 0 }
+  require every link in first_twin(board)..end { amount(link) == 0 }
 
   spec links = range_list(0, end)
-  spec pumps = range_list(0, min(end, board.pumps.size))
+  spec pumps = range_list(0, min(end, first_twin(board)))
   claim links.filter(link => link_sender(board, link) == district).sum(amount)
     == pumps.filter(pump => sender(board, pump) == district).sum(amount)
   claim links.filter(link => link_receiver(board, link) == district).sum(amount)

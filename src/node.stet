@@ -15,7 +15,7 @@ import ./board { Board, DistrictId, LinkId, PumpId, Step, Units }
 import ./flow_log { FlowLog, LogChanges }
 import ./inbox { Inbox }
 import ./links { is_link, is_listed_at_both_ends, is_needless, link_sender, links_are_in_order }
-import ./links { links_out, rates_ahead, surplus, twins_add_nothing }
+import ./links { is_twin, links_out, pump_of, rates_ahead, surplus, twin_of, twins_add_nothing }
 import ./lockstep
 import ./water { Water }
 

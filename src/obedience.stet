@@ -1,7 +1,7 @@
 // What the cluster's claims mean for the pump stops, at every moment of every run.
 import ./board { Board, DistrictId }
 import ./cluster { Cluster, Site, logs_of, node_of }
-import ./links { carried, is_needless }
+import ./links { carried, is_needless, pump_of }
 import ./lockstep { flow, gathered, is_stopped, level, obeys, pumps_out_before, rate, receiver }
 import ./lockstep { sender, spilled }
 import ./safety { site_agrees }
@@ -112,7 +112,7 @@ pub proof fn only_obeying_pumps_have_orders(cluster: Cluster, district: Int) {
   spec board = cluster.board
   claim if node_of(cluster, district) is some(node) {
     every inlet in node.inlets {
-      pump = inlet.link - board.pumps.size
+      pump = pump_of(board, inlet.link)
       receiver(board, inlet.link) == district
         or (obeys(board, pump) and sender(board, pump) == district)
     }
@@ -126,7 +126,7 @@ pub proof fn going_on_holds_no_water_back(cluster: Cluster, district: DistrictId
 
   spec board = cluster.board
   claim node_of(cluster, district) is some(node) and every inlet in node.inlets {
-    pump = inlet.link - board.pumps.size
+    pump = pump_of(board, inlet.link)
     inlet.inbox.has_had(node.water.step)
       or (obeys(board, pump)
         and node.water.level <= board.districts[district].target
@@ -152,7 +152,7 @@ pub proof fn a_dry_district_needs_no_orders(cluster: Cluster, district: District
   prove every inlet in node.inlets {
     inlet.inbox.has_had(step) or is_needless(board, inlet.link, step)
   } by {
-    spec earlier = pumps_out_before(board, district, inlet.link - board.pumps.size)
+    spec earlier = pumps_out_before(board, district, pump_of(board, inlet.link))
     prove earlier.sum(pump => rate(board, pump, step + 1)) >= 0
   }
 }

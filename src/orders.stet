@@ -49,7 +49,7 @@ fn Node.lacks_order(self, board: Board, link: LinkId) -> Bool {
   proved require node_agrees(board, self) and link_sender(board, link) == @district
   claim never panics
   claim result == any inlet in @inlets {
-    inlet.link == board.pumps.size + link and not inlet.inbox.flows.has(@water.step)
+    inlet.link == twin_of(board, link) and not inlet.inbox.flows.has(@water.step)
   }
 
   not board.is_twin(link) and board.obeys(link) and not @orders_for(board, link).is_ready()
@@ -98,9 +98,7 @@ fn Node.awaited_order(self, board: Board) -> LinkId? {
   }
 
   prove every inlet in @inlets { inlet.has_come_or_is_needless(board, @water.step) } by {
-    if inlet.link >= board.pumps.size {
-      is_listed_at_both_ends(board, inlet.link - board.pumps.size)
-    }
+    if is_twin(board, inlet.link) { is_listed_at_both_ends(board, pump_of(board, inlet.link)) }
   }
 
   none
@@ -108,7 +106,7 @@ fn Node.awaited_order(self, board: Board) -> LinkId? {
 
 spec fn Node.has_order_if_needed(self, board: Board, pump: Int) -> Bool {
   every inlet in @inlets {
-    if inlet.link == board.pumps.size + pump { inlet.has_come_or_is_needless(board, @water.step) }
+    if inlet.link == twin_of(board, pump) { inlet.has_come_or_is_needless(board, @water.step) }
   }
 }
 

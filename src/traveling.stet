@@ -5,7 +5,7 @@ import ./causality { was_produced }
 import ./cluster { Cluster, Site, logs_of, water_of }
 import ./conservation { sent, listed_step, sum_by_sender, taken }
 import ./guarantees { water_is_conserved }
-import ./links { link_sender, links_out, twins_add_nothing }
+import ./links { end_of_links, first_twin, is_twin, link_sender, links_out, twins_add_nothing }
 import ./lockstep { flow, pumps_out, receiver, sender, total_flow }
 import ./node { Outlet }
 
@@ -21,7 +21,7 @@ pub spec fn held_from(outlet: Outlet, step: Int) -> Int {
 
 // A twin's log holds orders, and no water.
 spec fn held_in(cluster: Cluster, outlet: Outlet) -> Int {
-  if outlet.link >= cluster.board.pumps.size { return 0 }
+  if is_twin(cluster.board, outlet.link) { return 0 }
   held_from(
     outlet,
     listed_step(steps_or_checkpoints(cluster), receiver(cluster.board, outlet.link)),
@@ -97,14 +97,14 @@ proof fn site_holds_its_canals(cluster: Cluster, district: Int) {
     == pumps_out(board, district).sum(pump => in_canal(board, steps, pump))
 
   spec links = links_out(board, district)
-  prove every link in board.pumps.size..2 * board.pumps.size { in_canal(board, steps, link) == 0 }
+  prove every link in first_twin(board)..end_of_links(board) { in_canal(board, steps, link) == 0 }
   twins_add_nothing(board, district, link => in_canal(board, steps, link))
   prove logs_of(cluster.sites[district]).size == links.size
   prove every at, outlet in logs_of(cluster.sites[district]) {
     held_in(cluster, outlet) == in_canal(board, steps, links[at])
   } by {
     prove outlet.link == links[at] and link_sender(board, outlet.link) == district
-    if outlet.link < board.pumps.size {
+    if not is_twin(board, outlet.link) {
       spec to = listed_step(steps, receiver(board, outlet.link))
       prove outlet.log.first <= max(to, 1)
       log_holds_its_canal(board, outlet, listed_step(steps, district), to)
@@ -115,7 +115,7 @@ proof fn site_holds_its_canals(cluster: Cluster, district: Int) {
 }
 
 proof fn log_holds_its_canal(board: Board, outlet: Outlet, from: Int, to: Int) {
-  require outlet.link < board.pumps.size
+  require not is_twin(board, outlet.link)
   require outlet_agrees(board, outlet, from) and outlet.log.first <= max(to, 1)
   decreases max(from + 1 - to, 0)
   claim held_from(outlet, to)
