@@ -60,6 +60,6 @@ fn Simulation.crash_next(edit self) {
   @apply(:crash(crash.district))
   @plan_step(crash.district, not_scheduled)
   @turns.set(crash.district, not_scheduled)
-  @takeovers.set(crash.district, crash.at_tick + crash.down_for)
+  @takeovers.set(crash.district, crash.takeover_tick())
   prove every id: Int { id == crash.district or stays_put(old self, self, id) }
 }

@@ -120,7 +120,7 @@ pub fn Journal.note_crash(edit self, crash: Crash, node: Node) {
     crash,
     crashed_at_step: node.water.step,
     checkpoint: node.saved,
-    caught_up_at: if node.saved == tally.furthest { crash.at_tick + crash.down_for } else { none },
+    caught_up_at: if node.saved == tally.furthest { crash.takeover_tick() } else { none },
   })
 }
 

@@ -50,7 +50,7 @@ fn crashes_section(board: Board, recoveries: [Recovery]) -> Text {
     Recovery { crash, crashed_at_step, checkpoint, .. } = recovery
     name = board.districts[crash.district].name
     text.add("tick {crash.at_tick}: {name} crashed at step {crashed_at_step}\n")
-    text.add("  tick {crash.at_tick + crash.down_for}: spare {index + 1} took over ")
+    text.add("  tick {crash.takeover_tick()}: spare {index + 1} took over ")
     text.add("from the checkpoint at step {checkpoint}\n")
     text.add("  {replay_story(recovery)}\n")
   }

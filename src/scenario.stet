@@ -20,8 +20,10 @@ pub data Timing is Json {
   ticks_per_report: Ticks = 5,
 }
 
-// A spare machine takes over `down_for` ticks after the crash.
 pub data Crash { district: DistrictId, at_tick: Ticks, down_for: Ticks }
+
+// The tick at which a spare machine takes over.
+pub fn Crash.takeover_tick(self) -> Int { @at_tick + @down_for }
 
 pub data Invalid { reason: Text }
 
@@ -124,10 +126,11 @@ fn resolve_crashes(entries: [CrashEntry], ids: Map<Text, DistrictId>) -> List<Cr
       fail Invalid { reason: "{name} can't crash at tick {at_tick}, as it's already down" }
     }
 
-    up_again_at[district] = Tick.of(at_tick + down_for)
+    crash = Crash { district, at_tick, down_for }
+    up_again_at[district] = Tick.of(crash.takeover_tick())
       else fail Invalid { reason: "{name} would be down past the last tick that can be counted" }
 
-    crashes.push(Crash { district, at_tick, down_for })
+    crashes.push(crash)
   }
 
   crashes

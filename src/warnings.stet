@@ -38,6 +38,7 @@ fn late_rain(board: Board) -> Step? {
 // The tick of the latest takeover, if it's over a million reports after the last step is due. Every
 // one of them is simulated, so the run may look like a hang.
 fn late_takeover(scenario: Scenario) -> Int? {
+  // The claims have README.md's rule in full, so that they check `takeover_tick` too.
   spec timing = scenario.timing
   spec limit = scenario.board.steps * timing.ticks_per_step + 1_000_000 * timing.ticks_per_report
   claim if result is some(tick) {
@@ -46,7 +47,7 @@ fn late_takeover(scenario: Scenario) -> Int? {
 
   claim every crash in scenario.crashes { crash.at_tick + crash.down_for <= (result else limit) }
 
-  latest = try scenario.crashes.map(crash => crash.at_tick + crash.down_for).max()
+  latest = try scenario.crashes.map(crash => crash.takeover_tick()).max()
   margin = i128(scenario.timing.ticks_per_report) * 1_000_000
   if latest > last_step_due(scenario) + margin { latest } else { none }
 }
