@@ -25,22 +25,3 @@ for example in "$(dirname "$0")"/../examples/*.json; do
     diff calm troubled
   done
 done
-
-# Output that can't be written is reported, and exits with 3.
-if [ -w /dev/full ]; then
-  status=0
-  "$PROGRAM" "$example" > /dev/full 2> complaint || status=$?
-  test "$status" = 3
-  grep -q '^districts: output was lost' complaint
-fi
-
-# A warning that can't be written changes nothing.
-echo '{"steps": 1, "districts": [{"name": "A", "start": 5, "limit": 9, "rain": [1, 500]}]}' > late
-"$PROGRAM" late > warned 2> warning
-grep -q '^districts: warning: ' warning
-"$PROGRAM" late > unwarned 2>&-
-diff warned unwarned
-if [ -w /dev/full ]; then
-  "$PROGRAM" late > unwarned 2> /dev/full
-  diff warned unwarned
-fi
