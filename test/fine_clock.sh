@@ -4,21 +4,23 @@
 # tick's work grows with the board.
 set -e
 
-awk 'BEGIN {
-  printf "{\"steps\": 8760, \"districts\": ["
-  for (p = 0; p < 400; p++) {
-    printf "{\"name\": \"P%d\", \"start\": 30, \"target\": 30, \"limit\": 60},", p
-  }
+library=$(cat "$(dirname "$0")/scenario.awk")
 
-  printf "{\"name\": \"B\", \"start\": 90, \"target\": 90, \"limit\": 120, \"sea_pump\": 2000, "
-  printf "\"pump_stop\": {\"stop_at\": 110, \"resume_at\": 100}}], \"pumps\": ["
-  for (p = 0; p < 400; p++) {
-    printf "%s{\"from\": \"P%d\", \"to\": \"B\", \"rate\": 5}", p ? "," : "", p
-  }
+awk "$library"'
+  BEGIN {
+    for (p = 0; p < 400; p++) {
+      district("P" p, "start=30 target=30 limit=60")
+      pump("P" p, "B", 5)
+    }
 
-  printf "], \"network\": {\"max_delay\": 5000}, \"timing\": "
-  print "{\"ticks_per_step\": 3600000, \"ticks_per_save\": 3000, \"ticks_per_report\": 900000}}"
-}' > year.json
+    district("B", "start=90 target=90 limit=120 sea_pump=2000")
+    pump_stop("B", 110, 100)
+    set("timing", "ticks_per_step", 3600000)
+    set("timing", "ticks_per_save", 3000)
+    set("timing", "ticks_per_report", 900000)
+    set("network", "max_delay", 5000)
+    print_scenario(8760)
+  }' > year.json
 
 timeout 120 "$PROGRAM" year.json --every 1000 > out
 grep -qx 'Water: 12090 stored + 0 traveling = 12090 at the start + 0 rain - 0 outflow' out

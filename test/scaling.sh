@@ -6,44 +6,39 @@
 # if a tick's work grows with the board.
 set -e
 
+library=$(cat "$(dirname "$0")/scenario.awk")
+
 # Takes the number of districts, of steps, and of ticks in a unit of time.
 scenario() {
-  awk -v shape="$shape" -v trouble="$trouble" -v count="$1" -v steps="$2" -v unit="$3" '
-    function pump(from, to) {
-      printf "%s{\"from\": \"D%d\", \"to\": \"D%d\", \"rate\": 1}", pumps++ ? "," : "", from, to
-    }
-
-    function crash(district, at, down_for) {
-      printf "%s{\"district\": \"D%d\", ", crashes++ ? "," : "", district
-      printf "\"at_tick\": %.0f, \"down_for\": %.0f}", 1 + int(at * unit), down_for * unit
-    }
+  awk -v shape="$shape" -v trouble="$trouble" -v count="$1" -v steps="$2" -v unit="$3" "$library"'
+    function outage(d, at, down_for) { crash("D" d, 1 + int(at * unit), down_for * unit) }
 
     BEGIN {
-      # D0 is the hub. In a fan, its rain makes it need the order for every pump.
-      printf "{\"steps\": %d, \"districts\": [", steps
       for (d = 0; d < count; d++) {
-        printf "%s{\"name\": \"D%d\", \"start\": 0, \"limit\": 9, ", d ? "," : "", d
-        printf "\"sea_pump\": 1, \"pump_stop\": {\"stop_at\": 8, \"resume_at\": 4}, \"rain\": [0"
-        if (shape == "fan" && d == 0) for (s = 1; s < steps; s++) printf ",%d", count
-        printf "]}"
+        district("D" d, "start=0 limit=9 sea_pump=1")
+        pump_stop("D" d, 8, 4)
+        rain("D" d, 0)
       }
 
-      printf "], \"pumps\": ["
+      # D0 is the hub. In a fan, its rain makes it need the order for every pump.
+      if (shape == "fan") for (s = 1; s < steps; s++) rain("D0", count)
       for (d = 1; d < count; d++) {
-        if (shape == "star") pump(d, 0)
-        if (shape == "fan") pump(0, d)
-        if (shape == "chain") pump(d - 1, d)
+        if (shape == "star") pump("D" d, "D0", 1)
+        if (shape == "fan") pump("D0", "D" d, 1)
+        if (shape == "chain") pump("D" (d - 1), "D" d, 1)
       }
 
-      printf "], \"crashes\": ["
-      if (trouble == "crashes") for (d = 0; d < count; d++) crash(d, 10 * steps * d / count, 7)
-      if (trouble == "late_spare") crash(count - 1, 10 * steps - 20, 10 * steps)
+      if (trouble == "crashes") for (d = 0; d < count; d++) outage(d, 10 * steps * d / count, 7)
+      if (trouble == "late_spare") outage(count - 1, 10 * steps - 20, 10 * steps)
 
-      printf "], \"timing\": {\"ticks_per_step\": %d, \"ticks_per_save\": %d, ", 10 * unit, unit
-      printf "\"ticks_per_report\": %d}, ", (trouble == "rare_reports" ? 1000 : 9) * unit
-      printf "\"network\": {\"max_delay\": %d, ", (trouble == "delays" ? 30 : 4) * unit
+      set("timing", "ticks_per_step", 10 * unit)
+      set("timing", "ticks_per_save", unit)
+      set("timing", "ticks_per_report", (trouble == "rare_reports" ? 1000 : 9) * unit)
+      set("network", "max_delay", (trouble == "delays" ? 30 : 4) * unit)
       faults = trouble == "losses" ? 10 : 0
-      printf "\"loss_percent\": %d, \"duplicate_percent\": %d}}\n", faults, faults
+      set("network", "loss_percent", faults)
+      set("network", "duplicate_percent", faults)
+      print_scenario(steps)
     }'
 }
 
