@@ -57,5 +57,4 @@ An order's sender is the district that has the stop, and its receiver is the one
   lost.
 
 ### The output
-- A row of the table shows each district as it first finished that step, whenever that was. Its rain
-  and outflow are totals since the start.
+- A row of the table shows each district as it first finished that step, whenever that was.

@@ -1,55 +1,151 @@
 # districts
 
-Simulates a water board whose drainage districts run on separate machines and pump whole units of
-water to each other. When a machine crashes, a spare rebuilds its district from a checkpoint and
-from the flows that its neighbors have logged, over an unreliable network. No neighbor rolls back.
+This program shows how a water model that's spread over several computers recovers when one of them
+crashes.
 
-    stet build
-    tmp/main examples/storm.json             # one crash, on a lossy network
-    tmp/main examples/storm.json --seed 7    # other faults, and the same water
-    tmp/main examples/storm.json --calm      # no faults, to compare with
-    tmp/main examples/ring.json --every 5    # overlapping crashes, showing every fifth step
-    tmp/main examples/stop.json --floods     # a pump stop, and where it floods
+A Dutch water board looks after connected drainage *districts*. A *polder* is a low district that's
+kept dry by pumping. A *boezem* is the system of canals and lakes that polders pump into, and which
+holds the water until it's pumped out to sea. The program treats both alike, as districts that store
+whole units of water.
 
-It prints each step's levels and log sizes with the replayed steps marked, the story of each crash,
-each district's totals, and the water balance. With no file it reads standard input. It exits with
-1 for a bad scenario, 2 for a bad option or an unreadable file, and 3 if the output was lost.
+Each district is modeled by a *node* on a simulated machine of its own. The model moves in *steps*,
+such as an hour of weather. After each step, a node sends its neighbors a *flow* for each of its
+pumps, which says how much that pump lifted, and keeps a record of it in a *log*. Every few steps it
+saves a *checkpoint*, which is *durable* once it has been written in full.
 
-## A scenario
+When a machine crashes, a *spare* takes over from the durable checkpoint, and *replays* the steps
+since then with the flows from its neighbors' logs. No neighbor rolls back, even if the network
+loses, repeats or delays messages. The machines and the network run on a simulated clock, whose unit
+is a *tick*. By default, a step is due every 10 ticks and a message takes 1 tick.
+
+## An example
+
+A run is described by a *scenario*. In examples/polder.json, a polder pumps the rain of a storm into
+a boezem, whose machine crashes at tick 75 and is replaced 15 ticks later.
 
     {
       "steps": 8,
       "districts": [
-        {"name": "Polder", "start": 40, "limit": 60, "target": 30, "rain": [5, 20, 25]},
+        {"name": "Polder", "start": 40, "target": 30, "limit": 60, "rain": [5, 20, 25]},
         {"name": "Boezem", "start": 80, "limit": 120, "sea_pump": 6}
       ],
       "pumps": [{"from": "Polder", "to": "Boezem", "rate": 8}],
-      "timing": {"ticks_per_step": 10, "steps_per_checkpoint": 5, "ticks_per_save": 3, "ticks_per_report": 5},
-      "network": {"seed": 1, "loss_percent": 20, "duplicate_percent": 10, "min_delay": 1, "max_delay": 4},
       "crashes": [{"district": "Boezem", "at_tick": 75, "down_for": 15}]
     }
 
-Only `steps`, `districts`, and a district's `name`, `start` and `limit` are required. The timing
-shown is the default, and the default network is perfect, with a delay of 1 tick. A missing
-`max_delay` equals `min_delay`, and one that's below `min_delay` is refused.
+Build the program and play the scenario, from the top of the project:
+
+    stet build
+    tmp/main examples/polder.json
+
+The second command prints this:
+
+    Water levels and log sizes (* marks a step that was replayed)
+    step  Polder   log  Boezem   log  traveling  rain  outflow
+       0      40     0      80     0          0     0        0
+       1      37     1      74     0          8     5        6
+       2      49     2      76     0          8    25       12
+       3      60     3      78     0          8    50       24
+       4      52     4      80     0          8    50       30
+       5      44     5      82     0          8    50       36
+       6      36     2      84*    0          8    50       42
+       7      30     3      86*    0          6    50       48
+       8      30     4      86     0          0    50       54
+
+    Crashes
+    tick 75: Boezem crashed at step 7
+      tick 90: spare 1 took over from the checkpoint at step 5
+      tick 93: it caught up, having replayed steps 6 to 7
+
+    district  level  steps replayed  ticks waited  checkpoints  peak log  final log
+    Polder       30               0             0            2         5          1
+    Boezem       86               2             2            2         0          0
+
+    Ticks: 101
+    Messages: 30 sent, 0 lost, 0 duplicated
+    Water: 116 stored + 0 traveling = 120 at the start + 50 rain - 54 outflow
+
+**The first table** has a row for each step. It shows each district's level, which is the water that
+it stores, and how many records its log holds. `traveling` is the water that was pumped in that step
+and arrives in the next. `rain` and `outflow` are totals since the start, and outflow is what has
+gone to sea or spilled. In step 3 the polder is at its limit of 60, and spills 6 units. Its log
+shrinks in step 6, since the boezem has saved step 5 and no longer needs the records before it.
+
+**The crash story** says that the boezem had reached step 7, but had only saved step 5. So its spare
+took steps 6 and 7 again, and they're marked with `*` in the table. A spare has "caught up" when it
+reaches the furthest step that its district ever took, even if later steps are overdue.
+
+**The second table** has each district's totals. "Ticks waited" counts the ticks in which a running
+district's next step was due, but it lacked something that the step needs. The spare waited 2 ticks
+to ask for the polder's records and get them. The polder neither waited nor repeated a step.
+
+**The last lines** give the length of the run, the network's traffic, and the balance of the water.
+
+## Running it
+
+The program takes a scenario's file, or reads standard input if there's none. It has four options:
+
+- `--seed N` gives the network other faults. The water comes out the same.
+- `--calm` leaves out the crashes and uses a perfect network, to compare with.
+- `--every N` shows only every Nth step, and the last.
+- `--floods` adds a report of the spills and the pump stops.
+
+There are three more examples to try them on:
+
+    tmp/main examples/storm.json --seed 7    # one crash, on a lossy network
+    tmp/main examples/ring.json --every 5    # crashes that overlap
+    tmp/main examples/stop.json --floods     # a pump stop, and where it floods
+
+The program exits with 1 for a bad scenario, 2 for a bad option or an unreadable file, and 3 if the
+output was lost.
+
+## Writing a scenario
+
+Only `steps`, `districts`, and a district's `name`, `start` and `limit` are required. A district's
+`start` is its level before the first step, and its `rain` lists what falls in steps 1, 2, 3 and so
+on. Its `sea_pump` and a pump's `rate` are the most that each can lift in a step.
 
 In each step, a district takes in its rain and what its neighbors pumped to it in the step before.
 Of the water above its `target`, the sea pump lifts what it can, and then its other pumps do, in the
 order listed. What's still above its `limit` spills. Outflow is what goes to sea or spills. Being
 full doesn't by itself hold back a neighbor's pump.
 
-Simulated time is in ticks. Step n can be taken from tick n × `ticks_per_step` on, and a district
-that's behind takes up to one step a tick. A run's time grows with its steps, districts and
-messages: a year of hourly steps for 50 districts and 100 pumps, with 400 crashes, takes about a
-second. A district costs nothing in the ticks in which it has nothing to do, so a fine clock costs
-about what a coarse one does: that year for 400 polders and a boezem takes 15 to 20 seconds, whether
-its ticks are seconds or milliseconds. But every report is simulated, so raise `ticks_per_report`
-along with the other times.
+A scenario may also set the timing and the network:
 
-Memory grows with the rows shown times the districts, so a long run needs `--every`. A year of
-one-minute steps for 50 polders and a boezem uses 3.8 GB, but under 20 MB with `--every 1000`.
+    "timing": {"ticks_per_step": 10, "steps_per_checkpoint": 5, "ticks_per_save": 3, "ticks_per_report": 5},
+    "network": {"seed": 1, "loss_percent": 20, "duplicate_percent": 10, "min_delay": 1, "max_delay": 4}
 
-## Warnings
+The timing shown is the default. Step n can be taken from tick n × `ticks_per_step` on, and a
+district that's behind takes up to one step a tick. A checkpoint takes `ticks_per_save` to become
+durable. Every `ticks_per_report`, a node sends a *report* to each neighbor that pumps into it, to
+say which flow it lacks and which step it has saved.
+
+The default network is perfect, with a delay of 1 tick. A missing `max_delay` equals `min_delay`,
+and one that's below `min_delay` is refused. NOTES.md lists the other reasons for a refusal.
+
+### Pump stops and floods
+
+A *pump stop* lets a district that's nearly full stop the pumps into it. To give a district one,
+write `"pump_stop": {"stop_at": 110, "resume_at": 100}`, where `target` ≤ `resume_at` < `stop_at` ≤
+`limit`.
+
+The stop comes into force in the step after its level reaches `stop_at`, or in
+step 1 if it starts that high. It's lifted in the step after the level is down to `resume_at`.
+
+Every pump into the district obeys, unless the pump has `"exempt": true`. During the stop, an
+obeying pump acts as if its rate were 0, so its sender's later pumps may lift that water. Water
+that's already traveling still arrives.
+
+`--floods` ends the output with each unbroken spell of a stop or of spilling, whatever `--every` is,
+and splits the outflow. `--calm` keeps the stops. For examples/stop.json, the report is:
+
+    Floods and pump stops
+    steps 6 to 10: Boezem had a pump stop
+    step 6: Boezem spilled 1
+    step 7: Polder spilled 4
+    Outflow: 108 to sea + 5 spilled
+
+### Warnings
 
 A warning is one line on standard error, printed before the scenario is played. The run then goes
 on, even if the warning can't be written.
@@ -58,31 +154,23 @@ Rain after the last step is left out. If any of it is above 0, a warning names t
 
     districts: warning: the run ends at step 1, but rain falls until step 2
 
-A run lasts until every spare has taken over, so a mistyped crash can make it take minutes. There's a
-warning, after any about rain, if the latest takeover (`at_tick` + `down_for`) is more than
-1,000,000 × `ticks_per_report` ticks after the last step is due. `--calm` leaves out the crashes, and
-so this warning.
+A run lasts until every spare has taken over, so a mistyped crash can make it take minutes. There's
+a warning, after any about rain, if the latest takeover (`at_tick` + `down_for`) is more than
+1,000,000 × `ticks_per_report` ticks after the last step is due. `--calm` leaves out the crashes,
+and so this warning.
 
     districts: warning: the last step is due at tick 240, but a spare takes over at tick 1799400010
 
-## Pump stops and floods
+### Time and memory
 
-A district may have `"pump_stop": {"stop_at": 110, "resume_at": 100}`, where `target` ≤ `resume_at` <
-`stop_at` ≤ `limit`. Its stop comes into force in the step after its level reaches `stop_at`, or in
-step 1 if it starts that high. It's lifted in the step after the level is down to `resume_at`.
+A run's time grows with its steps, districts and messages: a year of hourly steps for 50 districts
+and 100 pumps, with 400 crashes, takes about a second. A district costs nothing in the ticks in
+which it has nothing to do, so a fine clock costs about what a coarse one does: that year for 400
+polders and a boezem takes 15 to 20 seconds, whether its ticks are seconds or milliseconds. But
+every report is simulated, so raise `ticks_per_report` along with the other times.
 
-Every pump into the district obeys, unless the pump has `"exempt": true`. During the stop, an obeying
-pump acts as if its rate were 0, so its sender's later pumps may lift that water. Water that's
-already traveling still arrives.
-
-`--floods` ends the output with each unbroken spell of a stop or of spilling, whatever `--every` is,
-and splits the outflow. `--calm` keeps the stops.
-
-    Floods and pump stops
-    steps 6 to 10: Boezem had a pump stop
-    step 6: Boezem spilled 1
-    step 7: Polder spilled 4
-    Outflow: 108 to sea + 5 spilled
+Memory grows with the rows shown times the districts, so a long run needs `--every`. A year of
+one-minute steps for 50 polders and a boezem uses 3.8 GB, but under 20 MB with `--every 1000`.
 
 ## What a step needs
 
@@ -96,20 +184,21 @@ without an order only if both of these are so, and it may then get any number of
 
 - It's at or below its target before the step.
 - That pump would lift nothing in the step even if it were let run. That's so if its rate is 0, or
-  if the sea pump and the earlier pumps leave nothing of the step's rain and inflow above the target.
-  Otherwise, going on could keep water that an undisturbed run pumps away.
+  if the sea pump and the earlier pumps leave nothing of the step's rain and inflow above the
+  target. Otherwise, going on could keep water that an undisturbed run pumps away.
 
 ## The rules that a node follows
 
-These are in src/node.stet.
+The plain rules are in src/node.stet, and what orders add to them is in src/orders.stet. When each
+thing happens is decided in src/simulation.stet and its parts.
 
-- It takes a step once it has all that the step needs. It logs and sends what its own pumps lift,
-  and ignores any flow that it has had before.
+- A node takes a step once it has all that the step needs. It logs and sends what its own pumps
+  lift, and ignores any flow that it has had before.
 - Every few steps it writes a checkpoint of its water and its logs.
 - Every few ticks it reports on each pump that fills it, even if it has no news. A report names the
   first flow that it lacks, needed or not, and the step of its durable checkpoint.
-- It sends an extra report on a pump as soon as the first flow that it lacks is 16 or more steps past
-  the one that its latest report on that pump named.
+- It sends an extra report on a pump as soon as the first flow that it lacks is 16 or more steps
+  past the one that its latest report on that pump named.
 - On either kind of report, it drops the records which that checkpoint covers, and resends up to 16
   flows from its log.
 
@@ -137,8 +226,8 @@ each step together (src/lockstep.stet).
 The proofs are about what the simulated machines hold and do, so long as the program doesn't panic.
 Reading the scenario, filling in the output's tables and printing are only tested.
 
-Under Recovery and Waiting, flows include orders, pumps include their twins, and a district's senders
-include those that send it orders.
+Under Recovery and Waiting, flows include orders, pumps include their twins, and a district's
+senders include those that send it orders.
 
 **The water** (src/cluster.stet, src/guarantees.stet and src/traveling.stet)
 
@@ -160,9 +249,9 @@ include those that send it orders.
 - A district gets orders, and can wait for them, only for its own pumps that obey.
 - A district can take a step without an order if, and only if, it's at or below its target and that
   pump would lift nothing even if it were let run. It always waits for the pumps that fill it.
-- The spells that a run gathers for `--floods`, their totals, and the spilled part of the outflow are
-  those of an undisturbed run. No spell is missed or split, or goes past the last step. The order in
-  which they're printed is only tested.
+- The spells that a run gathers for `--floods`, their totals, and the spilled part of the outflow
+  are those of an undisturbed run. No spell is missed or split, or goes past the last step. The
+  order in which they're printed is only tested.
 
 **Recovery** (src/cluster.stet, src/node.stet and src/recovery.stet)
 
@@ -174,7 +263,8 @@ include those that send it orders.
   after it, up to 16 in all.
 - If a crashed district's senders are up and have nothing to replay, its spare can get back to the
   furthest step that the district ever took, while no other district moves. That holds however far
-  it had got ahead of its orders. The output calls this "caught up", even if later steps are overdue.
+  it had got ahead of its orders. The output calls this "caught up", even if later steps are
+  overdue.
 - No state is a dead end, even if districts stop each other. Whoever is down and whatever was lost,
   there are restarts, reports, deliveries and steps that bring every district to the last step.
 
@@ -213,5 +303,6 @@ These are only tested, for orders as for flows:
   twins. With no pump stops, those are the ones downstream of it.
 - That a run's time follows its messages, on large boards and fine clocks too (test/scaling.sh).
 - That the program doesn't panic. A machine's steps, saves, restarts and handling of messages are
-  proved not to, apart from five functions whose numbers can overflow (see `Cluster.apply`). Overflow
-  is checked at run time, and a scenario whose water doesn't fit in a 64-bit integer is refused.
+  proved not to, apart from five functions whose numbers can overflow (see `Cluster.apply`).
+  Overflow is checked at run time, and a scenario whose water doesn't fit in a 64-bit integer is
+  refused.
