@@ -129,8 +129,8 @@ A *pump stop* lets a district that's nearly full stop the pumps into it. To give
 write `"pump_stop": {"stop_at": 110, "resume_at": 100}`, where `target` ≤ `resume_at` < `stop_at` ≤
 `limit`.
 
-The stop comes into force in the step after its level reaches `stop_at`, or in
-step 1 if it starts that high. It's lifted in the step after the level is down to `resume_at`.
+The stop comes into force in the step after the district's level reaches `stop_at`, or in step 1 if
+it starts that high. It's lifted in the step after the level is down to `resume_at`.
 
 Every pump into the district obeys, unless the pump has `"exempt": true`. During the stop, an
 obeying pump acts as if its rate were 0, so its sender's later pumps may lift that water. Water
@@ -185,7 +185,7 @@ without an order only if both of these are so, and it may then get any number of
 - It's at or below its target before the step.
 - That pump would lift nothing in the step even if it were let run. That's so if its rate is 0, or
   if the sea pump and the earlier pumps leave nothing of the step's rain and inflow above the
-  target. Otherwise, going on could keep water that an undisturbed run pumps away.
+  target. Otherwise, going on could keep water that a run with no faults pumps away.
 
 ## The rules that a node follows
 
@@ -199,8 +199,8 @@ thing happens is decided in src/simulation.stet and its parts.
   first flow that it lacks, needed or not, and the step of its durable checkpoint.
 - It sends an extra report on a pump as soon as the first flow that it lacks is 16 or more steps
   past the one that its latest report on that pump named.
-- On either kind of report, it drops the records which that checkpoint covers, and resends up to 16
-  flows from its log.
+- When it gets either kind of report, it drops the records which that checkpoint covers, and resends
+  up to 16 flows from its log.
 
 With each step, a district that has a pump stop also sends an order for each obeying pump, saying
 whether the stop is in force in the next step. An order is a flow on the pump's *twin*, which points
@@ -219,71 +219,36 @@ behind.
 
 ## What's proved, and what's tested
 
-These are proved for every board, and for any order of steps, saves, crashes, restarts, and lost,
-repeated or late messages. An *undisturbed run* is one with no faults, in which all districts take
-each step together (src/lockstep.stet).
+The compiler proves the rules below for every board, and for any order of steps, saves, crashes,
+restarts, and lost, repeated or late messages. The proofs are about what the simulated machines hold
+and do, so long as the program doesn't panic. They compare a run with an *undisturbed run*, which
+has no faults, and in which all districts take each step together (src/lockstep.stet).
 
-The proofs are about what the simulated machines hold and do, so long as the program doesn't panic.
-Reading the scenario, filling in the output's tables and printing are only tested.
+### The three promises
 
-Under Recovery and Waiting, flows include orders, pumps include their twins, and a district's
-senders include those that send it orders.
+These are the promises in SPEC.md, and all three are proved.
 
-**The water** (src/cluster.stet, src/guarantees.stet and src/traveling.stet)
+1. **No water appears or vanishes.** Stored plus traveling water is exactly the starting amount plus
+   rain minus outflow, in the final balance and after every event (src/cluster.stet,
+   src/guarantees.stet and src/traveling.stet).
+2. **Replay never delivers water twice, or makes a healthy district repeat a step.** Each district's
+   level is always the one that an undisturbed run has at that step, so no water is lost either. A
+   district never goes back or repeats a step, unless it crashes itself (src/cluster.stet).
+3. **A flow record is dropped only when its receiver's durable checkpoint covers it.** The same goes
+   for the record of an order (src/cluster.stet and src/safety.stet).
 
-- Stored plus traveling water is exactly the starting amount plus rain minus outflow, in the final
-  balance and after every event. Traveling water is what the senders' logs hold and their
-  receivers have yet to take in. A district that's down counts as its checkpoint.
-- A crash can undo flows that a receiver has already taken in. That water is then at both ends, so
-  the balance subtracts it once. This lasts only while the sender has steps left to replay.
-- No water is delivered twice or lost: each district's level is always the one that an undisturbed
-  run has at that step. No flow arrives before it has been pumped, and no order before it has been
-  given.
+In the middle of a run, traveling water is what the senders' logs hold and their receivers have yet
+to take in, and a district that's down counts as its checkpoint. A crash can undo flows that a
+receiver has already taken in. That water is then at both ends, so the balance subtracts it once.
+This lasts only while the sender has steps left to replay.
 
-**Pump stops and floods** (src/obedience.stet, src/simulation.stet and src/spells.stet)
+A sender that crashes loses the records that it hadn't saved, and logs each one again as it replays
+that step.
 
-- An obeying pump lifts nothing in a step in which its receiver's stop is in force.
-- If a district spills, each of its pumps to a neighbor lifts its whole rate in that step, unless it
-  obeys a receiver that was above `resume_at` after the step before. This needs `target` ≤ `limit`
-  and `resume_at` < `stop_at`, which are checked when the scenario is read.
-- A district gets orders, and can wait for them, only for its own pumps that obey.
-- A district can take a step without an order if, and only if, it's at or below its target and that
-  pump would lift nothing even if it were let run. It always waits for the pumps that fill it.
-- The spells that a run gathers for `--floods`, their totals, and the spilled part of the outflow
-  are those of an undisturbed run. No spell is missed or split, or goes past the last step. The
-  order in which they're printed is only tested.
+### What's only tested
 
-**Recovery** (src/cluster.stet, src/node.stet and src/recovery.stet)
-
-- A district never goes back or repeats a step, unless it crashes itself.
-- A flow record is dropped only when its receiver's durable checkpoint covers it. A sender that
-  crashes loses the records that it hadn't saved, and logs each one again as it replays that step.
-- A running district keeps each flow that reaches it, until it takes it in or crashes. Its reports
-  ask for the first flow that it lacks. A node whose log has that record answers with it and those
-  after it, up to 16 in all.
-- If a crashed district's senders are up and have nothing to replay, its spare can get back to the
-  furthest step that the district ever took, while no other district moves. That holds however far
-  it had got ahead of its orders. The output calls this "caught up", even if later steps are
-  overdue.
-- No state is a dead end, even if districts stop each other. Whoever is down and whatever was lost,
-  there are restarts, reports, deliveries and steps that bring every district to the last step.
-
-**Waiting** (src/simulation.stet, src/quiet_ticks.stet, src/ending.stet and src/waiting.stet)
-
-- In every tick, a running district whose next step is due takes it, unless it still lacks a flow
-  that the step needs. Those ticks, and no others, are counted as waited. No step is taken early.
-- Once a machine has all 16 flows that its latest report on a pump could bring, it reports on that
-  pump again in the same tick. It sends no other reports between the regular ones.
-- A district goes down only when a crash that's set for it is due.
-- If a run gives a result, every district has taken the last step, and each log holds only that
-  step's record.
-
-**Warnings** (src/warnings.stet)
-
-- Late rain and a late takeover are each found if, and only if, their rule says so, and what's found
-  is the latest. Wording the warnings and printing them are only tested.
-
-These are only tested, for orders as for flows:
+Reading the scenario, filling in the output's tables and printing are only tested. So is each of
+these, for orders as for flows:
 
 - That a run does end, and how soon a spare catches up. The proofs show that every district can
   reach the last step. They don't show that the timers and the random network get it there, or that
@@ -296,9 +261,9 @@ These are only tested, for orders as for flows:
   scenario sets, and that a run is refused as too long only if it would pass tick 2^56.
 - That the output is right, including each row's levels and totals, the replayed steps, log sizes,
   counts of checkpoints and ticks of catching up. Every word of a generated run's output is compared
-  with plain models of the water (src/model.tests) and the timing (src/timeline.tests). Those runs
-  have up to 6 districts, 10 pumps, 6 crashes and 60 steps, or 10 steps if over 80% of messages are
-  lost.
+  with plain models of the water (src/model.tests), the timing (src/timeline.tests) and the wording
+  (src/printout.tests). Those runs have up to 6 districts, 10 pumps, 6 crashes and 60 steps, or 10
+  steps if over 80% of messages are lost.
 - That if flows arrive in time, a crash holds up only the districts that it can reach by pumps and
   twins. With no pump stops, those are the ones downstream of it.
 - That a run's time follows its messages, on large boards and fine clocks too (test/scaling.sh).
@@ -306,3 +271,62 @@ These are only tested, for orders as for flows:
   proved not to, apart from five functions whose numbers can overflow (see `Cluster.apply`).
   Overflow is checked at run time, and a scenario whose water doesn't fit in a 64-bit integer is
   refused.
+
+### Also proved: recovery
+
+Here and under waiting, flows include orders, pumps include their twins, and a district's senders
+include those that send it orders. These claims are in src/cluster.stet, src/node.stet and
+src/recovery.stet.
+
+- No flow arrives before it has been pumped, and no order before it has been given.
+- A running district keeps each flow that reaches it, until it takes it in or crashes. Its reports
+  ask for the first flow that it lacks. A node whose log has that record answers with it and those
+  after it, up to 16 in all.
+- If a crashed district's senders are up and have nothing to replay, its spare can get back to the
+  furthest step that the district ever took, while no other district moves. That holds however far
+  it had got ahead of its orders. The output calls this "caught up".
+- No state is a dead end, even if districts stop each other. Whoever is down and whatever was lost,
+  there are restarts, reports, deliveries and steps that bring every district to the last step.
+
+### Also proved: waiting
+
+These claims are in src/simulation.stet, src/reports.stet, src/quiet_ticks.stet and src/ending.stet,
+and their terms are in src/waiting.stet.
+
+- In every tick, a running district whose next step is due takes it, unless it still lacks a flow
+  that the step needs. Those ticks, and no others, are counted as waited. No step is taken early.
+- Once a machine has all 16 flows that its latest report on a pump could bring, it reports on that
+  pump again in the same tick. It sends no other reports between the regular ones.
+- A district goes down only when a crash that's set for it is due.
+- If a run gives a result, every district has taken the last step, and each log holds only that
+  step's record.
+
+### Also proved: pump stops and floods
+
+These claims are in src/obedience.stet, src/node.stet and src/simulation.stet, and the terms for
+spells are in src/spells.stet.
+
+- An obeying pump lifts nothing in a step in which its receiver's stop is in force.
+- If a district spills, each of its pumps to a neighbor lifts its whole rate in that step, unless it
+  obeys a receiver that was above `resume_at` after the step before. This needs `target` ≤ `limit`
+  and `resume_at` < `stop_at`, which are checked when the scenario is read.
+- A district gets orders, and can wait for them, only for its own pumps that obey.
+- A district can take a step without an order if, and only if, it's at or below its target and that
+  pump would lift nothing even if it were let run. It always waits for the pumps that fill it.
+- The spells that a run gathers for `--floods`, their totals, and the spilled part of the outflow
+  are those of an undisturbed run. No spell is missed or split, or goes past the last step. The
+  order in which they're printed is only tested.
+
+### Also proved: warnings
+
+Late rain and a late takeover are each found if, and only if, their rule says so, and what's found
+is the latest (src/warnings.stet). Wording the warnings and printing them are only tested.
+
+### Running the checks
+
+    stet prove --thorough
+    stet test --thorough --scripts
+
+Most modules' tests are in them or beside them. The tests of the whole command are in src/main.tests
+and src/features/, which has a file for each feature. The scripts in test/ run the built program,
+mostly on large boards.
