@@ -1,10 +1,8 @@
 // Which links there are, and what each carries in an undisturbed run. Like lockstep.stet, which
 // knows nothing of messages, this is only for claims.
 import ./board { Board }
-import ./lockstep {
-  flow, gathered, pumps_in, is_stopped, level, obeys, pumps_out, pumps_out_before,
-}
-import ./lockstep { rate, receiver, sender }
+import ./lockstep { flow, gathered, is_stopped, level, obeys, pumps_in, pumps_out }
+import ./lockstep { pumps_out_before, rate, receiver, sender }
 
 // The pumps' links come first, and then a number for each pump's twin, which is a link only if that
 // pump obeys. The code has its own arithmetic for this, in board.stet, which the claims check.

@@ -71,12 +71,9 @@ pub fn catch_up(edit cluster: Cluster, district: DistrictId, step: Step) {
   proved require step_or_minus_one(cluster, district) >= 0 and step <= cluster.board.steps
   proved require senders_can_supply(cluster, district, step - 1)
   claim terminates
-  claim only_moves(
-    old cluster,
-    cluster,
-    district,
-    max(step_or_minus_one(old cluster, district), step),
-  )
+
+  spec start = step_or_minus_one(old cluster, district)
+  claim only_moves(old cluster, cluster, district, max(start, step))
 
   for reached in cluster.sites[district].running().water.step..step {
     invariant only_moves(old cluster, cluster, district, reached)
