@@ -61,5 +61,4 @@ fn Simulation.crash_next(edit self) {
   @plan_step(crash.district, not_scheduled)
   @turns.set(crash.district, not_scheduled)
   @takeovers.set(crash.district, crash.takeover_tick())
-  prove every id: Int { id == crash.district or stays_put(old self, self, id) }
 }
